@@ -1,0 +1,87 @@
+// The record of one game. The page keeps its game in this type, so no handler can break the rules.
+import ./hill { Hill }
+import ./moves { Move, Position, Side, day_of, is_legal, legal_moves, side_at, turn_count }
+
+// `positions` has the position before each turn, and then the present one.
+pub type Game {
+  pub readonly hill: Hill,
+  pub readonly positions: List<Position>,
+  pub readonly played: List<Move>,
+}
+  claim @positions.size == @played.size + 1 and @played.size <= turn_count(@hill)
+  claim not @positions[0].is_caught()
+  claim every turn in 0..@played.size {
+    not @positions[turn].is_caught()
+      and is_legal(@hill, turn, @positions[turn], @played[turn])
+      and @positions[turn + 1] == @positions[turn].after(@played[turn])
+  }
+
+pub proof fn is_caught_only_on_other_ground(game: Game, turn: Int) {
+  require 0 <= turn < game.played.size and game.positions[turn + 1].is_caught()
+
+  spec end = game.positions[turn + 1]
+  claim game.hill.ground(turn / 2, end.hare) != end.coat
+}
+
+pub proof fn molts_slowly(game: Game, turn: Int) {
+  require 0 <= turn < game.played.size
+
+  spec before = game.positions[turn]
+  spec after = game.positions[turn + 1]
+  claim before.coat == after.coat or before.coat == :patchy or after.coat == :patchy
+
+  // A molt takes the hare's whole turn.
+  claim if before.coat != after.coat { turn % 2 == 0 and before.hare == after.hare }
+}
+
+pub fn Game.new(hill: Hill, start: Position) -> Game {
+  require not start.is_caught()
+
+  Game { hill, positions: [start], played: [] }
+}
+
+pub fn Game.turn(self) -> Int { @played.size }
+
+pub fn Game.now(self) -> Position { @positions[@turn()] }
+
+pub fn Game.winner(self) -> Side? {
+  if @now().is_caught() { return :lynxes }
+  if @turn() == turn_count(@hill) { :hare } else { none }
+}
+
+pub fn Game.is_over(self) -> Bool { @winner() is not none }
+
+pub fn Game.side_to_move(self) -> Side? {
+  if @is_over() { none } else { side_at(@turn()) }
+}
+
+// The day that's being played, or else the one on which the game ended.
+pub fn Game.day(self) -> Int {
+  day_of(if @is_over() { @turn() - 1 } else { @turn() })
+}
+
+pub fn Game.options(self) -> List<Move> {
+  if @is_over() { [] } else { legal_moves(@hill, @turn(), @now()) }
+}
+
+// Returns false, and changes nothing, if the move isn't allowed.
+pub fn Game.play(edit self, move: Move) -> Bool {
+  claim result == old (not @is_over() and is_legal(@hill, @turn(), @now(), move))
+  claim if result { @played == old @played + [move] } else { identical(self, old self) }
+
+  // Nothing that a player does changes the forecast.
+  claim @hill == old @hill
+
+  if @is_over() or not is_legal(@hill, @turn(), @now(), move) { return false }
+  @positions.push(@now().after(move))
+  @played.push(move)
+  true
+}
+
+pub fn Game.rewind_to(edit self, turn: Int) {
+  require 0 <= turn <= @turn()
+  claim @positions == (old @positions)[..turn + 1] and @hill == old @hill
+
+  @positions.truncate(turn + 1)
+  @played.truncate(turn)
+}
