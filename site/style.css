@@ -9,6 +9,8 @@
   --panel: #1a2634;
   --line: #34455a;
   --gold: #f0c274;
+  --safe: #6fe3b0;
+  --deadly: #ff8d80;
   --brown: #a0733e;
   --snow: #f0f5fb;
 }
@@ -32,6 +34,16 @@ main {
   align-items: start;
   gap: 1rem;
 }
+
+aside { display: grid; grid-template-columns: minmax(0, 1fr); gap: 0.6rem }
+h2 { margin: 0; font-size: 1.4rem; font-weight: 500 }
+p { margin: 0 }
+.panel { padding: 0.9rem 1rem; border-radius: 14px; background: var(--panel) }
+
+.swatch { display: inline-block; flex: none; width: 0.9rem; height: 0.9rem; border-radius: 3px }
+.brown { background: var(--brown) }
+.white { background: var(--snow) }
+.patchy { background: repeating-linear-gradient(135deg, var(--snow) 0 4px, #b99a70 4px 8px) }
 
 @media (max-width: 54rem) {
   .page { padding-inline: 0.5rem }

@@ -5,10 +5,11 @@ import ../rules/moves { Lynx }
 import ../rules/square { all_squares }
 import ./animals { draw_hare, draw_lynx }
 import ./backdrop { draw_backdrop }
+import ./marks { draw_mark }
 import ./paint { Pen, fill_oval }
 import ./projection { Point, center_of, picture_width }
 import ./scene { Scene }
-import ./terrain { draw_boulder, draw_terrace }
+import ./terrain { draw_boulder, draw_terrace, on_square }
 
 pub fn draw_scene(pen: Pen, shown: Scene) {
   scale = F64(pen.canvas.width) / picture_width
@@ -17,7 +18,13 @@ pub fn draw_scene(pen: Pen, shown: Scene) {
   pen.line_join = :round
   snow_line = F64(shown.hill.forecast[shown.day])
   draw_backdrop(pen, if shown.is_dusk { 1.0 } else { 0.0 }, 1.0 - snow_line / F64(summit))
-  for place in all_squares { draw_terrace(pen, shown.hill, place, snow_line) }
+  for place in all_squares {
+    draw_terrace(pen, shown.hill, place, snow_line)
+    if shown.marks.get(place) is some(mark) {
+      on_square(pen, shown.hill, place, () => draw_mark(pen, mark))
+    }
+  }
+
   for place in all_squares {
     if not shown.hill.is_open(place) { draw_boulder(pen, shown.hill, place, snow_line) }
     center = center_of(shown.hill, place)

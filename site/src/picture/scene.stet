@@ -1,5 +1,34 @@
 // What the picture is asked to show.
 import ../rules/hill { Hill }
-import ../rules/moves { Position }
+import ../rules/moves { Lynx, Position }
+import ../rules/square { Square, name_of }
 
-pub data Scene { hill: Hill, day: Int, is_dusk: Bool = false, position: Position }
+pub table Mark | meaning: Str     | color: Str {
+  reachable    | "in reach"       | "#ffd84a"
+  deadly       | "caught at dusk" | "#ff5a4d"
+}
+
+pub data Scene {
+  hill: Hill,
+  day: Int,
+  is_dusk: Bool = false,
+  position: Position,
+  marks: Map<Square, Mark> = Map(),
+}
+
+// Says in words all that the picture shows of a square.
+pub fn Scene.describe(self, place: Square) -> Text {
+  if not @hill.is_open(place) { return "{name_of(place)}, boulder" }
+  var parts: List<Text> = [
+    name_of(place),
+    "height {@hill.height(place)}",
+    @hill.ground(@day, place).name,
+  ]
+  if @position.hare == place { parts.push("{@position.coat.name} hare") }
+  for lynx in Lynx.all {
+    if @position.square_of(lynx) == place { parts.push("{lynx.title} the lynx") }
+  }
+
+  if @marks.get(place) is some(mark) { parts.push(mark.meaning) }
+  parts.join(", ")
+}

@@ -1,6 +1,6 @@
 // The record of one game. The page keeps its game in this type, so no handler can break the rules.
 import ./hill { Hill }
-import ./moves { Move, Position, Side, day_of, is_legal, legal_moves, side_at, turn_count }
+import ./moves { Lynx, Move, Position, Side, day_of, is_legal, legal_moves, side_at, turn_count }
 
 // `positions` has the position before each turn, and then the present one.
 pub type Game {
@@ -62,6 +62,13 @@ pub fn Game.day(self) -> Int {
 
 pub fn Game.options(self) -> List<Move> {
   if @is_over() { [] } else { legal_moves(@hill, @turn(), @now()) }
+}
+
+// Whether this move of the hare's would let a lynx catch it at once.
+pub fn Game.is_fatal(self, move: Move) -> Bool {
+  if @side_to_move() != Side.hare { return false }
+  reached = @now().after(move)
+  Lynx.all.any(lynx => is_legal(@hill, @turn() + 1, reached, :leap(lynx, reached.hare)))
 }
 
 // Returns false, and changes nothing, if the move isn't allowed.

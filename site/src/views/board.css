@@ -1,2 +1,21 @@
 .board { position: relative; overflow: hidden; border-radius: 14px; background: #1b2836 }
 canvas { display: block; width: 100%; height: auto }
+
+/* A square takes up 116 by 92 of the picture's 840 by 720. */
+button {
+  position: absolute;
+  width: calc(100% * 116 / 840);
+  height: calc(100% * 92 / 720);
+  min-width: 0;
+  min-height: 0;
+  padding: 0;
+  border-radius: 0;
+  translate: -50% -50%;
+  clip-path: polygon(19% 10%, 100% 24.5%, 81% 90%, 0 75.5%);
+  outline: none;
+}
+
+/* An animal's head rises over the square behind it, and a press there is meant for the animal. */
+button.occupied { clip-path: polygon(19% 0, 81% 0, 81% 21%, 100% 24.5%, 81% 90%, 0 75.5%, 19% 10%) }
+button:hover { background: #ffffff24 }
+button:focus-visible { background: #2f8cff80 }

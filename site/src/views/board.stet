@@ -1,16 +1,45 @@
-// The picture of the hill.
+// The picture of the hill. An unseen button lies over each square, so that a pointer, the keys and
+// a screen reader all reach it in the same way.
 import browser
 import ../picture/painter { draw_scene }
-import ../picture/scene { Scene }
+import ../picture/projection { center_of, picture_height, picture_width }
+import ../rules/square { Square, all_squares, name_of }
+import ../session
+import ../staging
 
-pub view Board(shown: Scene) {
+pub view Board() {
   <div class="board">
     <canvas
       width="1680"
       height="1440"
       role="img"
       aria-label="The hillside"
-      on.mount={if element.get_context("2d") is some(pen) { draw_scene(pen, shown) }}
+      on.mount={await keep_painted(element)}
     ></canvas>
+    for place in all_squares { <SquareButton place={place}/> }
   </div>
+}
+
+view SquareButton(place: Square) {
+  live center = center_of(staging.shown.hill, place)
+  live position = staging.shown.position
+
+  <button
+    id="square-{place}"
+    class="plain"
+    class.occupied={@position.hare == place or @position.has_lynx_on(place)}
+    style.left="{@center.x / picture_width * 100.0}%"
+    style.top="{@center.y / picture_height * 100.0}%"
+    aria-label={staging.shown.describe(place)}
+    on.click={session.press(place)}
+  ></button>
+}
+
+fn keep_painted(canvas: HTMLCanvasElement) {
+  pen = canvas.get_context("2d") else return
+  loop {
+    painted = staging.shown
+    draw_scene(pen, painted)
+    await until staging.shown != painted
+  }
 }

@@ -1,0 +1,34 @@
+// Steps that the page tests share.
+import test_tabs { BrowserTab, css, open_blank_tab, wait }
+import ./rules/square { all_squares, at, name_of }
+
+// Without motion the picture is only painted when it changes, which keeps the tests quick.
+pub fn open_game() -> BrowserTab {
+  tab = open_blank_tab()
+  tab.set_reduced_motion(true)
+  tab.visit("/")
+  tab
+}
+
+pub fn square_named(name: Str) -> Text { css("#square-{at(name)}") }
+
+pub fn label_of(tab: BrowserTab, name: Str) -> Text {
+  tab.attribute(square_named(name), "aria-label") else panic("every square has a label")
+}
+
+// The names of the squares whose labels have these words.
+pub fn squares_with(tab: BrowserTab, words: Str) -> Text {
+  all_squares.map(name_of).filter(name => label_of(tab, name).contains(words)).sorted().join(" ")
+}
+
+// Each move is a square's name or a button's words. This waits for the page's answer to each.
+pub fn play(tab: BrowserTab, moves: [Str]) {
+  for move in moves {
+    tab.click(if move.size == 2 { square_named(move) } else { css(".moves span", text: move) })
+    wait(1100ms)
+  }
+}
+
+pub fn read(tab: BrowserTab, selector: Str) -> Text { tab.texts(css(selector)).join(" | ") }
+
+pub fn heading(tab: BrowserTab) -> Text { read(tab, "[role=status] h2") }

@@ -1,0 +1,13 @@
+.cover { margin-top: 0.15rem; font-weight: 600; color: var(--safe) }
+.cover.exposed { color: var(--deadly) }
+
+/* These keep their heights from turn to turn, so that the forecast below them holds still. */
+.prompt { min-height: 3lh; margin-top: 0.5rem }
+.moves { display: flex; gap: 0.4rem; min-height: 3.25rem; margin-top: 0.4rem }
+
+.notice { color: var(--gold) }
+button { flex: 1 1 auto; flex-direction: column; gap: 0; height: auto; padding: 0.25rem 0.3rem }
+button span { display: flex; align-items: center; gap: 0.35rem; white-space: nowrap }
+button small { font-size: 0.72rem }
+.deadly { border-color: var(--deadly) }
+.deadly small { color: var(--deadly) }

@@ -1,0 +1,55 @@
+// Whose turn it is, and the moves that aren't made on the picture.
+import ../rules/hill { Shade }
+import ../rules/moves { Move, Side, is_hidden }
+import ../session
+import ../words
+
+pub view Turn() {
+  live record = session.record
+
+  <section class="panel" aria-label="This turn">
+    <div role="status">
+      <h2>{words.heading(@record)}</h2>
+      <p class="cover" class.exposed={not is_hidden(@record.hill, @record.day(), @record.now())}>
+        {words.cover(@record)}
+      </p>
+      <p class="prompt" class.notice={not session.notice.is_empty()}>
+        if session.notice.is_empty() {
+          "{words.last_move(@record)} {prompt()}"
+        } else {
+          {session.notice}
+        }
+      </p>
+    </div>
+    <div class="moves">
+      if session.persons_side == Side.hare { <HareMoves/> }
+    </div>
+  </section>
+}
+
+fn prompt() -> Text {
+  match session.persons_side {
+    some(:hare) => "Hop to a marked square, or spend the day here."
+    else => "The lynxes are stirring…"
+  }
+}
+
+view HareMoves() {
+  <MoveButton move={:rest}>"Sit still"</MoveButton>
+  for coat in Shade.all {
+    if session.record.options().has(:molt(coat)) {
+      <MoveButton move={:molt(coat)}>
+        <i class="swatch {coat.name}"></i>"Molt {coat.name}"
+      </MoveButton>
+    }
+  }
+}
+
+view MoveButton(move: Move, children: view()) {
+  live is_deadly = session.record.is_fatal(move)
+
+  <button class.deadly={@is_deadly} on.click={session.play(move)}>
+    <span>children()</span>
+    if @is_deadly { <small>"caught at dusk"</small> }
+  </button>
+}

@@ -1,0 +1,49 @@
+// What the page says about a game.
+import ./rules/game { Game }
+import ./rules/moves { Lynx, Side, is_hidden, side_at }
+import ./rules/square { Square }
+
+pub fn heading(record: Game) -> Text {
+  day = record.day() + 1
+  match record.winner() {
+    some(:hare) => "The hare lives to see winter"
+    some(:lynxes) => "Caught on day {day}"
+    none => "{if side_at(record.turn()) == :hare { "Morning" } else { "Dusk" }} of day {day}"
+  }
+}
+
+pub fn last_move(record: Game) -> Text {
+  move = record.played.last() else return "The hare has {record.hill.days()} days to get through."
+  match move {
+    :rest if side_at(record.turn() - 1) == :hare => "The hare sat still."
+    :rest => "The lynxes lay in wait."
+    :hop(_) => "The hare hopped."
+    :molt(coat) => "The hare turned {coat.name}."
+    :leap(lynx, _) if record.now().is_caught() => "{lynx.title} pounced."
+    :leap(lynx, _) => "{lynx.title} leapt."
+  }
+}
+
+pub fn cover(record: Game) -> Text {
+  now = record.now()
+  ground = record.hill.ground(record.day(), now.hare)
+  verdict = if is_hidden(record.hill, record.day(), now) { "Hidden" } else { "Exposed" }
+  "{verdict}: {now.coat.name} coat on {ground.name} ground"
+}
+
+// Why the side whose turn it is can't move to this square.
+pub fn refusal(record: Game, place: Square) -> Text {
+  now = record.now()
+  if not record.hill.is_open(place) { return "Nobody can stand on a boulder." }
+  if side_at(record.turn()) == :hare {
+    if place == now.hare { return "To stay here, molt or sit still." }
+    if now.has_lynx_on(place) { return "There's a lynx on that square." }
+    return "The hare hops one square, and not diagonally."
+  }
+
+  if place == now.hare and is_hidden(record.hill, record.day(), now) {
+    return "The hare matches its ground, so no lynx can find it today."
+  }
+
+  "That's too far. A lynx leaps two steps at most, and goes round boulders."
+}
