@@ -42,6 +42,8 @@ p { margin: 0 }
 
 .swatch { display: inline-block; flex: none; width: 0.9rem; height: 0.9rem; border-radius: 3px }
 .brown { background: var(--brown) }
+.rust { background: #e08543 }
+.ash { background: #a3abb8 }
 .white { background: var(--snow) }
 .patchy { background: repeating-linear-gradient(135deg, var(--snow) 0 4px, #b99a70 4px 8px) }
 

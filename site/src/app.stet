@@ -1,14 +1,17 @@
+import widgets/dialog
 import ./views/board { Board }
+import ./views/masthead { Masthead }
 import ./views/turn { Turn }
 
 view Page() {
   <div class="page dark">
-    <header class="masthead"><h1>"The Hare Turns White"</h1></header>
+    <Masthead/>
     <main>
       <Board/>
       <aside>
         <Turn/>
       </aside>
     </main>
+    <dialog.ConfirmDialog/>
   </div>
 }

@@ -1,5 +1,5 @@
 import test_tabs { css, wait }
-import ./player { heading, label_of, open_game, play, read, square_named, squares_with }
+import ./player { heading, label_of, make_moves, open_game, read, square_named, squares_with }
 
 with test_tabs
 
@@ -25,7 +25,7 @@ test "a second press while the lynxes think does nothing" {
 
 test "a molt takes the whole day, and goes one shade" {
   tab = open_game()
-  play(tab, ["Molt patchy"])
+  make_moves(tab, ["Molt patchy"])
   expect heading(tab) == "Morning of day 2" and squares_with(tab, "patchy hare") == "b6"
   expect read(tab, ".moves span") == "Sit still | Molt brown | Molt white"
 }
@@ -38,17 +38,17 @@ test "a hop that isn't allowed is explained, and costs no turn" {
     ("d3", "There's a lynx on that square."),
     ("b6", "To stay here, molt or sit still."),
   ] {
-    play(tab, [name])
+    make_moves(tab, [name])
     expect read(tab, ".prompt") == reason and heading(tab) == "Morning of day 1"
   }
 }
 
 test "a hare that ignores the forecast is warned, and then caught when the snow comes" {
   tab = open_game()
-  play(tab, ["Sit still", "Sit still"])
+  make_moves(tab, ["Sit still", "Sit still"])
   expect read(tab, ".cover") == "Exposed: brown coat on white ground"
   expect read(tab, ".moves .deadly span") == "Sit still | Molt patchy"
   expect squares_with(tab, "in reach") == "" and squares_with(tab, "caught at dusk") != ""
-  play(tab, ["Sit still"])
+  make_moves(tab, ["Sit still"])
   expect heading(tab) == "Caught on day 3"
 }

@@ -22,7 +22,7 @@ pub fn squares_with(tab: BrowserTab, words: Str) -> Text {
 }
 
 // Each move is a square's name or a button's words. This waits for the page's answer to each.
-pub fn play(tab: BrowserTab, moves: [Str]) {
+pub fn make_moves(tab: BrowserTab, moves: [Str]) {
   for move in moves {
     tab.click(if move.size == 2 { square_named(move) } else { css(".moves span", text: move) })
     wait(1100ms)

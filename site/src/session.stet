@@ -1,8 +1,9 @@
 // The game that's being played, and who is playing it.
+import widgets/dialog
 import ./levels { Level, start_of }
 import ./rules/computer { choose_move }
 import ./rules/game { Game }
-import ./rules/moves { Move, Side }
+import ./rules/moves { Lynx, Move, Side }
 import ./rules/solver { solve }
 import ./rules/square { Square }
 import ./words
@@ -10,15 +11,32 @@ import ./words
 // The page knows its move at once, but waits so that a person can follow the play.
 const thinking_time = 1s
 
+// The part that the person plays.
+pub table Role | title: Str    | favored: Side {
+  hare         | "Hare"        | :hare
+  lynxes       | "Lynxes"      | :lynxes
+  both         | "Two players" | :hare
+}
+
+pub fn Role.plays(self, side: Side) -> Bool { self == :both or @favored == side }
+
+pub var role = Role.hare
 pub var level = Level.first_snow
 pub var record = Game(Level.first_snow.hill(), start_of(:first_snow, :hare))
 pub var solution = solve(Level.first_snow.hill())
+pub var chosen_lynx = Lynx.rust
 
 // Why the last square that was pressed did nothing.
 pub var notice = ""
 
 // This is none while the page is thinking, and once the game is over.
-pub live persons_side: Side? = if @record.side_to_move() == Side.hare { :hare } else { none }
+pub live persons_side: Side? = if @record.side_to_move() is some(side) and @role.plays(side) {
+  side
+} else {
+  none
+}
+
+pub live has_person_moved = @record.turn() > if @role == :lynxes { 1 } else { 0 }
 
 task computer_plays {
   run while not @record.is_over() and @persons_side is none
@@ -26,6 +44,26 @@ task computer_plays {
 
   await sleep(thinking_time)
   advance(choose_move(@solution, @record.turn(), @record.now()))
+}
+
+pub fn start(new_level: Level, new_role: Role) {
+  if new_level != @level { @solution = solve(new_level.hill()) }
+  @level = new_level
+  @role = new_role
+  @record = Game(new_level.hill(), start_of(new_level, new_role.favored))
+  @notice = ""
+}
+
+// Starts another game, but asks first if that would lose one that's under way.
+pub action leave_for(new_level: Level, new_role: Role) {
+  skip if running
+
+  if @has_person_moved and not @record.is_over() {
+    is_sure = await dialog.confirm("Leave this game?", accept: "Leave", decline: "Keep playing")
+    if not is_sure { return }
+  }
+
+  start(new_level, new_role)
 }
 
 pub fn play(move: Move) {
@@ -38,7 +76,28 @@ fn advance(move: Move) {
 }
 
 pub fn press(place: Square) {
-  if @persons_side is none { return }
-  move = Move.hop(place)
+  side = @persons_side else return
+  if side == :lynxes and @record.now().lynx_on(place) is some(lynx) {
+    choose_lynx(lynx)
+    return
+  }
+
+  move = if side == :hare { Move.hop(place) } else { leap_to(place) }
   if @record.options().has(move) { play(move) } else { @notice = words.refusal(@record, place) }
+}
+
+// A pounce is made by whichever lynx can make it, and any other leap by the chosen one.
+pub fn leap_to(place: Square) -> Move {
+  if place == @record.now().hare {
+    for lynx in Lynx.all {
+      if @record.options().has(:leap(lynx, place)) { return :leap(lynx, place) }
+    }
+  }
+
+  :leap(@chosen_lynx, place)
+}
+
+pub fn choose_lynx(lynx: Lynx) {
+  @chosen_lynx = lynx
+  @notice = ""
 }

@@ -18,10 +18,17 @@ fn present_scene() -> Scene {
 
 fn move_marks() -> Map<Square, Mark> {
   var marks = Map<Square, Mark>()
-  if session.persons_side is none { return marks }
+  side = session.persons_side else return marks
+  now = session.record.now()
+  if side == :lynxes { marks[now.square_of(session.chosen_lynx)] = :chosen }
   for move in session.record.options() {
     match move {
       :hop(to) => marks[to] = if session.record.is_fatal(move) { :deadly } else { :reachable }
+      :leap(_, to) if move == session.leap_to(to) => marks[to] = if to == now.hare {
+        :prey
+      } else {
+        :reachable
+      }
       else => {}
     }
   }

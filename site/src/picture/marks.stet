@@ -6,8 +6,9 @@ import ./scene { Mark }
 const frame = "M12 3H88Q97 3 97 12V88Q97 97 88 97H12Q3 97 3 88V12Q3 3 12 3Z"
 
 table sign_of(mark: Mark) -> Str {
-  :reachable => "M47 50a3 4 0 1 1 0 .1Z"
-  :deadly    => "M39 36L61 64M61 36L39 64"
+  :reachable       => "M47 50a3 4 0 1 1 0 .1Z"
+  :deadly          => "M39 36L61 64M61 36L39 64"
+  :prey or :chosen => ""
 }
 
 // This draws on a square that lies flat, as `terrain.on_square` provides.

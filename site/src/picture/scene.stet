@@ -1,11 +1,13 @@
 // What the picture is asked to show.
 import ../rules/hill { Hill }
-import ../rules/moves { Lynx, Position }
+import ../rules/moves { Position }
 import ../rules/square { Square, name_of }
 
-pub table Mark | meaning: Str     | color: Str {
-  reachable    | "in reach"       | "#ffd84a"
-  deadly       | "caught at dusk" | "#ff5a4d"
+pub table Mark | meaning: Str       | color: Str {
+  reachable    | "in reach"         | "#ffd84a"
+  deadly       | "caught at dusk"   | "#ff5a4d"
+  prey         | "open to a pounce" | "#ff5a4d"
+  chosen       | "chosen"           | "#7cc4ff"
 }
 
 pub data Scene {
@@ -25,10 +27,7 @@ pub fn Scene.describe(self, place: Square) -> Text {
     @hill.ground(@day, place).name,
   ]
   if @position.hare == place { parts.push("{@position.coat.name} hare") }
-  for lynx in Lynx.all {
-    if @position.square_of(lynx) == place { parts.push("{lynx.title} the lynx") }
-  }
-
+  if @position.lynx_on(place) is some(lynx) { parts.push("{lynx.title} the lynx") }
   if @marks.get(place) is some(mark) { parts.push(mark.meaning) }
   parts.join(", ")
 }

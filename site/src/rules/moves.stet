@@ -26,6 +26,10 @@ pub fn Position.square_of(self, lynx: Lynx) -> Square {
   if lynx == :rust { @rust } else { @ash }
 }
 
+pub fn Position.lynx_on(self, square: Square) -> Lynx? {
+  Lynx.all.first_where(lynx => @square_of(lynx) == square)
+}
+
 pub fn Position.has_lynx_on(self, square: Square) -> Bool { @rust == square or @ash == square }
 
 pub fn Position.is_caught(self) -> Bool { @has_lynx_on(@hare) }

@@ -1,6 +1,6 @@
 // Whose turn it is, and the moves that aren't made on the picture.
 import ../rules/hill { Shade }
-import ../rules/moves { Move, Side, is_hidden }
+import ../rules/moves { Lynx, Move, Side, is_hidden }
 import ../session
 import ../words
 
@@ -23,6 +23,7 @@ pub view Turn() {
     </div>
     <div class="moves">
       if session.persons_side == Side.hare { <HareMoves/> }
+      if session.persons_side == Side.lynxes { <LynxMoves/> }
     </div>
   </section>
 }
@@ -30,7 +31,10 @@ pub view Turn() {
 fn prompt() -> Text {
   match session.persons_side {
     some(:hare) => "Hop to a marked square, or spend the day here."
-    else => "The lynxes are stirring…"
+    some(:lynxes) =>
+      "Leap {session.chosen_lynx.title} to a marked square, or choose the other lynx."
+    none if session.role == :hare => "The lynxes are stirring…"
+    none => "The hare sniffs the air…"
   }
 }
 
@@ -43,6 +47,15 @@ view HareMoves() {
       </MoveButton>
     }
   }
+}
+
+view LynxMoves() {
+  for lynx in Lynx.all {
+    <button aria-pressed={lynx == session.chosen_lynx} on.click={session.choose_lynx(lynx)}>
+      <span><i class="swatch {lynx.name}"></i>{lynx.title}</span>
+    </button>
+  }
+  <MoveButton move={:rest}>"Lie in wait"</MoveButton>
 }
 
 view MoveButton(move: Move, children: view()) {
