@@ -37,7 +37,9 @@ main {
 
 aside { display: grid; grid-template-columns: minmax(0, 1fr); gap: 0.6rem }
 h2 { margin: 0; font-size: 1.4rem; font-weight: 500 }
+h3 { margin: 0; font-size: 1.15rem; font-weight: 500 }
 p { margin: 0 }
+.caption { font-size: 0.82rem; color: var(--muted-foreground) }
 .panel { padding: 0.9rem 1rem; border-radius: 14px; background: var(--panel) }
 
 .swatch { display: inline-block; flex: none; width: 0.9rem; height: 0.9rem; border-radius: 3px }

@@ -1,5 +1,6 @@
 import widgets/dialog
 import ./views/board { Board }
+import ./views/forecast { Forecast }
 import ./views/masthead { Masthead }
 import ./views/turn { Turn }
 
@@ -10,6 +11,7 @@ view Page() {
       <Board/>
       <aside>
         <Turn/>
+        <Forecast/>
       </aside>
     </main>
     <dialog.ConfirmDialog/>

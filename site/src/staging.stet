@@ -4,7 +4,44 @@ import ./rules/moves { Side }
 import ./rules/square { Square }
 import ./session
 
-pub live shown = present_scene()
+// A day of the forecast is shown while the pointer is on it, and stays if it's pressed.
+var hovered_day: Int? = none
+pub var pinned_day: Int? = none
+
+live previewed_day = other_day(if @hovered_day is none { @pinned_day } else { @hovered_day })
+
+pub live shown = if @previewed_day is some(day) { forecast_scene(day) } else { present_scene() }
+
+pub live banner = if @previewed_day is some(day) { "Forecast for day {day + 1}" } else { "" }
+
+task follow_the_game {
+  restart on session.record
+
+  @pinned_day = none
+}
+
+pub fn hover(day: Int?) { @hovered_day = day }
+
+pub fn toggle_pin(day: Int) {
+  @pinned_day = if @pinned_day == day { none } else { day }
+}
+
+// Nobody should move while they're looking at another day's snow.
+pub fn press(place: Square) {
+  if @previewed_day is none { session.press(place) }
+  @hovered_day = none
+  @pinned_day = none
+}
+
+// Today needs no preview, and a day that was picked on a longer hillside may not exist on this one.
+fn other_day(picked: Int?) -> Int? {
+  day = try picked
+  if day != session.record.day() and day < session.record.hill.days() { day } else { none }
+}
+
+fn forecast_scene(day: Int) -> Scene {
+  Scene { hill: session.record.hill, day, position: session.record.now() }
+}
 
 fn present_scene() -> Scene {
   Scene {

@@ -1,6 +1,16 @@
 .board { position: relative; overflow: hidden; border-radius: 14px; background: #1b2836 }
 canvas { display: block; width: 100%; height: auto }
 
+.banner {
+  position: absolute;
+  top: 2%;
+  left: 2%;
+  padding: 0.3em 0.9em;
+  border-radius: 1em;
+  background: #111a24d8;
+  font-size: clamp(0.8rem, 2vw, 1.05rem);
+}
+
 /* A square takes up 116 by 92 of the picture's 840 by 720. */
 button {
   position: absolute;

@@ -4,7 +4,6 @@ import browser
 import ../picture/painter { draw_scene }
 import ../picture/projection { center_of, picture_height, picture_width }
 import ../rules/square { Square, all_squares, name_of }
-import ../session
 import ../staging
 
 pub view Board() {
@@ -16,6 +15,7 @@ pub view Board() {
       aria-label="The hillside"
       on.mount={await keep_painted(element)}
     ></canvas>
+    if not staging.banner.is_empty() { <p class="banner">{staging.banner}</p> }
     for place in all_squares { <SquareButton place={place}/> }
   </div>
 }
@@ -31,7 +31,7 @@ view SquareButton(place: Square) {
     style.left="{@center.x / picture_width * 100.0}%"
     style.top="{@center.y / picture_height * 100.0}%"
     aria-label={staging.shown.describe(place)}
-    on.click={session.press(place)}
+    on.click={staging.press(place)}
   ></button>
 }
 

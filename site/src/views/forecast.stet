@@ -1,0 +1,57 @@
+// A chart of the ground at each height on each day, with the hare's path across it.
+import ../rules/hill { Height, SnowLine, shade_at, summit }
+import ../session
+import ../staging
+
+pub view Forecast() {
+  live slope = session.record.hill
+  live hare_height = @slope.height(staging.shown.position.hare)
+
+  <section class="panel" aria-label="Forecast">
+    <h3>"Forecast"</h3>
+    <p class="caption">
+      "The ground at each height. The dot is the hare. Pick a day to see it on the hill."
+    </p>
+    <div class="chart">
+      <div class="axis" aria-hidden="true">
+        for height in reverse 1..=summit {
+          <span class.current={height == @hare_height}>"{height}"</span>
+        }
+        <b>"Day"</b>
+      </div>
+      for day, snow_line in @slope.forecast key day { <Day day={day} snow_line={snow_line}/> }
+    </div>
+  </section>
+}
+
+view Day(day: Int, snow_line: SnowLine) {
+  <button
+    class="plain day"
+    class.today={day == session.record.day()}
+    class.past={day < session.record.day() and not session.record.is_over()}
+    aria-label="Day {day + 1}: {outlook(snow_line)}"
+    aria-pressed={staging.pinned_day == day}
+    on.click={staging.toggle_pin(day)}
+    on.pointerenter={staging.hover(day)}
+    on.pointerleave={staging.hover(none)}
+  >
+    for height in reverse 1..=summit {
+      <span
+        class={shade_at(height, snow_line).name}
+        class.hare={hare_height_on(day) == height}
+      ></span>
+    }
+    <b>"{day + 1}"</b>
+  </button>
+}
+
+fn outlook(snow_line: SnowLine) -> Text {
+  if snow_line == 0 { "white everywhere" } else { "snow line at height {snow_line}" }
+}
+
+// Where the hare spent that day, or where it is now if it has yet to move.
+fn hare_height_on(day: Int) -> Height? {
+  record = session.record
+  if day > record.day() { return none }
+  record.hill.height(record.positions[min(2 * day + 1, record.turn())].hare)
+}
