@@ -1,5 +1,7 @@
 // Steps that the page tests share.
-import test_tabs { BrowserTab, css, open_blank_tab, wait }
+import test_tabs { BrowserTab, TestColor, css, open_blank_tab, wait }
+import ./levels { Level }
+import ./picture/projection { across, corners_of, downhill, picture_width }
 import ./rules/square { all_squares, at, name_of }
 
 // Without motion the picture is only painted when it changes, which keeps the tests quick.
@@ -32,3 +34,11 @@ pub fn make_moves(tab: BrowserTab, moves: [Str]) {
 pub fn read(tab: BrowserTab, selector: Str) -> Text { tab.texts(css(selector)).join(" | ") }
 
 pub fn heading(tab: BrowserTab) -> Text { read(tab, "[role=status] h2") }
+
+// A canvas's color on a square of the first hillside, at fractions of the way across and down it.
+pub fn color_on(tab: BrowserTab, canvas: Str, name: Str, right: F64, down: F64) -> TestColor {
+  corner = corners_of(Level.first_snow.hill(), at(name))[0]
+  point = corner.plus(across, times: right).plus(downhill, times: down)
+  scale = tab.bounding_box(css(canvas)).width / picture_width
+  tab.color_at(css(canvas), point.x * scale, point.y * scale)
+}

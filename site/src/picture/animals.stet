@@ -20,9 +20,11 @@ const fur_patches = [
 ]
 
 // `whiteness` is 0 for a brown coat, 0.5 for a patchy one and 1 for a white one.
+pub fn fur_color(whiteness: F64) -> Text { mix("#946236", white_fur, whiteness * 2.0 - 1.0) }
+
 pub fn draw_hare(pen: Pen, whiteness: F64) {
   silhouette = "{hare_tail}{hare_body}{far_ear}{hare_head}{near_ear}"
-  draw_outlined(pen, mix("#946236", white_fur, whiteness * 2.0 - 1.0), silhouette)
+  draw_outlined(pen, fur_color(whiteness), silhouette)
   pen.save()
   pen.clip(Path2D(silhouette), :nonzero)
   for (x, y, radius) in fur_patches {
@@ -37,6 +39,10 @@ pub fn draw_hare(pen: Pen, whiteness: F64) {
   fill_oval(pen, ink, 22.5, -38.0, 2.4, 2.6)
   fill_oval(pen, "white", 23.2, -39.0, 0.8, 0.8)
   fill_oval(pen, "#b5645f", 31.8, -33.0, 1.7, 1.4)
+}
+
+pub fn draw_alarm(pen: Pen) {
+  draw_outlined(pen, "#ff5a4d", "M36 -72H43L41 -57H38ZM37 -50a2.5 2.5 0 1 1 0 .1Z")
 }
 
 const lynx_far_legs = "M-20 -24H-9L-13 -10L-12 -4Q-5 -3 -7 0H-19ZM6 -24H15L12 -4Q18 -3 16 0H5Z"

@@ -1,49 +1,84 @@
-// Paints a whole scene, from the back to the front.
+// Paints a scene on two canvases. The land takes the longest and seldom changes, so the animals and
+// the falling snow are on a clear canvas in front of it.
 import browser
 import ../rules/hill { summit }
-import ../rules/moves { Lynx }
-import ../rules/square { all_squares }
-import ./animals { draw_hare, draw_lynx }
+import ../rules/moves { Lynx, is_hidden }
+import ../rules/square { Square, all_squares }
+import ./air { draw_flying_fur, draw_leaves, draw_snowfall }
+import ./animals { draw_alarm, draw_hare, draw_lynx, fur_color }
 import ./backdrop { draw_backdrop }
 import ./marks { draw_mark }
+import ./motion { Bound, Life, Weather }
 import ./paint { Pen, fill_oval }
-import ./projection { Point, center_of, picture_width }
+import ./projection { Point, picture_height, picture_width }
 import ./scene { Scene }
 import ./terrain { draw_boulder, draw_terrace, on_square }
 
-pub fn draw_scene(pen: Pen, shown: Scene) {
-  scale = F64(pen.canvas.width) / picture_width
-  pen.set_transform(scale, 0, 0, scale, 0, 0)
-  pen.line_cap = :round
-  pen.line_join = :round
-  snow_line = F64(shown.hill.forecast[shown.day])
-  draw_backdrop(pen, if shown.is_dusk { 1.0 } else { 0.0 }, 1.0 - snow_line / F64(summit))
+pub fn paint_land(pen: Pen, shown: Scene, weather: Weather) {
+  prepare(pen)
+  draw_backdrop(pen, weather.dusk, 1.0 - weather.snow_line / F64(summit))
   for place in all_squares {
-    draw_terrace(pen, shown.hill, place, snow_line)
+    draw_terrace(pen, shown.hill, place, weather.snow_line)
+    if not shown.hill.is_open(place) { draw_boulder(pen, shown.hill, place, weather.snow_line) }
     if shown.marks.get(place) is some(mark) {
       on_square(pen, shown.hill, place, () => draw_mark(pen, mark))
     }
   }
+}
 
-  for place in all_squares {
-    if not shown.hill.is_open(place) { draw_boulder(pen, shown.hill, place, snow_line) }
-    center = center_of(shown.hill, place)
-    if shown.position.hare == place {
-      stand_at(pen, center, () => draw_hare(pen, F64(Int(shown.position.coat)) / 2.0))
-    }
-
-    for lynx in Lynx.all {
-      if shown.position.square_of(lynx) == place {
-        stand_at(pen, center, () => draw_lynx(pen, lynx))
-      }
+pub fn paint_animals(pen: Pen, shown: Scene, life: Life) {
+  prepare(pen)
+  animals: List<(Lynx?, Bound)> = [(none, life.hare), (:rust, life.rust), (:ash, life.ash)]
+  for (animal, bound) in animals.sorted_by(entry => entry.1.shadow().y.to_int_clamped(0, 999)) {
+    if animal is some(lynx) {
+      stand(pen, bound, life.hare.to.x < bound.shadow().x, () => draw_lynx(pen, lynx))
+    } else {
+      paint_hare(pen, shown, life)
     }
   }
 }
 
-fn stand_at(pen: Pen, point: Point, draw: fn()) {
+pub fn paint_air(pen: Pen, life: Life) {
+  draw_leaves(pen, 1.0 - life.snowfall * 3.0, life.clock)
+  draw_snowfall(pen, life.snowfall, life.clock)
+}
+
+// How far a capture has gone when the lynx lands.
+const landing = 0.38
+
+// A hidden hare crouches and fades into the ground, and an exposed one sits up in alarm.
+fn paint_hare(pen: Pen, shown: Scene, life: Life) {
+  if life.capture > landing {
+    spread = (life.capture - landing) / (1.0 - landing)
+    draw_flying_fur(pen, life.hare.to, fur_color(life.whiteness), spread)
+    return
+  }
+
+  is_exposed = not is_hidden(shown.hill, shown.day, shown.position)
+  stand(pen, life.hare, life.hare.to.x < life.hare.from.x, () => {
+    breath = (life.clock * 3.0).sin() * 0.015
+    pen.scale(1, breath + if is_exposed { 1.05 } else { 0.92 })
+    pen.global_alpha = if is_exposed { 1.0 } else { 0.85 }
+    draw_hare(pen, life.whiteness)
+    if is_exposed { draw_alarm(pen) }
+  })
+}
+
+fn stand(pen: Pen, bound: Bound, faces_left: Bool, draw: fn()) {
+  point = bound.shadow()
   pen.save()
-  pen.translate(point.x, point.y + 10.0)
-  fill_oval(pen, "#1b142044", 0.0, 2.0, 31.0, 8.0)
+  pen.translate(point.x + 6.0, point.y + 17.0)
+  fill_oval(pen, "#1b142044", 0.0, 2.0, 29.0, 7.0)
+  pen.translate(0, -bound.lift())
+  pen.scale(if faces_left { -0.9 } else { 0.9 }, 0.9)
   draw()
   pen.restore()
+}
+
+fn prepare(pen: Pen) {
+  scale = F64(pen.canvas.width) / picture_width
+  pen.set_transform(scale, 0, 0, scale, 0, 0)
+  pen.clear_rect(0, 0, picture_width, picture_height)
+  pen.line_cap = :round
+  pen.line_join = :round
 }

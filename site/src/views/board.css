@@ -1,5 +1,4 @@
-.board { position: relative; overflow: hidden; border-radius: 14px; background: #1b2836 }
-canvas { display: block; width: 100%; height: auto }
+.board { position: relative; overflow: hidden; border-radius: 14px; aspect-ratio: 840 / 720 }
 
 .banner {
   position: absolute;

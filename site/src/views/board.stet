@@ -1,20 +1,13 @@
 // The picture of the hill. An unseen button lies over each square, so that a pointer, the keys and
 // a screen reader all reach it in the same way.
-import browser
-import ../picture/painter { draw_scene }
 import ../picture/projection { center_of, picture_height, picture_width }
 import ../rules/square { Square, all_squares, name_of }
 import ../staging
+import ./canvases { Canvases }
 
 pub view Board() {
   <div class="board">
-    <canvas
-      width="1680"
-      height="1440"
-      role="img"
-      aria-label="The hillside"
-      on.mount={await keep_painted(element)}
-    ></canvas>
+    <Canvases/>
     if not staging.banner.is_empty() { <p class="banner">{staging.banner}</p> }
     for place in all_squares { <SquareButton place={place}/> }
   </div>
@@ -33,13 +26,4 @@ view SquareButton(place: Square) {
     aria-label={staging.shown.describe(place)}
     on.click={staging.press(place)}
   ></button>
-}
-
-fn keep_painted(canvas: HTMLCanvasElement) {
-  pen = canvas.get_context("2d") else return
-  loop {
-    painted = staging.shown
-    draw_scene(pen, painted)
-    await until staging.shown != painted
-  }
 }

@@ -1,0 +1,21 @@
+import ../rules/moves { Position }
+import ../rules/samples { even_slope }
+
+test "the picture settles on its scene, even if a change is interrupted" (
+  first: Position,
+  second: Position,
+  last: Position,
+) {
+  slope = even_slope([7, 0])
+  var life = Life(Scene { hill: slope, day: 0, position: first }), weather = Weather {}
+  life.follow(Scene { hill: slope, day: 0, position: second }, 0.1)
+  shown = Scene { hill: slope, day: 1, is_dusk: true, position: last }
+  life.follow(shown, settling_time)
+  weather.follow(shown, settling_time)
+  expect weather == Weather { snow_line: 0.0, dusk: 1.0 }
+  expect life.hare.shadow() == center_of(slope, last.hare)
+  expect life.rust.shadow() == center_of(slope, last.rust)
+  expect life.ash.shadow() == center_of(slope, last.ash)
+  expect life.whiteness == [0.0, 0.5, 1.0][Int(last.coat)]
+  expect (life.capture == 1.0) == last.is_caught()
+}
