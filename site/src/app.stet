@@ -2,6 +2,7 @@ import widgets/dialog
 import ./views/board { Board }
 import ./views/forecast { Forecast }
 import ./views/masthead { Masthead }
+import ./views/tools { Tools }
 import ./views/turn { Turn }
 
 view Page() {
@@ -12,6 +13,7 @@ view Page() {
       <aside>
         <Turn/>
         <Forecast/>
+        <Tools/>
       </aside>
     </main>
     <dialog.ConfirmDialog/>

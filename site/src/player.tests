@@ -42,3 +42,12 @@ pub fn color_on(tab: BrowserTab, canvas: Str, name: Str, right: F64, down: F64) 
   scale = tab.bounding_box(css(canvas)).width / picture_width
   tab.color_at(css(canvas), point.x * scale, point.y * scale)
 }
+
+pub fn follow_hints(tab: BrowserTab, turns: Int) {
+  for _ in 0..turns {
+    tab.click("Hint")
+    buttons = tab.texts(css(".moves .winning span"))
+    move: Text = buttons.first() else squares_with(tab, "sure to win").first_bytes(2)
+    make_moves(tab, [move])
+  }
+}

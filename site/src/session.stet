@@ -1,9 +1,9 @@
 // The game that's being played, and who is playing it.
 import widgets/dialog
 import ./levels { Level, start_of }
-import ./rules/computer { choose_move }
+import ./rules/computer { choose_move, winning_moves }
 import ./rules/game { Game }
-import ./rules/moves { Lynx, Move, Side }
+import ./rules/moves { Lynx, Move, Side, side_at }
 import ./rules/solver { solve }
 import ./rules/square { Square }
 import ./words
@@ -29,6 +29,9 @@ pub var chosen_lynx = Lynx.rust
 // Why the last square that was pressed did nothing.
 pub var notice = ""
 
+// The moves that are sure to win, if a hint has been asked for on this turn.
+pub var hinted: List<Move> = []
+
 // This is none while the page is thinking, and once the game is over.
 pub live persons_side: Side? = if @record.side_to_move() is some(side) and @role.plays(side) {
   side
@@ -51,7 +54,7 @@ pub fn start(new_level: Level, new_role: Role) {
   @level = new_level
   @role = new_role
   @record = Game(new_level.hill(), start_of(new_level, new_role.favored))
-  @notice = ""
+  clear_advice()
 }
 
 // Starts another game, but asks first if that would lose one that's under way.
@@ -71,8 +74,37 @@ pub fn play(move: Move) {
 }
 
 fn advance(move: Move) {
-  if not @record.play(move) { return }
+  if @record.play(move) { clear_advice() }
+}
+
+fn clear_advice() {
   @notice = ""
+  @hinted = []
+}
+
+// Goes back to the last turn that was a person's.
+pub fn undo() {
+  if not @has_person_moved { return }
+  last = @record.turn() - 1
+  rewind_to(if @role.plays(side_at(last)) { last } else { last - 1 })
+}
+
+pub fn rewind_to(turn: Int) {
+  @record.rewind_to(turn)
+  clear_advice()
+}
+
+pub fn ask_for_hint() {
+  if @persons_side is none { return }
+  @hinted = winning_moves(@solution, @record.turn(), @record.now())
+  @notice = if @hinted.is_empty() {
+    "No move is sure to win from here. Undo to look for the turning point."
+  } else {
+    "A green move is sure to win, if you go on playing well."
+  }
+
+  // Only the chosen lynx's leaps are marked, so it has to be one that has a winning leap.
+  if @hinted.last() is some(:leap(lynx, _)) { @chosen_lynx = lynx }
 }
 
 pub fn press(place: Square) {

@@ -1,6 +1,6 @@
 // Decides what the picture shows.
 import ./picture/scene { Mark, Scene }
-import ./rules/moves { Side }
+import ./rules/moves { Move, Side }
 import ./rules/square { Square }
 import ./session
 
@@ -60,15 +60,17 @@ fn move_marks() -> Map<Square, Mark> {
   if side == :lynxes { marks[now.square_of(session.chosen_lynx)] = :chosen }
   for move in session.record.options() {
     match move {
-      :hop(to) => marks[to] = if session.record.is_fatal(move) { :deadly } else { :reachable }
-      :leap(_, to) if move == session.leap_to(to) => marks[to] = if to == now.hare {
-        :prey
-      } else {
-        :reachable
-      }
+      :hop(to) => marks[to] = mark_for(move)
+      :leap(_, to) if move == session.leap_to(to) => marks[to] = mark_for(move)
       else => {}
     }
   }
 
   marks
+}
+
+pub fn mark_for(move: Move) -> Mark {
+  if session.hinted.has(move) { return :winning }
+  if session.record.is_fatal(move) { return :deadly }
+  if session.record.now().after(move).is_caught() { :prey } else { :reachable }
 }

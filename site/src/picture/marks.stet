@@ -8,6 +8,7 @@ const frame = "M12 3H88Q97 3 97 12V88Q97 97 88 97H12Q3 97 3 88V12Q3 3 12 3Z"
 table sign_of(mark: Mark) -> Str {
   :reachable       => "M47 50a3 4 0 1 1 0 .1Z"
   :deadly          => "M39 36L61 64M61 36L39 64"
+  :winning         => "M38 50L47 64L64 36"
   :prey or :chosen => ""
 }
 

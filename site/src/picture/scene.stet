@@ -7,6 +7,7 @@ pub table Mark | meaning: Str       | color: Str {
   reachable    | "in reach"         | "#ffd84a"
   deadly       | "caught at dusk"   | "#ff5a4d"
   prey         | "open to a pounce" | "#ff5a4d"
+  winning      | "sure to win"      | "#35e39a"
   chosen       | "chosen"           | "#7cc4ff"
 }
 

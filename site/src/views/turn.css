@@ -9,6 +9,8 @@
 button { flex: 1 1 auto; flex-direction: column; gap: 0; height: auto; padding: 0.25rem 0.3rem }
 button span { display: flex; align-items: center; gap: 0.35rem; white-space: nowrap }
 button small { font-size: 0.72rem }
-button[aria-pressed="true"] { border-color: #7cc4ff }
-.deadly { border-color: var(--deadly) }
+button[aria-pressed="true"] { box-shadow: inset 0 0 0 2px #7cc4ff }
+.winning { box-shadow: inset 0 0 0 2px var(--safe) }
+.winning small { color: var(--safe) }
+.deadly { box-shadow: inset 0 0 0 1px var(--deadly) }
 .deadly small { color: var(--deadly) }

@@ -2,6 +2,7 @@
 import ../rules/hill { Shade }
 import ../rules/moves { Lynx, Move, Side, is_hidden }
 import ../session
+import ../staging
 import ../words
 
 pub view Turn() {
@@ -59,10 +60,10 @@ view LynxMoves() {
 }
 
 view MoveButton(move: Move, children: view()) {
-  live is_deadly = session.record.is_fatal(move)
+  live mark = staging.mark_for(move)
 
-  <button class.deadly={@is_deadly} on.click={session.play(move)}>
+  <button class={@mark.name} on.click={session.play(move)}>
     <span>children()</span>
-    if @is_deadly { <small>"caught at dusk"</small> }
+    if @mark != :reachable { <small>{@mark.meaning}</small> }
   </button>
 }

@@ -1,0 +1,20 @@
+import icons { Icon }
+import ../session
+
+pub view Tools() {
+  <div class="tools">
+    <button class="ghost" disabled={not session.has_person_moved} on.click={session.undo()}>
+      <Icon name={icons.undo_2}/>"Undo"
+    </button>
+    <button class="ghost" disabled={session.persons_side is none} on.click={session.ask_for_hint()}>
+      <Icon name={icons.lightbulb}/>"Hint"
+    </button>
+    <button
+      class="ghost"
+      disabled={not session.has_person_moved}
+      on.click={session.leave_for(session.level, session.role)}
+    >
+      <Icon name={icons.rotate_ccw}/>"Start over"
+    </button>
+  </div>
+}

@@ -1,0 +1,50 @@
+import test_tabs { wait }
+import ../player { follow_hints, heading, make_moves, open_game, read, square_named, squares_with }
+
+with test_tabs
+
+test "Undo takes back a move and the answer to it, even one that hasn't come yet" {
+  tab = open_game()
+  make_moves(tab, ["b5"])
+  tab.click(square_named("a5"))
+  tab.click("Undo")
+  wait(3s)
+  expect heading(tab) == "Morning of day 2" and squares_with(tab, "hare") == "b5"
+  tab.click("Undo")
+  expect squares_with(tab, "hare") == "b6" and squares_with(tab, "lynx") == "d3 f5"
+  expect tab.is_disabled("Undo")
+}
+
+test "the lynxes can't undo the hare's first move" {
+  tab = open_game()
+  tab.click("Lynxes")
+  wait(1100ms)
+  make_moves(tab, ["Lie in wait"])
+  tab.click("Undo")
+  expect heading(tab) == "Dusk of day 1" and tab.is_disabled("Undo")
+}
+
+test "a hare that follows the hints lives" {
+  tab = open_game()
+  follow_hints(tab, 6)
+  expect heading(tab) == "The hare lives to see winter"
+}
+
+test "lynxes that follow the hints catch the hare" {
+  tab = open_game()
+  tab.click("Lynxes")
+  wait(1100ms)
+  follow_hints(tab, 6)
+  expect heading(tab) == "Caught on day 6"
+}
+
+test "a hint says when the game is already lost, and Start over clears it" {
+  tab = open_game()
+  make_moves(tab, ["Sit still", "Sit still"])
+  tab.click("Hint")
+  expect read(tab, ".prompt")
+    == "No move is sure to win from here. Undo to look for the turning point."
+  tab.click("Start over")
+  tab.click("Leave")
+  expect heading(tab) == "Morning of day 1" and squares_with(tab, "sure to win") == ""
+}
