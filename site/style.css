@@ -15,6 +15,18 @@
   --snow: #f0f5fb;
 }
 
+/* The page is always dark, and the look's gray surfaces take on the blue of the evening. */
+.page {
+  --background: var(--night);
+  --card: #26364a;
+  --popover: var(--panel);
+  --muted: #223042;
+  --secondary: #26364a;
+  --accent: #2c3e55;
+  --border: var(--line);
+  --muted-foreground: #aebbcb;
+}
+
 html, body, .page { background: var(--night) }
 
 /* The picture is as large as it can be while all of it fits in the window. */
@@ -36,6 +48,7 @@ main {
 }
 
 aside { display: grid; grid-template-columns: minmax(0, 1fr); gap: 0.6rem }
+h2, h3 { font-family: var(--font-heading) }
 h2 { margin: 0; font-size: 1.4rem; font-weight: 500 }
 h3 { margin: 0; font-size: 1.15rem; font-weight: 500 }
 p { margin: 0 }

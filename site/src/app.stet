@@ -1,7 +1,9 @@
 import widgets/dialog
+import ./session
 import ./views/board { Board }
 import ./views/forecast { Forecast }
 import ./views/masthead { Masthead }
+import ./views/review { Review }
 import ./views/tools { Tools }
 import ./views/turn { Turn }
 
@@ -11,7 +13,7 @@ view Page() {
     <main>
       <Board/>
       <aside>
-        <Turn/>
+        if session.record.is_over() { <Review/> } else { <Turn/> }
         <Forecast/>
         <Tools/>
       </aside>

@@ -1,4 +1,5 @@
 // Decides what the picture shows.
+import ./hindsight { Morning }
 import ./picture/scene { Mark, Scene }
 import ./rules/moves { Move, Side }
 import ./rules/square { Square }
@@ -10,15 +11,38 @@ pub var pinned_day: Int? = none
 
 live previewed_day = other_day(if @hovered_day is none { @pinned_day } else { @hovered_day })
 
-pub live shown = if @previewed_day is some(day) { forecast_scene(day) } else { present_scene() }
+// Once the game is over, a day that was played is shown with its refuges.
+live reviewed: Morning? = if @previewed_day is some(day) {
+  hindsight.mornings.get(day)
+} else {
+  none
+}
 
-pub live banner = if @previewed_day is some(day) { "Forecast for day {day + 1}" } else { "" }
+pub live shown = match (@reviewed, @previewed_day) {
+  (some(morning), _) => refuge_scene(morning)
+  (none, some(day)) => forecast_scene(day)
+  (none, none) => present_scene()
+}
 
+pub live banner: Text = match (@reviewed, @previewed_day) {
+  (some(morning), _) =>
+    "Morning of day {morning.day + 1}: {morning.count()} for a {morning.position.coat.name} hare"
+  (none, some(day)) => "Forecast for day {day + 1}"
+  (none, none) => ""
+}
+
+// Every move brings the picture back to the present. The ending is left to play out, and then the
+// picture turns to the morning that decided the game.
 task follow_the_game {
   restart on session.record
 
   @pinned_day = none
+  if not session.record.is_over() { return }
+  await sleep(2500ms)
+  if @pinned_day is none { @pinned_day = hindsight.deciding_day else 0 }
 }
+
+pub fn pin(day: Int) { @pinned_day = day }
 
 pub fn hover(day: Int?) { @hovered_day = day }
 
@@ -36,7 +60,17 @@ pub fn press(place: Square) {
 // Today needs no preview, and a day that was picked on a longer hillside may not exist on this one.
 fn other_day(picked: Int?) -> Int? {
   day = try picked
-  if day != session.record.day() and day < session.record.hill.days() { day } else { none }
+  is_today = day == session.record.day() and not session.record.is_over()
+  if not is_today and day < session.record.hill.days() { day } else { none }
+}
+
+fn refuge_scene(morning: Morning) -> Scene {
+  Scene {
+    hill: session.record.hill,
+    day: morning.day,
+    position: morning.position,
+    marks: Map.of(morning.refuges, place => (place, Mark.refuge)),
+  }
 }
 
 fn forecast_scene(day: Int) -> Scene {
@@ -47,7 +81,7 @@ fn present_scene() -> Scene {
   Scene {
     hill: session.record.hill,
     day: session.record.day(),
-    is_dusk: session.record.side_to_move() != Side.hare,
+    is_dusk: session.record.side_to_move() == Side.lynxes or session.record.now().is_caught(),
     position: session.record.now(),
     marks: move_marks(),
   }

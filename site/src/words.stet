@@ -1,6 +1,6 @@
 // What the page says about a game.
 import ./rules/game { Game }
-import ./rules/moves { Lynx, Side, is_hidden, side_at }
+import ./rules/moves { Lynx, Side, day_of, is_hidden, side_at }
 import ./rules/square { Square }
 
 pub fn heading(record: Game) -> Text {
@@ -29,6 +29,20 @@ pub fn cover(record: Game) -> Text {
   ground = record.hill.ground(record.day(), now.hare)
   verdict = if is_hidden(record.hill, record.day(), now) { "Hidden" } else { "Exposed" }
   "{verdict}: {now.coat.name} coat on {ground.name} ground"
+}
+
+// How a finished game was decided.
+pub fn verdict(record: Game, deciding_turn: Int?) -> Text {
+  turn = deciding_turn else {
+    if record.now().is_caught() { return "The lynxes never let the hare wake in a refuge." }
+    return "It woke in a refuge every morning. The lynxes never had a chance."
+  }
+
+  day = day_of(turn) + 1
+  match side_at(turn) {
+    :hare => "The hare woke in a refuge on day {day}, but that morning's move gave it up for good."
+    :lynxes => "At dusk on day {day} the lynxes could have forced a catch, and let it go."
+  }
 }
 
 // Why the side whose turn it is can't move to this square.

@@ -9,12 +9,13 @@ table sign_of(mark: Mark) -> Str {
   :reachable       => "M47 50a3 4 0 1 1 0 .1Z"
   :deadly          => "M39 36L61 64M61 36L39 64"
   :winning         => "M38 50L47 64L64 36"
+  :refuge          => "M37 66V54Q50 22 63 54V66Z"
   :prey or :chosen => ""
 }
 
 // This draws on a square that lies flat, as `terrain.on_square` provides.
 pub fn draw_mark(pen: Pen, mark: Mark) {
-  fill_shape(pen, "{mark.color}20", frame)
+  fill_shape(pen, "{mark.color}18", frame)
   stroke_shape(pen, "#1b1420b0", 7.5, "{frame}{sign_of(mark)}")
   stroke_shape(pen, mark.color, 4.5, "{frame}{sign_of(mark)}")
 }

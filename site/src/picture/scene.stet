@@ -8,6 +8,7 @@ pub table Mark | meaning: Str       | color: Str {
   deadly       | "caught at dusk"   | "#ff5a4d"
   prey         | "open to a pounce" | "#ff5a4d"
   winning      | "sure to win"      | "#35e39a"
+  refuge       | "refuge"           | "#35e39a"
   chosen       | "chosen"           | "#7cc4ff"
 }
 

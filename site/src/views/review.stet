@@ -1,0 +1,40 @@
+// How a finished game was decided, with a map of each morning's refuges.
+import ../hindsight
+import ../rules/hill { Shade }
+import ../session
+import ../staging
+import ../words
+import ./morning_map { MorningMap }
+
+pub view Review() {
+  <section class="panel" aria-label="The result">
+    <div role="status">
+      <h2>{words.heading(session.record)}</h2>
+      <p class="verdict">{words.verdict(session.record, hindsight.deciding_turn)}</p>
+    </div>
+    <div class="next">
+      if staging.pinned_day is some(day) and day < hindsight.mornings.size {
+        <button on.click={session.rewind_to(2 * day)}>"Replay from day {day + 1}"</button>
+      }
+    </div>
+  </section>
+  <section class="panel" aria-label="Refuges">
+    <h3>"Refuges, morning by morning"</h3>
+    <p class="caption">
+      "A hare that woke on a green square could outlast anything the lynxes tried."
+    </p>
+    <div class="maps">
+      for morning in hindsight.mornings { <MorningMap morning={morning}/> }
+    </div>
+    <div class="segmented" role="group" aria-label="The coat that the maps are for">
+      <CoatButton coat={none} label="Its own coat"/>
+      for coat in Shade.all { <CoatButton coat={coat} label="If {coat.name}"/> }
+    </div>
+  </section>
+}
+
+view CoatButton(coat: Shade?, label: Str) {
+  <button aria-pressed={hindsight.mapped_coat == coat} on.click={hindsight.map_coat(coat)}>
+    {label}
+  </button>
+}

@@ -1,0 +1,77 @@
+import test_tabs { BrowserTab, css, wait }
+import ../player { color_on, follow_hints, heading, make_moves, open_game, read, squares_with }
+import ../rules/square { all_squares, name_of }
+
+with test_tabs
+
+// The hare sits on b6 while Rust goes by c4 to b5, and pounces in the snow of day 3.
+fn lost_game() -> BrowserTab {
+  tab = open_game()
+  tab.click("Two players")
+  make_moves(tab, ["Sit still", "c4", "Sit still", "b5", "Sit still", "b6"])
+  tab
+}
+
+// The refuges here were worked out by a separate solver, which shares no code with the page.
+test "each morning's refuges are counted, and drawn on its map and on the hill" {
+  tab = lost_game()
+  expect read(tab, ".morning small") == "18 refuges | 17 refuges | 19 refuges"
+  expect read(tab, ".morning b") == "Day 1 ✓ | Day 2 ✓ | Day 3 ✗"
+  tab.click(css(".morning:nth-child(2)"))
+  expect squares_with(tab, "refuge") == "a2 a4 a5 a6 b4 b5 b6 c5 c6 d3 d4 d6 e4 e6 g4 g5 g6"
+  expect squares_with(tab, "lynx") == "c4 f5"
+  expect mapped(tab, 2, ".refuge") == squares_with(tab, "refuge")
+  expect mapped(tab, 2, ".lynx") == "c4 f5" and mapped(tab, 2, ".hare") == "b6"
+  painted_green = all_squares.map(name_of).filter(name => {
+    color = color_on(tab, "#land", name, 0.04, 0.6)
+    color.g > 180 and color.r < 120
+  })
+
+  expect painted_green.sorted().join(" ") == squares_with(tab, "refuge")
+}
+
+fn mapped(tab: BrowserTab, day: Int, kind: Str) -> Text {
+  found = all_squares.filter(place => {
+    cell = "g[transform='translate({place % 7 * 10} {place / 7 * 10})']"
+    tab.count(css(".morning:nth-child({day}) {cell} {kind}")) == 1
+  })
+
+  found.map(name_of).sorted().join(" ")
+}
+
+test "the maps can be drawn for another coat" {
+  tab = lost_game()
+  tab.click("If patchy")
+  expect read(tab, ".morning small") == "17 refuges | 17 refuges | 36 refuges"
+}
+
+test "the page turns to the morning that lost the game, which can then be won" {
+  tab = lost_game()
+  expect read(tab, ".verdict")
+    == "The hare woke in a refuge on day 2, but that morning's move gave it up for good."
+  wait(3s)
+  expect read(tab, ".banner") == "Morning of day 2: 17 refuges for a brown hare"
+  tab.click("Replay from day 2")
+  expect heading(tab) == "Morning of day 2"
+  expect squares_with(tab, "refuge") == "" and tab.count(css(".morning")) == 0
+  tab.click("Hint")
+  expect read(tab, ".prompt").starts_with("A green move is sure to win")
+}
+
+test "a hare that never slips is in a refuge every morning" {
+  tab = open_game()
+  follow_hints(tab, 6)
+  expect read(tab, ".verdict")
+    == "It woke in a refuge every morning. The lynxes never had a chance."
+  expect tab.count(css(".morning .safe")) == 6
+}
+
+test "lynxes that only wait are told when they let the hare go" {
+  tab = open_game()
+  tab.click("Lynxes")
+  wait(1100ms)
+  follow_hints(tab, 5)
+  make_moves(tab, ["Lie in wait"])
+  expect read(tab, ".verdict")
+    == "At dusk on day 6 the lynxes could have forced a catch, and let it go."
+}
