@@ -1,6 +1,7 @@
 // The game that's being played, and who is playing it.
 import widgets/dialog
 import ./levels { Level, start_of }
+import ./progress { Challenge }
 import ./rules/computer { choose_move, winning_moves }
 import ./rules/game { Game }
 import ./rules/moves { Lynx, Move, Side, side_at }
@@ -41,6 +42,8 @@ pub live persons_side: Side? = if @record.side_to_move() is some(side) and @role
 
 pub live has_person_moved = @record.turn() > if @role == :lynxes { 1 } else { 0 }
 
+pub live has_beaten_page = @role != :both and @record.winner() == @role.favored
+
 task computer_plays {
   run while not @record.is_over() and @persons_side is none
   restart on @record
@@ -74,7 +77,11 @@ pub fn play(move: Move) {
 }
 
 fn advance(move: Move) {
-  if @record.play(move) { clear_advice() }
+  if not @record.play(move) { return }
+  clear_advice()
+  if @has_beaten_page {
+    progress.add_win(Challenge { level: @level, side: @role.favored })
+  }
 }
 
 fn clear_advice() {

@@ -1,9 +1,26 @@
 // The title, and the choice of what to play.
+import icons { Icon }
+import ../levels { Level }
 import ../session { Role }
+import ./hillsides { Hillsides }
 
 pub view Masthead() {
+  var is_choosing = false
+
+  fn choose(level: Level) {
+    @is_choosing = false
+    if level != session.level { session.leave_for(level, session.role) }
+  }
+
   <header class="masthead">
     <h1>"The Hare Turns White"</h1>
+    <button
+      aria-label="Hillside: {session.level.title}"
+      aria-haspopup="dialog"
+      on.click={@is_choosing = true}
+    >
+      <Icon name={icons.mountain_snow}/>{session.level.title}<Icon name={icons.chevron_down}/>
+    </button>
     <div class="segmented" role="group" aria-label="Play as">
       for role in Role.all {
         <button
@@ -15,4 +32,7 @@ pub view Masthead() {
       }
     </div>
   </header>
+  if @is_choosing {
+    <Hillsides on.choose={choose(value)} on.close={@is_choosing = false}/>
+  }
 }

@@ -1,5 +1,6 @@
 // How a finished game was decided, with a map of each morning's refuges.
 import ../hindsight
+import ../progress
 import ../rules/hill { Shade }
 import ../session
 import ../staging
@@ -13,6 +14,7 @@ pub view Review() {
       <p class="verdict">{words.verdict(session.record, hindsight.deciding_turn)}</p>
     </div>
     <div class="next">
+      if session.has_beaten_page { <NextChallenge/> }
       if staging.pinned_day is some(day) and day < hindsight.mornings.size {
         <button on.click={session.rewind_to(2 * day)}>"Replay from day {day + 1}"</button>
       }
@@ -31,6 +33,19 @@ pub view Review() {
       for coat in Shade.all { <CoatButton coat={coat} label="If {coat.name}"/> }
     </div>
   </section>
+}
+
+view NextChallenge() {
+  if progress.next_from(session.level) is some(next) {
+    <button
+      class="primary"
+      on.click={session.start(next.level, if next.side == :hare { :hare } else { :lynxes })}
+    >
+      "Next: {next.level.title}, as the {next.side.name}"
+    </button>
+  } else {
+    <p class="success">"You've won every hillside from both sides."</p>
+  }
 }
 
 view CoatButton(coat: Shade?, label: Str) {

@@ -1,0 +1,20 @@
+.hillsides { width: min(48rem, 100vw - 1rem); max-width: none }
+header { display: flex; flex-direction: row; align-items: center; justify-content: space-between }
+.cards { display: grid; grid-template-columns: repeat(auto-fill, minmax(min(13rem, 45%), 1fr)); gap: 0.4rem }
+
+.hillside {
+  display: flex;
+  flex-direction: column;
+  align-items: stretch;
+  justify-content: start;
+  gap: 0.2rem;
+  height: auto;
+  padding: 0.4rem;
+  border-radius: 12px;
+  text-align: start;
+  white-space: normal;
+}
+
+.hillside:hover { background: var(--accent) }
+canvas { width: 100%; height: auto; border-radius: 8px }
+.wins { display: flex; flex-wrap: wrap; gap: 0.25rem }

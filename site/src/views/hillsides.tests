@@ -1,0 +1,43 @@
+import test_tabs { css }
+import ../player { follow_hints, heading, make_moves, open_game, read, squares_with }
+
+with test_tabs
+
+test "another hillside brings its own ground, forecast and solution" {
+  tab = open_game()
+  tab.click("Hillside: First Snow")
+  tab.click(css(".hillside strong", text: "The Gully"))
+  expect tab.count(css(".day")) == 7 and squares_with(tab, "boulder") == "b4 e5 f2"
+  follow_hints(tab, 7)
+  expect heading(tab) == "The hare lives to see winter"
+}
+
+test "a late day that's picked on a long hillside doesn't outlast it" {
+  tab = open_game()
+  tab.click("Hillside: First Snow")
+  tab.click(css(".hillside strong", text: "The Long Autumn"))
+  tab.click("Day 12: white everywhere")
+  tab.click("Hillside: The Long Autumn")
+  tab.click(css(".hillside strong", text: "First Snow"))
+  expect read(tab, ".banner") == "" and squares_with(tab, "in reach") == "a6 b5 c6"
+}
+
+test "a win leads to the next challenge, and is remembered after a reload" {
+  tab = open_game()
+  follow_hints(tab, 6)
+  tab.click("Next: First Snow, as the lynxes")
+  expect squares_with(tab, "lynx") == "c2 g5"
+  tab.reload()
+  tab.click("Hillside: First Snow")
+  expect read(tab, ".badge") == "Won as hare"
+  expect read(tab, ".hillside:first-child .badge") == "Won as hare"
+}
+
+test "a loss isn't a win, and nor is a game between two people" {
+  tab = open_game()
+  make_moves(tab, ["Sit still", "Sit still", "Sit still"])
+  tab.click("Two players")
+  make_moves(tab, ["Sit still", "c4", "Sit still", "b5", "Sit still", "b6"])
+  tab.click("Hillside: First Snow")
+  expect read(tab, ".badge") == ""
+}
