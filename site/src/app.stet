@@ -1,14 +1,16 @@
 import widgets/dialog
+import ./keys
 import ./session
 import ./views/board { Board }
 import ./views/forecast { Forecast }
+import ./views/help { Help }
 import ./views/masthead { Masthead }
 import ./views/review { Review }
 import ./views/tools { Tools }
 import ./views/turn { Turn }
 
 view Page() {
-  <div class="page dark">
+  <div class="page dark" on.keydown={keys.press(event)}>
     <Masthead/>
     <main>
       <Board/>
@@ -16,6 +18,7 @@ view Page() {
         if session.record.is_over() { <Review/> } else { <Turn/> }
         <Forecast/>
         <Tools/>
+        if not session.record.is_over() { <Help/> }
       </aside>
     </main>
     <dialog.ConfirmDialog/>

@@ -1,5 +1,6 @@
 // The picture of the hill. An unseen button lies over each square, so that a pointer, the keys and
 // a screen reader all reach it in the same way.
+import ../keys
 import ../picture/projection { center_of, picture_height, picture_width }
 import ../rules/square { Square, all_squares, name_of }
 import ../staging
@@ -24,6 +25,8 @@ view SquareButton(place: Square) {
     style.left="{@center.x / picture_width * 100.0}%"
     style.top="{@center.y / picture_height * 100.0}%"
     aria-label={staging.shown.describe(place)}
+    tabindex={if place == keys.cursor { 0 } else { -1 }}
+    on.focus={keys.point_at(place)}
     on.click={staging.press(place)}
   ></button>
 }

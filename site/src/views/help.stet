@@ -1,0 +1,33 @@
+import widgets/shortcuts
+import ../keys
+
+pub view Help() {
+  <div class="panel">
+    <details name="help" open>
+      <summary>"How to play"</summary>
+      <ul>
+        <li>
+          "Each "
+          <b>"morning"</b>
+          " the hare hops one square, molts one shade, or sits still. No step is diagonal."
+        </li>
+        <li>
+          "Each "
+          <b>"dusk"</b>
+          " one lynx leaps up to two steps. It can turn a corner, but not cross a boulder."
+        </li>
+        <li>
+          "A lynx can land on the hare only if its " <b>"coat differs from the ground"</b> "."
+        </li>
+        <li>
+          "The hare wins by outliving the last dusk. The page never errs, but your side starts with a way to win."
+        </li>
+      </ul>
+    </details>
+    <details name="help" class="wide-only">
+      <summary>"Keys"</summary>
+      <p>"Point at a square with the arrows, and press Enter."</p>
+      <shortcuts.Sheet commands={keys.commands}/>
+    </details>
+  </div>
+}
