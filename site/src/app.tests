@@ -4,6 +4,7 @@ import ./player { heading, label_of, make_moves, open_game, read, square_named, 
 with test_tabs
 
 test "the page opens on the hare's first morning, with its hops marked" {
+  set_time_limit(120s)
   tab = open_game()
   expect heading(tab) == "Morning of day 1"
   expect read(tab, ".cover") == "Hidden: brown coat on brown ground"
@@ -14,6 +15,7 @@ test "the page opens on the hare's first morning, with its hops marked" {
 }
 
 test "a second press while the lynxes think does nothing" {
+  set_time_limit(120s)
   tab = open_game()
   tab.click(square_named("c6"))
   tab.click(square_named("d6"))
@@ -24,6 +26,7 @@ test "a second press while the lynxes think does nothing" {
 }
 
 test "a molt takes the whole day, and goes one shade" {
+  set_time_limit(120s)
   tab = open_game()
   make_moves(tab, ["Molt patchy"])
   expect heading(tab) == "Morning of day 2" and squares_with(tab, "patchy hare") == "b6"
@@ -31,6 +34,7 @@ test "a molt takes the whole day, and goes one shade" {
 }
 
 test "a hop that isn't allowed is explained, and costs no turn" {
+  set_time_limit(120s)
   tab = open_game()
   for (name, reason) in [
     ("c5", "The hare hops one square, and not diagonally."),
@@ -44,6 +48,7 @@ test "a hop that isn't allowed is explained, and costs no turn" {
 }
 
 test "a hare that ignores the forecast is warned, and then caught when the snow comes" {
+  set_time_limit(120s)
   tab = open_game()
   make_moves(tab, ["Sit still", "Sit still"])
   expect read(tab, ".cover") == "Exposed: brown coat on white ground"

@@ -2,6 +2,7 @@
 import ./rules/hill { Shade }
 import ./rules/moves { Position, day_of }
 import ./rules/refuges { refuges_on, slips }
+import ./rules/solver { Solution }
 import ./rules/square { Square }
 import ./session
 
@@ -13,14 +14,19 @@ pub fn Morning.count(self) -> Text { @refuges.size.with_noun("refuge", "refuges"
 pub var mapped_coat: Shade? = none
 
 // This is empty until the game is over, so that the maps give nothing away.
-pub live mornings: List<Morning> = if session.record.is_over() {
-  List.filled_by(session.record.day() + 1, day => morning_of(day))
+pub live mornings: List<Morning> = if session.record.is_over()
+    and session.solution is some(solved) {
+  List.filled_by(session.record.day() + 1, day => morning_of(solved, day))
 } else {
   []
 }
 
 // The last turn that changed who would win.
-pub live deciding_turn: Int? = slips(session.solution, session.record).last()
+pub live deciding_turn: Int? = if session.solution is some(solved) {
+  slips(solved, session.record).last()
+} else {
+  none
+}
 
 pub live deciding_day: Int? = @deciding_turn.map(turn => day_of(turn))
 
@@ -32,8 +38,8 @@ task forget_coat {
 
 pub fn map_coat(coat: Shade?) { @mapped_coat = coat }
 
-fn morning_of(day: Int) -> Morning {
+fn morning_of(solved: Solution, day: Int) -> Morning {
   real = session.record.positions[2 * day]
   position = Position { ..real, coat: @mapped_coat else real.coat }
-  Morning { day, position, refuges: refuges_on(session.solution, day, position) }
+  Morning { day, position, refuges: refuges_on(solved, day, position) }
 }

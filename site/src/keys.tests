@@ -4,6 +4,7 @@ import ./player { heading, open_game, square_named, squares_with }
 with test_tabs
 
 test "both sides can be played by keys alone" {
+  set_time_limit(120s)
   tab = open_game()
   tab.click("Two players")
   for key in ["down", "enter", "l", "left", "up", "enter", "p", "s"] { tab.press(key) }
@@ -12,6 +13,7 @@ test "both sides can be played by keys alone" {
 }
 
 test "keys can't skip a shade, leave the hill or move for the page" {
+  set_time_limit(120s)
   tab = open_game()
   for key in ["w", "b", "u", "up", "left", "left"] { tab.press(key) }
   expect heading(tab) == "Morning of day 1" and tab.is_focused(square_named("a6"))

@@ -9,6 +9,7 @@ pub fn open_game() -> BrowserTab {
   tab = open_blank_tab()
   tab.set_reduced_motion(true)
   tab.visit("/")
+  wait(100ms)
   tab
 }
 

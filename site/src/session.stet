@@ -1,11 +1,12 @@
 // The game that's being played, and who is playing it.
+import worker
 import widgets/dialog
 import ./levels { Level, start_of }
 import ./progress { Challenge }
 import ./rules/computer { choose_move, winning_moves }
 import ./rules/game { Game }
 import ./rules/moves { Lynx, Move, Side, side_at }
-import ./rules/solver { solve }
+import ./rules/solver { Solution, solve }
 import ./rules/square { Square }
 import ./words
 
@@ -24,10 +25,12 @@ pub fn Role.plays(self, side: Side) -> Bool { self == :both or @favored == side 
 pub var role = Role.hare
 pub var level = Level.first_snow
 pub var record = Game(Level.first_snow.hill(), start_of(:first_snow, :hare))
-pub var solution = solve(Level.first_snow.hill())
 pub var chosen_lynx = Lynx.rust
 
-// Why the last square that was pressed did nothing.
+// This is none for a moment after a hillside is chosen.
+pub var solution: Solution? = none
+
+// The answer to a request for a hint, or to a press that did nothing.
 pub var notice = ""
 
 // The moves that are sure to win, if a hint has been asked for on this turn.
@@ -44,16 +47,26 @@ pub live has_person_moved = @record.turn() > if @role == :lynxes { 1 } else { 0 
 
 pub live has_beaten_page = @role != :both and @record.winner() == @role.favored
 
+// Solving takes about a second, so it's done on another thread while the person looks at the hill.
+task solve_hillside {
+  run while @solution is none
+  restart on @level
+
+  slope = @level.hill()
+  @solution = await worker.run(() => solve(slope)) else solve(slope)
+}
+
 task computer_plays {
   run while not @record.is_over() and @persons_side is none
   restart on @record
 
   await sleep(thinking_time)
-  advance(choose_move(@solution, @record.turn(), @record.now()))
+  await until @solution is not none
+  if @solution is some(solved) { advance(choose_move(solved, @record.turn(), @record.now())) }
 }
 
 pub fn start(new_level: Level, new_role: Role) {
-  if new_level != @level { @solution = solve(new_level.hill()) }
+  if new_level != @level { @solution = none }
   @level = new_level
   @role = new_role
   @record = Game(new_level.hill(), start_of(new_level, new_role.favored))
@@ -103,7 +116,8 @@ pub fn rewind_to(turn: Int) {
 
 pub fn ask_for_hint() {
   if @persons_side is none { return }
-  @hinted = winning_moves(@solution, @record.turn(), @record.now())
+  solved = @solution else return
+  @hinted = winning_moves(solved, @record.turn(), @record.now())
   @notice = if @hinted.is_empty() {
     "No move is sure to win from here. Undo to look for the turning point."
   } else {

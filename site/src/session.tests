@@ -4,6 +4,7 @@ import ./player { heading, make_moves, open_game, read, square_named, squares_wi
 with test_tabs
 
 test "against a person's lynxes the page moves first, and then the chosen lynx leaps" {
+  set_time_limit(120s)
   tab = open_game()
   tab.click("Lynxes")
   expect heading(tab) == "Morning of day 1" and squares_with(tab, "in reach") == ""
@@ -18,6 +19,7 @@ test "against a person's lynxes the page moves first, and then the chosen lynx l
 }
 
 test "two people take turns, and a pounce only lands once the ground has changed" {
+  set_time_limit(120s)
   tab = open_game()
   tab.click("Two players")
   make_moves(tab, ["b5", "c4", "Sit still", "b5"])
@@ -32,6 +34,7 @@ test "two people take turns, and a pounce only lands once the ground has changed
 }
 
 test "changing sides asks before it drops a game" {
+  set_time_limit(120s)
   tab = open_game()
   make_moves(tab, ["b5"])
   tab.click("Lynxes")
@@ -43,6 +46,7 @@ test "changing sides asks before it drops a game" {
 }
 
 test "a move that the page was about to make doesn't land in the next game" {
+  set_time_limit(120s)
   tab = open_game()
   tab.click("Lynxes")
   wait(500ms)

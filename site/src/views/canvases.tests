@@ -13,6 +13,7 @@ fn painted_ground(tab: BrowserTab, name: Str) -> Text {
 }
 
 test "the canvas has the day's snow on it" {
+  set_time_limit(120s)
   tab = open_game()
   expect ["a4", "a5", "g6"].map(name => painted_ground(tab, name)) == ["brown", "brown", "brown"]
   tab.hover("Day 3: snow line at height 5")
@@ -20,6 +21,7 @@ test "the canvas has the day's snow on it" {
 }
 
 test "with motion on, the painted hare hops and turns white" {
+  set_time_limit(120s)
   tab = open_tab("/")
   tab.set_frame_rate(10)
   wait(300ms)

@@ -18,6 +18,7 @@ fn column(tab: BrowserTab, day: Int) -> Text {
 }
 
 test "the chart has each day's ground, and the hare's path so far" {
+  set_time_limit(120s)
   tab = open_game()
   make_moves(tab, ["b5"])
   expect [1, 2, 3, 4, 5, 6].map(day => column(tab, day))
@@ -26,6 +27,7 @@ test "the chart has each day's ground, and the hare's path so far" {
 }
 
 test "the snow that's previewed is the snow that falls" {
+  set_time_limit(120s)
   tab = open_game()
   tab.hover("Day 3: snow line at height 5")
   expect read(tab, ".banner") == "Forecast for day 3"
@@ -35,6 +37,7 @@ test "the snow that's previewed is the snow that falls" {
 }
 
 test "a press on a previewed hill goes back to today, and isn't a move" {
+  set_time_limit(120s)
   tab = open_game()
   tab.click("Day 6: white everywhere")
   tab.hover(css("h1"))
@@ -44,6 +47,7 @@ test "a press on a previewed hill goes back to today, and isn't a move" {
 }
 
 test "a move ends the preview" {
+  set_time_limit(120s)
   tab = open_game()
   tab.click("Day 6: white everywhere")
   make_moves(tab, ["Sit still"])

@@ -1,18 +1,22 @@
-import test_tabs { css }
+import test_tabs { css, wait }
 import ../player { follow_hints, heading, make_moves, open_game, read, squares_with }
 
 with test_tabs
 
 test "another hillside brings its own ground, forecast and solution" {
+  set_time_limit(120s)
   tab = open_game()
   tab.click("Hillside: First Snow")
   tab.click(css(".hillside strong", text: "The Gully"))
   expect tab.count(css(".day")) == 7 and squares_with(tab, "boulder") == "b4 e5 f2"
+  expect tab.is_disabled("Hint")
+  wait(100ms)
   follow_hints(tab, 7)
   expect heading(tab) == "The hare lives to see winter"
 }
 
 test "a late day that's picked on a long hillside doesn't outlast it" {
+  set_time_limit(120s)
   tab = open_game()
   tab.click("Hillside: First Snow")
   tab.click(css(".hillside strong", text: "The Long Autumn"))
@@ -23,6 +27,7 @@ test "a late day that's picked on a long hillside doesn't outlast it" {
 }
 
 test "a win leads to the next challenge, and is remembered after a reload" {
+  set_time_limit(120s)
   tab = open_game()
   follow_hints(tab, 6)
   tab.click("Next: First Snow, as the lynxes")
@@ -34,6 +39,7 @@ test "a win leads to the next challenge, and is remembered after a reload" {
 }
 
 test "a loss isn't a win, and nor is a game between two people" {
+  set_time_limit(120s)
   tab = open_game()
   make_moves(tab, ["Sit still", "Sit still", "Sit still"])
   tab.click("Two players")

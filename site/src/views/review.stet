@@ -11,7 +11,13 @@ pub view Review() {
   <section class="panel" aria-label="The result">
     <div role="status">
       <h2>{words.heading(session.record)}</h2>
-      <p class="verdict">{words.verdict(session.record, hindsight.deciding_turn)}</p>
+      <p class="verdict">
+        if session.solution is none {
+          "Working back from the last day…"
+        } else {
+          {words.verdict(session.record, hindsight.deciding_turn)}
+        }
+      </p>
     </div>
     <div class="next">
       if session.has_beaten_page { <NextChallenge/> }

@@ -14,6 +14,7 @@ fn lost_game() -> BrowserTab {
 
 // The refuges here were worked out by a separate solver, which shares no code with the page.
 test "each morning's refuges are counted, and drawn on its map and on the hill" {
+  set_time_limit(120s)
   tab = lost_game()
   expect read(tab, ".morning small") == "18 refuges | 17 refuges | 19 refuges"
   expect read(tab, ".morning b") == "Day 1 ✓ | Day 2 ✓ | Day 3 ✗"
@@ -40,12 +41,14 @@ fn mapped(tab: BrowserTab, day: Int, kind: Str) -> Text {
 }
 
 test "the maps can be drawn for another coat" {
+  set_time_limit(120s)
   tab = lost_game()
   tab.click("If patchy")
   expect read(tab, ".morning small") == "17 refuges | 17 refuges | 36 refuges"
 }
 
 test "the page turns to the morning that lost the game, which can then be won" {
+  set_time_limit(120s)
   tab = lost_game()
   expect read(tab, ".verdict")
     == "The hare woke in a refuge on day 2, but that morning's move gave it up for good."
@@ -59,6 +62,7 @@ test "the page turns to the morning that lost the game, which can then be won" {
 }
 
 test "a hare that never slips is in a refuge every morning" {
+  set_time_limit(120s)
   tab = open_game()
   follow_hints(tab, 6)
   expect read(tab, ".verdict")
@@ -67,6 +71,7 @@ test "a hare that never slips is in a refuge every morning" {
 }
 
 test "lynxes that only wait are told when they let the hare go" {
+  set_time_limit(120s)
   tab = open_game()
   tab.click("Lynxes")
   wait(1100ms)

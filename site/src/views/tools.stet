@@ -6,7 +6,11 @@ pub view Tools() {
     <button class="ghost" disabled={not session.has_person_moved} on.click={session.undo()}>
       <Icon name={icons.undo_2}/>"Undo"
     </button>
-    <button class="ghost" disabled={session.persons_side is none} on.click={session.ask_for_hint()}>
+    <button
+      class="ghost"
+      disabled={session.persons_side is none or session.solution is none}
+      on.click={session.ask_for_hint()}
+    >
       <Icon name={icons.lightbulb}/>"Hint"
     </button>
     <button

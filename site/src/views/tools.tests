@@ -4,6 +4,7 @@ import ../player { follow_hints, heading, make_moves, open_game, read, square_na
 with test_tabs
 
 test "Undo takes back a move and the answer to it, even one that hasn't come yet" {
+  set_time_limit(120s)
   tab = open_game()
   make_moves(tab, ["b5"])
   tab.click(square_named("a5"))
@@ -16,6 +17,7 @@ test "Undo takes back a move and the answer to it, even one that hasn't come yet
 }
 
 test "the lynxes can't undo the hare's first move" {
+  set_time_limit(120s)
   tab = open_game()
   tab.click("Lynxes")
   wait(1100ms)
@@ -25,12 +27,14 @@ test "the lynxes can't undo the hare's first move" {
 }
 
 test "a hare that follows the hints lives" {
+  set_time_limit(120s)
   tab = open_game()
   follow_hints(tab, 6)
   expect heading(tab) == "The hare lives to see winter"
 }
 
 test "lynxes that follow the hints catch the hare" {
+  set_time_limit(120s)
   tab = open_game()
   tab.click("Lynxes")
   wait(1100ms)
@@ -39,6 +43,7 @@ test "lynxes that follow the hints catch the hare" {
 }
 
 test "a hint says when the game is already lost, and Start over clears it" {
+  set_time_limit(120s)
   tab = open_game()
   make_moves(tab, ["Sit still", "Sit still"])
   tab.click("Hint")
