@@ -53,7 +53,7 @@ h2 { margin: 0; font-size: 1.4rem; font-weight: 500 }
 h3 { margin: 0; font-size: 1.15rem; font-weight: 500 }
 p { margin: 0 }
 .caption { font-size: 0.82rem; color: var(--muted-foreground) }
-.panel { padding: 0.9rem 1rem; border-radius: 14px; background: var(--panel) }
+.panel { padding: 0.75rem 1rem; border-radius: 14px; background: var(--panel) }
 
 .swatch { display: inline-block; flex: none; width: 0.9rem; height: 0.9rem; border-radius: 3px }
 .brown { background: var(--brown) }
@@ -64,5 +64,13 @@ p { margin: 0 }
 
 @media (max-width: 54rem) {
   .page { padding-inline: 0.5rem }
+  .masthead { gap: 0.35rem; padding: 0.5rem 0 }
   main { grid-template-columns: minmax(0, 1fr); gap: 0.6rem }
+}
+
+@media (max-width: 40rem) {
+  h1 { font-size: clamp(1.1rem, 5.2vw, 1.6rem) }
+  .masthead > button { padding-inline: 0.45rem; font-size: 0.8rem }
+  .masthead .segmented { flex-basis: 100% }
+  .masthead .segmented button { flex: 1 }
 }

@@ -1,4 +1,7 @@
 import test_tabs { css, wait }
+import ./levels { Level }
+import ./picture/projection { center_of, picture_width }
+import ./rules/square { at }
 import ./player { heading, label_of, make_moves, open_game, read, square_named, squares_with }
 
 with test_tabs
@@ -56,4 +59,21 @@ test "a hare that ignores the forecast is warned, and then caught when the snow 
   expect squares_with(tab, "in reach") == "" and squares_with(tab, "caught at dusk") != ""
   make_moves(tab, ["Sit still"])
   expect heading(tab) == "Caught on day 3"
+}
+
+test "the page fits a phone, where a finger reaches the square that's painted under it" {
+  set_time_limit(120s)
+  tab = open_game()
+  tab.resize(360, 740)
+  expect not tab.overflows_horizontally(css("html"))
+  scale = tab.bounding_box(css(".board")).width / picture_width
+  center = center_of(Level.first_snow.hill(), at("b5"))
+  tab.finger_down(css(".board"), center.x * scale, center.y * scale)
+  tab.finger_up()
+  expect squares_with(tab, "hare") == "b5"
+}
+
+test "random presses never break the page" {
+  set_time_limit(5m)
+  open_game().run_random_steps(60)
 }

@@ -34,7 +34,7 @@ pub fn make_moves(tab: BrowserTab, moves: [Str]) {
 
 pub fn read(tab: BrowserTab, selector: Str) -> Text { tab.texts(css(selector)).join(" | ") }
 
-pub fn heading(tab: BrowserTab) -> Text { read(tab, "[role=status] h2") }
+pub fn heading(tab: BrowserTab) -> Text { read(tab, "aside h2") }
 
 // A canvas's color on a square of the first hillside, at fractions of the way across and down it.
 pub fn color_on(tab: BrowserTab, canvas: Str, name: Str, right: F64, down: F64) -> TestColor {

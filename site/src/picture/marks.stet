@@ -6,7 +6,7 @@ import ./scene { Mark }
 const frame = "M12 3H88Q97 3 97 12V88Q97 97 88 97H12Q3 97 3 88V12Q3 3 12 3Z"
 
 table sign_of(mark: Mark) -> Str {
-  :reachable       => "M47 50a3 4 0 1 1 0 .1Z"
+  :reachable       => "M48 50a2 3 0 1 1 0 .1Z"
   :deadly          => "M39 36L61 64M61 36L39 64"
   :winning         => "M38 50L47 64L64 36"
   :refuge          => "M37 66V54Q50 22 63 54V66Z"

@@ -5,10 +5,25 @@ import ./projection { Point }
 
 pub type Pen = CanvasRenderingContext2D
 
-// Mixes two CSS colors. An amount of 0 gives the first, and 1 gives the second.
+// Mixes two colors that are written as #rrggbb. An amount of 0 gives the first, and 1 gives the
+// second.
 pub fn mix(first: Str, second: Str, amount: F64) -> Text {
-  "color-mix(in srgb, {first}, {second} {(amount.clamp(0.0, 1.0) * 100.0).to_fixed(0)}%)"
+  share = amount.clamp(0.0, 1.0)
+  var mixed = "#"
+  for at in [1, 3, 5] {
+    level = channel(first, at) * (1.0 - share) + channel(second, at) * share
+    mixed.add(level.round().to_int_clamped(0, 255).hex(2))
+  }
+
+  mixed
 }
+
+fn channel(color: Str, at: Int) -> F64 {
+  F64(color[at..at + 2].parse_digits(16) else panic("a color is written in hex"))
+}
+
+expect mix("#0010ff", "#1030ff", 0.5) == "#0820ff"
+expect mix("#102030", "#ffffff", -1.0) == "#102030"
 
 // A number from 0 to 1 that looks random, but is the same in every frame.
 pub fn scatter(seed: Int, index: Int) -> F64 {

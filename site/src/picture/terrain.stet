@@ -33,7 +33,7 @@ pub fn draw_terrace(pen: Pen, slope: Hill, place: Square, snow_line: F64) {
   on_square(pen, slope, place, () => {
     draw_turf(pen, place, height)
     draw_snow(pen, place, cover)
-    stroke_shape(pen, mix("#4a301c70", "#8fa4c490", frost), 1.5, "M0 0H100V100H0Z")
+    stroke_shape(pen, mix("#6d4a28", "#aebdd6", frost), 1.5, "M0 0H100V100H0Z")
     pen.fill_style = if cover < 0.25 { "#fbeccd" } else { "#27314a" }
     pen.font = "600 22px system-ui, sans-serif"
     if slope.is_open(place) { pen.fill_text("{height}", 9, 27) }

@@ -10,7 +10,7 @@ pub view Forecast() {
   <section class="panel" aria-label="Forecast">
     <h3>"Forecast"</h3>
     <p class="caption">
-      "The ground at each height. The dot is the hare. Pick a day to see it on the hill."
+      "A square's number is its height, and the dot is the hare. Pick a day to see its snow on the hill."
     </p>
     <div class="chart">
       <div class="axis" aria-hidden="true">

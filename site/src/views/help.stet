@@ -17,7 +17,7 @@ pub view Help() {
           " one lynx leaps up to two steps. It can turn a corner, but not cross a boulder."
         </li>
         <li>
-          "A lynx can land on the hare only if its " <b>"coat differs from the ground"</b> "."
+          "The hare can be caught only while its " <b>"coat differs from the ground"</b> "."
         </li>
         <li>
           "The hare wins by outliving the last dusk. The page never errs, but your side starts with a way to win."

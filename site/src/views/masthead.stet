@@ -12,7 +12,7 @@ pub view Masthead() {
     if level != session.level { session.leave_for(level, session.role) }
   }
 
-  <header class="masthead">
+  <header id="masthead" class="masthead">
     <h1>"The Hare Turns White"</h1>
     <button
       aria-label="Hillside: {session.level.title}"

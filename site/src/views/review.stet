@@ -8,8 +8,11 @@ import ../words
 import ./morning_map { MorningMap }
 
 pub view Review() {
+  // If the page has been scrolled, the result would appear out of sight.
+  task show_result { Window.scroll_into_view("masthead") }
+
   <section class="panel" aria-label="The result">
-    <div role="status">
+    <div role="alert">
       <h2>{words.heading(session.record)}</h2>
       <p class="verdict">
         if session.solution is none {

@@ -2,8 +2,8 @@
 .cover.exposed { color: var(--deadly) }
 
 /* These keep their heights from turn to turn, so that the forecast below them holds still. */
-.prompt { min-height: 3lh; margin-top: 0.5rem }
-.moves { display: flex; gap: 0.4rem; min-height: 3.25rem; margin-top: 0.4rem }
+.prompt { min-height: 2lh; margin-top: 0.5rem }
+.moves { display: flex; gap: 0.4rem; min-height: 3.25rem; margin-top: 0.6rem }
 
 .notice { color: var(--gold) }
 button { flex: 1 1 auto; flex-direction: column; gap: 0; height: auto; padding: 0.25rem 0.3rem }
