@@ -1,4 +1,5 @@
 // How the page plays either side.
+import ./game { Game }
 import ./hill { Hill }
 import ./moves { Move, Position, is_legal, legal_moves, side_at, turn_count }
 import ./solver { Solution }
@@ -35,6 +36,23 @@ pub fn choose_move(solution: Solution, turn: Int, position: Position) -> Move {
   winning = winning_moves(solution, turn, position)
   choices = if winning.is_empty() { legal_moves(solution.hill, turn, position) } else { winning }
   choices.min_by(move => rank(solution, turn, position.after(move))) else panic("resting is legal")
+}
+
+// A hare that starts in a refuge, and makes the page's moves, is never caught, whatever the lynxes
+// do.
+pub proof fn outlasts_any_play(solution: Solution, record: Game, turn: Int) {
+  require solution.hill == record.hill and 0 <= turn <= record.turn()
+  require can_survive(solution.hill, 0, record.positions[0])
+  require every earlier in 0..record.turn() {
+    if side_at(earlier) == :hare {
+      record.played[earlier] == choose_move(solution, earlier, record.positions[earlier])
+    }
+  }
+
+  claim can_survive(solution.hill, turn, record.positions[turn])
+  claim not record.positions[turn].is_caught()
+
+  if turn > 0 { outlasts_any_play(solution, record, turn - 1) }
 }
 
 // Lower is better. The hare puts off its capture and the lynxes hasten it. Among equals, each

@@ -66,6 +66,13 @@ pub fn Game.options(self) -> List<Move> {
 
 // Whether this move of the hare's would let a lynx catch it at once.
 pub fn Game.is_fatal(self, move: Move) -> Bool {
+  claim if @side_to_move() == Side.hare and is_legal(@hill, @turn(), @now(), move) {
+    result == any reply: Move {
+      is_legal(@hill, @turn() + 1, @now().after(move), reply)
+        and @now().after(move).after(reply).is_caught()
+    }
+  }
+
   if @side_to_move() != Side.hare { return false }
   reached = @now().after(move)
   Lynx.all.any(lynx => is_legal(@hill, @turn() + 1, reached, :leap(lynx, reached.hare)))
