@@ -20,6 +20,14 @@ test "the canvas has the day's snow on it" {
   expect ["a4", "a5", "g6"].map(name => painted_ground(tab, name)) == ["brown", "patchy", "white"]
 }
 
+test "each lynx is painted in its own color, on its own square" {
+  set_time_limit(120s)
+  tab = open_game()
+  (rust, ash) = (color_on(tab, "#life", "d3", 0.5, 0.38), color_on(tab, "#life", "f5", 0.5, 0.38))
+  expect rust.a == 255 and rust.r > rust.b
+  expect ash.a == 255 and ash.r < ash.b
+}
+
 test "with motion on, the painted hare hops and turns white" {
   set_time_limit(120s)
   tab = open_tab("/")

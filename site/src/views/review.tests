@@ -23,6 +23,7 @@ test "each morning's refuges are counted, and drawn on its map and on the hill" 
   expect squares_with(tab, "lynx") == "c4 f5"
   expect mapped(tab, 2, ".refuge") == squares_with(tab, "refuge")
   expect mapped(tab, 2, ".lynx") == "c4 f5" and mapped(tab, 2, ".hare") == "b6"
+  expect mapped(tab, 3, ".on-patchy") == "a5 b5 c4 d4 f5 g5"
   painted_green = all_squares.map(name_of).filter(name => {
     color = color_on(tab, "#land", name, 0.04, 0.6)
     color.g > 180 and color.r < 120
