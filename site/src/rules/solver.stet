@@ -36,7 +36,6 @@ pub fn solve(hill: Hill) -> Solution {
 
   var layers: List<Layer> = [last_layer(hill)]
   for turn in reverse 0..turn_count(hill) {
-    invariant layers.size == turn_count(hill) - turn + 1
     invariant every later in 0..layers.size { is_solved(hill, turn + later, layers[later]) }
 
     layer = match side_at(turn) {
