@@ -3,6 +3,7 @@ import widgets/shortcuts { Command, Keys, Listener }
 import ./rules/moves { Side }
 import ./rules/square { Square, column_of, columns, row_of, rows }
 import ./session
+import ./staging
 
 pub table Shortcut | keys: Str | label: Str {
   up               | "up"      | "Point uphill"
@@ -47,7 +48,7 @@ pub fn press(event: KeyEvent) {
     :patchy => session.play(:molt(:patchy))
     :white => session.play(:molt(:white))
     :other_lynx => session.choose_lynx(if session.chosen_lynx == :rust { :ash } else { :rust })
-    :hint => session.ask_for_hint()
+    :hint => staging.ask_for_hint()
     :undo => session.undo()
   }
 }

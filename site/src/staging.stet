@@ -27,7 +27,8 @@ pub live shown = match (@reviewed, @previewed_day) {
 pub live banner: Text = match (@reviewed, @previewed_day) {
   (some(morning), _) =>
     "Morning of day {morning.day + 1}: {morning.count()} for a {morning.position.coat.name} hare"
-  (none, some(day)) => "Forecast for day {day + 1}"
+  (none, some(day)) if session.hinted.is_empty() => "Forecast for day {day + 1}"
+  (none, some(day)) => "Forecast for day {day + 1}. Press the hill to see today's hint."
   (none, none) => ""
 }
 
@@ -53,6 +54,16 @@ pub fn toggle_pin(day: Int) {
 // Nobody should move while they're looking at another day's snow.
 pub fn press(place: Square) {
   if @previewed_day is none { session.press(place) }
+  end_preview()
+}
+
+// A hint's squares are only marked on today's hill.
+pub fn ask_for_hint() {
+  session.ask_for_hint()
+  end_preview()
+}
+
+fn end_preview() {
   @hovered_day = none
   @pinned_day = none
 }

@@ -1,5 +1,6 @@
 import icons { Icon }
 import ../session
+import ../staging
 
 pub view Tools() {
   <div class="tools">
@@ -9,7 +10,7 @@ pub view Tools() {
     <button
       class="ghost"
       disabled={session.persons_side is none or session.solution is none}
-      on.click={session.ask_for_hint()}
+      on.click={staging.ask_for_hint()}
     >
       <Icon name={icons.lightbulb}/>"Hint"
     </button>

@@ -1,4 +1,4 @@
-import test_tabs { wait }
+import test_tabs { BrowserTab, css, wait }
 import ../player { follow_hints, heading, make_moves, open_game, read, square_named, squares_with }
 
 with test_tabs
@@ -52,4 +52,42 @@ test "a hint says when the game is already lost, and Start over clears it" {
   tab.click("Start over")
   tab.click("Leave")
   expect heading(tab) == "Morning of day 1" and squares_with(tab, "sure to win") == ""
+}
+
+// On the first dusk of First Snow, the lynxes can still win after any of Rust's leaps.
+const rusts_leaps = "a2 b1 b2 c1 c3 c4 d1 d2 d3 e2"
+
+fn first_dusk() -> BrowserTab {
+  tab = open_game()
+  tab.click("Lynxes")
+  wait(1100ms)
+  tab
+}
+
+test "a hint ends the preview of a day that was pressed, so that its squares are seen" {
+  set_time_limit(120s)
+  tab = first_dusk()
+  tab.click("Day 4: snow line at height 2")
+  tab.click("Hint")
+  expect read(tab, ".banner") == "" and squares_with(tab, "sure to win") == rusts_leaps
+  expect read(tab, ".moves .winning span") == "Lie in wait"
+}
+
+test "the key for a hint ends the preview of the day that's under the pointer" {
+  set_time_limit(120s)
+  tab = first_dusk()
+  tab.hover("Day 4: snow line at height 2")
+  tab.press("h")
+  expect read(tab, ".banner") == "" and squares_with(tab, "sure to win") == rusts_leaps
+}
+
+test "a preview that hides a hint's squares says so" {
+  set_time_limit(120s)
+  tab = first_dusk()
+  tab.click("Hint")
+  tab.click("Day 4: snow line at height 2")
+  expect squares_with(tab, "sure to win") == ""
+  expect read(tab, ".banner") == "Forecast for day 4. Press the hill to see today's hint."
+  make_moves(tab, ["c3"])
+  expect heading(tab) == "Dusk of day 1" and squares_with(tab, "sure to win") == rusts_leaps
 }
