@@ -32,7 +32,11 @@ pub fn Position.lynx_on(self, square: Square) -> Lynx? {
 
 pub fn Position.has_lynx_on(self, square: Square) -> Bool { @rust == square or @ash == square }
 
-pub fn Position.is_caught(self) -> Bool { @has_lynx_on(@hare) }
+pub fn Position.is_caught(self) -> Bool {
+  claim result == (@hare == @rust or @hare == @ash)
+
+  @has_lynx_on(@hare)
+}
 
 pub fn Position.after(self, move: Move) -> Position {
   match move {
