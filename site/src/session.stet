@@ -128,6 +128,10 @@ pub fn ask_for_hint() {
   if @hinted.last() is some(:leap(lynx, _)) { @chosen_lynx = lynx }
 }
 
+pub fn has_hinted_leap(lynx: Lynx) -> Bool {
+  @hinted.any(move => move is :leap(leaper, _) and leaper == lynx)
+}
+
 pub fn press(place: Square) {
   side = @persons_side else return
   if side == :lynxes and @record.now().lynx_on(place) is some(lynx) {

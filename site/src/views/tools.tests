@@ -42,6 +42,16 @@ test "lynxes that follow the hints catch the hare" {
   expect heading(tab) == "Caught on day 6"
 }
 
+test "a hint doesn't point to a lynx that has no winning leap" {
+  set_time_limit(120s)
+  tab = first_dusk()
+  follow_hints(tab, 5)
+  expect ["hare", "Rust", "Ash"].map(animal => squares_with(tab, animal)) == ["g1", "d1", "g3"]
+  tab.click("Hint")
+  expect read(tab, ".moves button:has(.hinted) span") == "Ash"
+  expect squares_with(tab, "sure to win") == "g1"
+}
+
 test "a hint says when the game is already lost, and Start over clears it" {
   set_time_limit(120s)
   tab = open_game()
@@ -90,4 +100,14 @@ test "a preview that hides a hint's squares says so" {
   expect read(tab, ".banner") == "Forecast for day 4. Press the hill to see today's hint."
   make_moves(tab, ["c3"])
   expect heading(tab) == "Dusk of day 1" and squares_with(tab, "sure to win") == rusts_leaps
+}
+
+test "a hint says that the other lynx has winning leaps too, and marks them once it's chosen" {
+  set_time_limit(120s)
+  tab = first_dusk()
+  expect tab.count(css(".hinted")) == 0
+  tab.click("Hint")
+  expect read(tab, ".moves button:has(.hinted) span") == "Rust | Ash"
+  make_moves(tab, ["Ash"])
+  expect squares_with(tab, "sure to win") == "e5 f4 f5 f6 g4 g6"
 }

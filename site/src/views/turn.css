@@ -11,6 +11,6 @@ button span { display: flex; align-items: center; gap: 0.35rem; white-space: now
 button small { font-size: 0.72rem }
 button[aria-pressed="true"] { box-shadow: inset 0 0 0 2px #7cc4ff }
 .winning { box-shadow: inset 0 0 0 2px var(--safe) }
-.winning small { color: var(--safe) }
+.winning small, .hinted { color: var(--safe) }
 .deadly { box-shadow: inset 0 0 0 1px var(--deadly) }
 .deadly small { color: var(--deadly) }

@@ -50,10 +50,12 @@ view HareMoves() {
   }
 }
 
+// The hill only marks the chosen lynx's leaps, so the buttons say which of them a hint has leaps for.
 view LynxMoves() {
   for lynx in Lynx.all {
     <button aria-pressed={lynx == session.chosen_lynx} on.click={session.choose_lynx(lynx)}>
       <span><i class="swatch {lynx.name}"></i>{lynx.title}</span>
+      if session.has_hinted_leap(lynx) { <small class="hinted">"has a green leap"</small> }
     </button>
   }
   <MoveButton move={:rest}>"Lie in wait"</MoveButton>
