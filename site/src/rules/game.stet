@@ -34,33 +34,74 @@ pub proof fn molts_slowly(game: Game, turn: Int) {
   claim if before.coat != after.coat { turn % 2 == 0 and before.hare == after.hare }
 }
 
+// The hare hasn't won until it has come through every day of the forecast, and the lynxes can only
+// win at dusk, on the snow of the day that's shown.
+pub proof fn is_won_fairly(game: Game) {
+  claim if game.winner() == Side.hare {
+    game.day() == game.hill.forecast.size - 1
+      and every position in game.positions { not position.is_caught() }
+  }
+
+  claim if game.winner() == Side.lynxes {
+    game.played.size == 2 * game.day() + 2
+      and game.hill.ground(game.day(), game.now().hare) != game.now().coat
+  }
+}
+
 pub fn Game.new(hill: Hill, start: Position) -> Game {
   require not start.is_caught()
+  claim result.hill == hill and result.positions == [start]
 
   Game { hill, positions: [start], played: [] }
 }
 
 pub fn Game.turn(self) -> Int { @played.size }
 
-pub fn Game.now(self) -> Position { @positions[@turn()] }
+pub fn Game.now(self) -> Position {
+  claim @positions.last() == result
+
+  @positions[@turn()]
+}
 
 pub fn Game.winner(self) -> Side? {
+  claim (result == Side.lynxes) == any position in @positions { position.is_caught() }
+  claim (result == Side.hare)
+    == (@played.size == 2 * @hill.forecast.size and not @now().is_caught())
+
   if @now().is_caught() { return :lynxes }
   if @turn() == turn_count(@hill) { :hare } else { none }
 }
 
-pub fn Game.is_over(self) -> Bool { @winner() is not none }
+pub fn Game.is_over(self) -> Bool {
+  claim result == (@now().is_caught() or @played.size == 2 * @hill.forecast.size)
+
+  @winner() is not none
+}
 
 pub fn Game.side_to_move(self) -> Side? {
+  claim (result is none) == @is_over()
+  claim if result is some(side) { (side == :hare) == (@played.size % 2 == 0) }
+
   if @is_over() { none } else { side_at(@turn()) }
 }
 
 // The day that's being played, or else the one on which the game ended.
 pub fn Game.day(self) -> Int {
+  spec moves_that_day = @played.size - 2 * result
+  claim if @is_over() { moves_that_day == 2 } else { 0 <= moves_that_day <= 1 }
+  claim 0 <= result < @hill.forecast.size
+
   day_of(if @is_over() { @turn() - 1 } else { @turn() })
 }
 
 pub fn Game.options(self) -> List<Move> {
+  claim every move: Move {
+    result.has(move) == (not @is_over() and is_legal(@hill, @turn(), @now(), move))
+  }
+
+  // Nobody is ever stuck.
+  claim result.is_empty() == @is_over()
+
   if @is_over() { [] } else { legal_moves(@hill, @turn(), @now()) }
 }
 
@@ -82,6 +123,7 @@ pub fn Game.is_fatal(self, move: Move) -> Bool {
 pub fn Game.play(edit self, move: Move) -> Bool {
   claim result == old (not @is_over() and is_legal(@hill, @turn(), @now(), move))
   claim if result { @played == old @played + [move] } else { identical(self, old self) }
+  claim if result { @positions == old @positions + [old @now().after(move)] }
 
   // Nothing that a player does changes the forecast.
   claim @hill == old @hill
