@@ -15,14 +15,14 @@ pub var mapped_coat: Shade? = none
 
 // This is empty until the game is over, so that the maps give nothing away.
 pub live mornings: List<Morning> = if session.record.is_over()
-    and session.solution is some(solved) {
+    and session.state.solution is some(solved) {
   List.filled_by(session.record.day() + 1, day => morning_of(solved, day))
 } else {
   []
 }
 
 // The last turn that changed who would win.
-pub live deciding_turn: Int? = if session.solution is some(solved) {
+pub live deciding_turn: Int? = if session.state.solution is some(solved) {
   slips(solved, session.record).last()
 } else {
   none

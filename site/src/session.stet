@@ -1,47 +1,29 @@
 // The game that's being played, and who is playing it.
 import worker
 import widgets/dialog
-import ./levels { Level, start_of }
+import ./contest { Contest, Role }
+import ./levels { Level }
 import ./progress { Challenge }
-import ./rules/computer { choose_move, winning_moves }
-import ./rules/game { Game }
-import ./rules/moves { Lynx, Move, Side, side_at }
-import ./rules/solver { Solution, solve }
+import ./rules/moves { Lynx, Move, side_at }
+import ./rules/solver { solve }
 import ./rules/square { Square }
 import ./words
 
 // The page knows its move at once, but waits so that a person can follow the play.
 const thinking_time = 1s
 
-// The part that the person plays.
-pub table Role | title: Str    | favored: Side {
-  hare         | "Hare"        | :hare
-  lynxes       | "Lynxes"      | :lynxes
-  both         | "Two players" | :hare
-}
-
-pub fn Role.plays(self, side: Side) -> Bool { self == :both or @favored == side }
-
-pub var role = Role.hare
-pub var level = Level.first_snow
-pub var record = Game(Level.first_snow.hill(), start_of(:first_snow, :hare))
+pub var state = Contest(:first_snow, :hare)
 pub var chosen_lynx = Lynx.rust
-
-// This is none for a moment after a hillside is chosen.
-pub var solution: Solution? = none
 
 // The answer to a request for a hint, or to a press that did nothing.
 pub var notice = ""
 
-// The moves that are sure to win, if a hint has been asked for on this turn.
-pub var hinted: List<Move> = []
-
-// This is none while the page is thinking, and once the game is over.
-pub live persons_side: Side? = if @record.side_to_move() is some(side) and @role.plays(side) {
-  side
-} else {
-  none
-}
+pub live level = @state.level
+pub live role = @state.role
+pub live record = @state.record
+pub live is_solved = @state.solution is not none
+pub live hinted: List<Move> = @state.hint else []
+pub live persons_side = @state.persons_side()
 
 pub live has_person_moved = @record.turn() > if @role == :lynxes { 1 } else { 0 }
 
@@ -49,28 +31,26 @@ pub live has_beaten_page = @role != :both and @record.winner() == @role.favored
 
 // Solving takes about a second, so it's done on another thread while the person looks at the hill.
 task solve_hillside {
-  run while @solution is none
+  run while not @is_solved
   restart on @level
 
   slope = @level.hill()
-  @solution = await worker.run(() => solve(slope)) else solve(slope)
+  solved = await worker.run(() => solve(slope)) else solve(slope)
+  @state.learn(solved)
 }
 
 task computer_plays {
-  run while not @record.is_over() and @persons_side is none
+  run while @state.is_pages_turn()
   restart on @record
 
   await sleep(thinking_time)
-  await until @solution is not none
-  if @solution is some(solved) { advance(choose_move(solved, @record.turn(), @record.now())) }
+  await until @is_solved
+  if @state.play_for_page() { finish_move() }
 }
 
 pub fn start(new_level: Level, new_role: Role) {
-  if new_level != @level { @solution = none }
-  @level = new_level
-  @role = new_role
-  @record = Game(new_level.hill(), start_of(new_level, new_role.favored))
-  clear_advice()
+  @state.start(new_level, new_role)
+  @notice = ""
 }
 
 // Starts another game, but asks first if that would lose one that's under way.
@@ -86,20 +66,14 @@ pub action leave_for(new_level: Level, new_role: Role) {
 }
 
 pub fn play(move: Move) {
-  if @persons_side is not none { advance(move) }
+  if @state.play(move) { finish_move() }
 }
 
-fn advance(move: Move) {
-  if not @record.play(move) { return }
-  clear_advice()
+fn finish_move() {
+  @notice = ""
   if @has_beaten_page {
     progress.add_win(Challenge { level: @level, side: @role.favored })
   }
-}
-
-fn clear_advice() {
-  @notice = ""
-  @hinted = []
 }
 
 // Goes back to the last turn that was a person's.
@@ -110,14 +84,13 @@ pub fn undo() {
 }
 
 pub fn rewind_to(turn: Int) {
-  @record.rewind_to(turn)
-  clear_advice()
+  @state.rewind_to(turn)
+  @notice = ""
 }
 
 pub fn ask_for_hint() {
-  if @persons_side is none { return }
-  solved = @solution else return
-  @hinted = winning_moves(solved, @record.turn(), @record.now())
+  @state.ask_for_hint()
+  if @state.hint is none { return }
   @notice = if @hinted.is_empty() {
     "No move is sure to win from here. Undo to look for the turning point."
   } else {

@@ -7,7 +7,7 @@ import ./square { steps_between }
 import ./survival { can_survive }
 
 // Whether the side that makes this move is then sure to win, if it goes on playing well.
-spec fn is_winning(hill: Hill, turn: Int, position: Position, move: Move) -> Bool {
+pub spec fn is_winning(hill: Hill, turn: Int, position: Position, move: Move) -> Bool {
   require 0 <= turn < turn_count(hill)
 
   is_legal(hill, turn, position, move)

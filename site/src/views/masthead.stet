@@ -1,7 +1,8 @@
 // The title, and the choice of what to play.
 import icons { Icon }
+import ../contest { Role }
 import ../levels { Level }
-import ../session { Role }
+import ../session
 import ./hillsides { Hillsides }
 
 pub view Masthead() {

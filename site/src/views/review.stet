@@ -15,7 +15,7 @@ pub view Review() {
     <div role="alert">
       <h2>{words.heading(session.record)}</h2>
       <p class="verdict">
-        if session.solution is none {
+        if not session.is_solved {
           "Working back from the last day…"
         } else {
           {words.verdict(session.record, hindsight.deciding_turn)}

@@ -50,7 +50,7 @@ view HareMoves() {
   }
 }
 
-// The hill only marks the chosen lynx's leaps, so the buttons say which of them a hint has leaps for.
+// The hill only marks the chosen lynx's leaps, so each button says if a hint has any for its lynx.
 view LynxMoves() {
   for lynx in Lynx.all {
     <button aria-pressed={lynx == session.chosen_lynx} on.click={session.choose_lynx(lynx)}>

@@ -1,0 +1,140 @@
+// A game, with its players and all that has been worked out about it. The page keeps these in one
+// type, so no handler can pair a game with another hillside's solution, or another turn's hint.
+import ./levels { Level, start_of }
+import ./rules/computer { choose_move, is_winning, winning_moves }
+import ./rules/game { Game }
+import ./rules/moves { Move, Side, side_at }
+import ./rules/solver { Solution }
+import ./rules/survival { can_survive }
+
+// The part that the person plays.
+pub table Role | title: Str    | favored: Side {
+  hare         | "Hare"        | :hare
+  lynxes       | "Lynxes"      | :lynxes
+  both         | "Two players" | :hare
+}
+
+pub fn Role.plays(self, side: Side) -> Bool {
+  claim result == if side == :hare { self != :lynxes } else { self != :hare }
+
+  self == :both or @favored == side
+}
+
+pub type Contest {
+  pub readonly level: Level,
+  pub readonly role: Role,
+  pub readonly record: Game,
+  // This is none for a moment after a hillside is chosen.
+  pub readonly solution: Solution? = none,
+  // This is none until a hint is asked for on this turn.
+  pub readonly hint: List<Move>? = none,
+}
+  claim @record.hill == @level.hill() and @record.positions[0] == start_of(@level, @role.favored)
+  claim if @solution is some(solved) { solved.hill == @record.hill }
+  claim if @hint is some(hinted) { is_true_hint(@record, hinted) }
+  // Only a person's move ever changes who would win.
+  claim every turn in 0..@record.turn() {
+    @role.plays(side_at(turn)) or is_safe_on(@record, turn + 1) == is_safe_on(@record, turn)
+  }
+
+spec fn is_true_hint(record: Game, hinted: [Move]) -> Bool {
+  not record.is_over() and every move: Move {
+    hinted.has(move) == is_winning(record.hill, record.turn(), record.now(), move)
+  }
+}
+
+pub spec fn is_safe_on(record: Game, turn: Int) -> Bool {
+  require 0 <= turn <= record.turn()
+
+  can_survive(record.hill, turn, record.positions[turn])
+}
+
+// Once the page's side can force a win, the person doesn't win that game.
+pub proof fn page_keeps_its_win(state: Contest, turn: Int) {
+  require 0 <= turn <= state.record.turn()
+  require state.role == if is_safe_on(state.record, turn) { :lynxes } else { :hare }
+  decreases state.record.turn() - turn
+  claim state.record.winner() != state.role.favored
+
+  if turn < state.record.turn() { page_keeps_its_win(state, turn + 1) }
+}
+
+pub fn Contest.new(level: Level, role: Role) -> Contest {
+  claim result.level == level
+    and result.role == role
+    and result.record.turn() == 0
+    and result.hint is none
+
+  Contest { level, role, record: Game(level.hill(), start_of(level, role.favored)) }
+}
+
+// A solution that's for another hillside is ignored.
+pub fn Contest.learn(edit self, take solved: Solution) {
+  claim if solved.hill == @record.hill { @solution is not none }
+  claim identical(self, Contest { ..old self, solution: @solution })
+
+  if solved.hill == @record.hill { @solution = solved }
+}
+
+// A new game on the same hillside doesn't have to be solved again.
+pub fn Contest.start(edit self, level: Level, role: Role) {
+  claim @level == level and @role == role and @record.turn() == 0 and @hint is none
+
+  kept = @solution.take()
+  self = Contest(level, role)
+  if take kept is some(solved) { @learn(solved) }
+}
+
+// This is none while the page is thinking, and once the game is over.
+pub fn Contest.persons_side(self) -> Side? {
+  side = try @record.side_to_move()
+  if @role.plays(side) { side } else { none }
+}
+
+pub fn Contest.is_pages_turn(self) -> Bool {
+  claim result == (@record.side_to_move() is some(side) and not @role.plays(side))
+
+  not @record.is_over() and @persons_side() is none
+}
+
+// Makes a person's move. Returns false, and changes nothing, if it isn't theirs to make.
+pub fn Contest.play(edit self, move: Move) -> Bool {
+  claim result == old (not @is_pages_turn() and @record.options().has(move))
+  claim if result {
+    @record.played == old @record.played + [move]
+  } else {
+    identical(self, old self)
+  }
+
+  if @persons_side() is none or not @record.play(move) { return false }
+  @hint = none
+  true
+}
+
+pub fn Contest.play_for_page(edit self) -> Bool {
+  claim result == old (@is_pages_turn() and @solution is not none)
+  claim if result { @record.turn() == old @record.turn() + 1 } else { identical(self, old self) }
+
+  if not @is_pages_turn() { return false }
+  solved = @solution else return false
+  move = choose_move(solved, @record.turn(), @record.now())
+  @hint = none
+  @record.play(move)
+}
+
+pub fn Contest.rewind_to(edit self, turn: Int) {
+  require 0 <= turn <= @record.turn()
+  claim @record.positions == (old @record.positions)[..turn + 1]
+
+  @hint = none
+  @record.rewind_to(turn)
+}
+
+pub fn Contest.ask_for_hint(edit self) {
+  claim if @persons_side() is not none and @solution is not none { @hint is not none }
+  claim identical(self, Contest { ..old self, hint: @hint })
+
+  if @persons_side() is none { return }
+  solved = @solution else return
+  @hint = winning_moves(solved, @record.turn(), @record.now())
+}
