@@ -3,7 +3,9 @@
 import ./levels { Level, start_of }
 import ./rules/computer { choose_move, is_winning, winning_moves }
 import ./rules/game { Game }
+import ./rules/hill { Shade }
 import ./rules/moves { Move, Side, side_at }
+import ./rules/refuges { Morning, morning_of, slips, woke_in }
 import ./rules/solver { Solution }
 import ./rules/survival { can_survive }
 
@@ -34,7 +36,7 @@ pub type Contest {
   claim if @hint is some(hinted) { is_true_hint(@record, hinted) }
   // Only a person's move ever changes who would win.
   claim every turn in 0..@record.turn() {
-    @role.plays(side_at(turn)) or is_safe_on(@record, turn + 1) == is_safe_on(@record, turn)
+    @role.plays(side_at(turn)) or not is_slip(@record, turn)
   }
 
 spec fn is_true_hint(record: Game, hinted: [Move]) -> Bool {
@@ -43,10 +45,16 @@ spec fn is_true_hint(record: Game, hinted: [Move]) -> Bool {
   }
 }
 
-pub spec fn is_safe_on(record: Game, turn: Int) -> Bool {
+spec fn is_safe_on(record: Game, turn: Int) -> Bool {
   require 0 <= turn <= record.turn()
 
   can_survive(record.hill, turn, record.positions[turn])
+}
+
+spec fn is_slip(record: Game, turn: Int) -> Bool {
+  require 0 <= turn < record.turn()
+
+  is_safe_on(record, turn) != is_safe_on(record, turn + 1)
 }
 
 // Once the page's side can force a win, the person doesn't win that game.
@@ -137,4 +145,34 @@ pub fn Contest.ask_for_hint(edit self) {
   if @persons_side() is none { return }
   solved = @solution else return
   @hint = winning_moves(solved, @record.turn(), @record.now())
+}
+
+// There are no maps until the game is over, so that they give nothing away. Then there's one for
+// each day that was played.
+pub spec fn mapped_days(state: Contest) -> Int {
+  if state.record.is_over() and state.solution is not none { state.record.turn() / 2 } else { 0 }
+}
+
+pub fn Contest.mornings(self, coat: Shade?) -> List<Morning> {
+  claim result.size == mapped_days(self)
+  claim every day, morning in result {
+    morning.hill == @record.hill
+      and morning.day == day
+      and morning.position == woke_in(@record, day, coat)
+  }
+
+  if not @record.is_over() { return [] }
+  solved = @solution else return []
+  List.filled_by(@record.day() + 1, day => morning_of(solved, @record, day, coat))
+}
+
+// The last turn that changed who would win.
+pub fn Contest.deciding_turn(self) -> Int? {
+  claim if result is some(turn) { 0 <= turn < @record.turn() and is_slip(@record, turn) }
+  claim if @solution is not none {
+    every later in (result else -1) + 1..@record.turn() { not is_slip(@record, later) }
+  }
+
+  solved = try @solution
+  slips(solved, @record).last()
 }

@@ -1,7 +1,8 @@
 // Decides what the picture shows.
-import ./hindsight { Morning }
+import ./hindsight
 import ./picture/scene { Mark, Scene }
 import ./rules/moves { Move, Side }
+import ./rules/refuges { Morning }
 import ./rules/square { Square }
 import ./session
 
@@ -77,7 +78,7 @@ fn other_day(picked: Int?) -> Int? {
 
 fn refuge_scene(morning: Morning) -> Scene {
   Scene {
-    hill: session.record.hill,
+    hill: morning.hill,
     day: morning.day,
     position: morning.position,
     marks: Map.of(morning.refuges, place => (place, Mark.refuge)),

@@ -1,8 +1,7 @@
 // One morning, seen from above.
-import ../hindsight { Morning }
 import ../rules/moves { Lynx }
+import ../rules/refuges { Morning }
 import ../rules/square { Square, all_squares, column_of, row_of }
-import ../session
 import ../staging
 
 pub view MorningMap(morning: Morning) {
@@ -28,9 +27,9 @@ view MapSquare(morning: Morning, place: Square) {
       width="9.4"
       height="9.4"
       rx="1.2"
-      class="on-{session.record.hill.ground(morning.day, place).name}"
+      class="on-{morning.hill.ground(morning.day, place).name}"
       class.refuge={morning.refuges.has(place)}
-      class.boulder={not session.record.hill.is_open(place)}
+      class.boulder={not morning.hill.is_open(place)}
     />
     if morning.position.hare == place { <circle class="hare" cx="4.7" cy="4.7" r="3.4"/> }
     if morning.position.lynx_on(place) is some(lynx) {
