@@ -33,11 +33,11 @@ pub type Contest {
 }
   claim @record.hill == @level.hill() and @record.positions[0] == start_of(@level, @role.favored)
   claim if @solution is some(solved) { solved.hill == @record.hill }
-  claim if @hint is some(hinted) { is_true_hint(@record, hinted) }
-  // Only a person's move ever changes who would win.
-  claim every turn in 0..@record.turn() {
-    @role.plays(side_at(turn)) or not is_slip(@record, turn)
+  claim if @hint is some(hinted) {
+    @role.plays(side_at(@record.turn())) and is_true_hint(@record, hinted)
   }
+  // Only a person's move ever changes who would win.
+  claim every turn in 0..@record.turn() { @role.plays(side_at(turn)) or not is_slip(@record, turn) }
 
 spec fn is_true_hint(record: Game, hinted: [Move]) -> Bool {
   not record.is_over() and every move: Move {
@@ -136,6 +136,13 @@ pub fn Contest.rewind_to(edit self, turn: Int) {
 
   @hint = none
   @record.rewind_to(turn)
+}
+
+pub fn Contest.is_hinted(self, move: Move) -> Bool {
+  claim result
+    == (@hint is not none and is_winning(@record.hill, @record.turn(), @record.now(), move))
+
+  @hint is some(hinted) and hinted.has(move)
 }
 
 pub fn Contest.ask_for_hint(edit self) {

@@ -22,7 +22,7 @@ pub live level = @state.level
 pub live role = @state.role
 pub live record = @state.record
 pub live is_solved = @state.solution is not none
-pub live hinted: List<Move> = @state.hint else []
+live hinted: List<Move> = @state.hint else []
 pub live persons_side = @state.persons_side()
 
 pub live has_person_moved = @record.turn() > if @role == :lynxes { 1 } else { 0 }
@@ -112,19 +112,8 @@ pub fn press(place: Square) {
     return
   }
 
-  move = if side == :hare { Move.hop(place) } else { leap_to(place) }
+  move = @record.move_to(place, @chosen_lynx)
   if @record.options().has(move) { play(move) } else { @notice = words.refusal(@record, place) }
-}
-
-// A pounce is made by whichever lynx can make it, and any other leap by the chosen one.
-pub fn leap_to(place: Square) -> Move {
-  if place == @record.now().hare {
-    for lynx in Lynx.all {
-      if @record.options().has(:leap(lynx, place)) { return :leap(lynx, place) }
-    }
-  }
-
-  :leap(@chosen_lynx, place)
 }
 
 pub fn choose_lynx(lynx: Lynx) {

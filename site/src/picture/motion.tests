@@ -7,9 +7,9 @@ test "the picture settles on its scene, even if a change is interrupted" (
   last: Position,
 ) {
   slope = even_slope([7, 0])
-  var life = Life(Scene { hill: slope, day: 0, position: first }), weather = Weather {}
-  life.follow(Scene { hill: slope, day: 0, position: second }, 0.1)
-  shown = Scene { hill: slope, day: 1, is_dusk: true, position: last }
+  var life = Life(Scene(slope, 0, first)), weather = Weather {}
+  life.follow(Scene(slope, 0, second), 0.1)
+  shown = Scene(slope, 1, last, is_dusk: true)
   life.follow(shown, settling_time)
   weather.follow(shown, settling_time)
   expect weather == Weather { snow_line: 0.0, dusk: 1.0 }

@@ -1,6 +1,7 @@
 // The record of one game. The page keeps its game in this type, so no handler can break the rules.
 import ./hill { Hill }
 import ./moves { Lynx, Move, Position, Side, day_of, is_legal, legal_moves, side_at, turn_count }
+import ./square { Square }
 
 // `positions` has the position before each turn, and then the present one.
 pub type Game {
@@ -103,6 +104,25 @@ pub fn Game.options(self) -> List<Move> {
   claim result.is_empty() == @is_over()
 
   if @is_over() { [] } else { legal_moves(@hill, @turn(), @now()) }
+}
+
+// The move that a press on this square asks for. A pounce is made by whichever lynx can make it,
+// and any other leap by the chosen one.
+pub fn Game.move_to(self, place: Square, chosen: Lynx) -> Move {
+  claim if @options().has(:hop(place)) { result == :hop(place) }
+  claim if @options().has(:leap(chosen, place)) and place != @now().hare {
+    result == :leap(chosen, place)
+  }
+
+  claim every lynx: Lynx {
+    if place == @now().hare and @options().has(:leap(lynx, place)) {
+      @options().has(result) and @now().after(result).is_caught()
+    }
+  }
+
+  if @side_to_move() != Side.lynxes { return :hop(place) }
+  if place != @now().hare { return :leap(chosen, place) }
+  :leap(if is_legal(@hill, @turn(), @now(), :leap(:rust, place)) { :rust } else { :ash }, place)
 }
 
 // Whether this move of the hare's would let a lynx catch it at once.

@@ -9,7 +9,7 @@ import ./canvases { Canvases }
 pub view Board() {
   <div class="board">
     <Canvases/>
-    if not staging.banner.is_empty() { <p class="banner">{staging.banner}</p> }
+    if not staging.shown.banner.is_empty() { <p class="banner">{staging.shown.banner}</p> }
     for place in all_squares { <SquareButton place={place}/> }
   </div>
 }

@@ -42,12 +42,6 @@ view Card(level: Level, on.choose) {
 
 fn paint_thumbnail(canvas: HTMLCanvasElement, level: Level) {
   pen = canvas.get_context("2d") else return
-  shown = Scene {
-    hill: level.hill(),
-    day: 4,
-    is_dusk: Int(level) % 2 == 1,
-    position: start_of(level, :hare),
-  }
-
+  shown = Scene(level.hill(), 4, start_of(level, :hare), is_dusk: Int(level) % 2 == 1)
   paint_land(pen, shown, Weather.of(shown))
 }

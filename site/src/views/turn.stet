@@ -1,8 +1,8 @@
 // Whose turn it is, and the moves that aren't made on the picture.
+import ../picture/scene { mark_for }
 import ../rules/hill { Shade }
 import ../rules/moves { Lynx, Move, Side, is_hidden }
 import ../session
-import ../staging
 import ../words
 
 pub view Turn() {
@@ -62,7 +62,7 @@ view LynxMoves() {
 }
 
 view MoveButton(move: Move, children: view()) {
-  live mark = staging.mark_for(move)
+  live mark = mark_for(session.state, move)
 
   <button class={@mark.name} on.click={session.play(move)}>
     <span>children()</span>
