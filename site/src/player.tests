@@ -2,7 +2,8 @@
 import test_tabs { BrowserTab, TestColor, css, open_blank_tab, wait }
 import ./levels { Level }
 import ./picture/projection { across, corners_of, downhill, picture_width }
-import ./rules/square { all_squares, at, name_of }
+import ./rules/hill { Hill }
+import ./rules/square { Square, all_squares, at, name_of }
 
 // Without motion the picture is only painted when it changes, which keeps the tests quick.
 pub fn open_game() -> BrowserTab {
@@ -11,6 +12,12 @@ pub fn open_game() -> BrowserTab {
   tab.visit("/")
   wait(100ms)
   tab
+}
+
+pub fn choose_hillside(tab: BrowserTab, level: Level) {
+  tab.click(css("#masthead > button"))
+  tab.click(css(".hillside strong", text: level.title))
+  wait(100ms)
 }
 
 pub fn square_named(name: Str) -> Text { css("#square-{at(name)}") }
@@ -38,10 +45,19 @@ pub fn heading(tab: BrowserTab) -> Text { read(tab, "aside h2") }
 
 // A canvas's color on a square of the first hillside, at fractions of the way across and down it.
 pub fn color_on(tab: BrowserTab, canvas: Str, name: Str, right: F64, down: F64) -> TestColor {
-  corner = corners_of(Level.first_snow.hill(), at(name))[0]
-  point = corner.plus(across, times: right).plus(downhill, times: down)
-  scale = tab.bounding_box(css(canvas)).width / picture_width
-  tab.color_at(css(canvas), point.x * scale, point.y * scale)
+  Probe(tab, canvas, Level.first_snow.hill()).color(at(name), right, down)
+}
+
+// Reads a canvas's colors on the squares of any hillside.
+pub type Probe { tab: BrowserTab, canvas: Text, slope: Hill, scale: F64 }
+
+pub fn Probe.new(tab: BrowserTab, canvas: Str, slope: Hill) -> Probe {
+  Probe { tab, canvas, slope, scale: tab.bounding_box(css(canvas)).width / picture_width }
+}
+
+pub fn Probe.color(self, place: Square, right: F64, down: F64) -> TestColor {
+  point = corners_of(@slope, place)[0].plus(across, times: right).plus(downhill, times: down)
+  @tab.color_at(css(@canvas), point.x * @scale, point.y * @scale)
 }
 
 pub fn follow_hints(tab: BrowserTab, turns: Int) {
