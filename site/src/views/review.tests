@@ -48,6 +48,28 @@ test "the maps can be drawn for another coat" {
   expect read(tab, ".morning small") == "17 refuges | 17 refuges | 36 refuges"
 }
 
+test "a day that the hare didn't live to see has its snow, and no refuges" {
+  set_time_limit(120s)
+  tab = lost_game()
+  tab.hover("Day 3: snow line at height 5")
+  expect read(tab, ".banner") == "Morning of day 3: 19 refuges for a brown hare"
+  tab.hover("Day 4: snow line at height 2")
+  expect read(tab, ".banner") == "Forecast for day 4" and squares_with(tab, "refuge") == ""
+  expect squares_with(tab, "patchy") == "a2 b2 c2 d2 e2 g2"
+}
+
+test "a replayed game is mapped afresh, for its own lynxes and coat" {
+  set_time_limit(120s)
+  tab = lost_game()
+  tab.click("If white")
+  tab.click(css(".morning:nth-child(2)"))
+  tab.click("Replay from day 2")
+  make_moves(tab, ["Sit still", "c6", "Sit still", "b6"])
+  expect mapped(tab, 3, ".lynx") == "c6 f5"
+  tab.click(css(".morning:nth-child(1)"))
+  expect read(tab, ".banner") == "Morning of day 1: 18 refuges for a brown hare"
+}
+
 test "the page turns to the morning that lost the game, which can then be won" {
   set_time_limit(120s)
   tab = lost_game()

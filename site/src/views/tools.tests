@@ -40,6 +40,7 @@ test "lynxes that follow the hints catch the hare" {
   wait(1100ms)
   follow_hints(tab, 6)
   expect heading(tab) == "Caught on day 6"
+  expect read(tab, ".verdict") == "The lynxes never let the hare wake in a refuge."
 }
 
 test "a hint doesn't point to a lynx that has no winning leap" {
