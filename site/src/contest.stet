@@ -95,6 +95,10 @@ pub fn Contest.start(edit self, level: Level, role: Role) {
 
 // This is none while the page is thinking, and once the game is over.
 pub fn Contest.persons_side(self) -> Side? {
+  claim every side: Side {
+    (result == side) == (@record.side_to_move() == side and @role.plays(side))
+  }
+
   side = try @record.side_to_move()
   if @role.plays(side) { side } else { none }
 }

@@ -109,6 +109,13 @@ pub fn Game.options(self) -> List<Move> {
 // The move that a press on this square asks for. A pounce is made by whichever lynx can make it,
 // and any other leap by the chosen one.
 pub fn Game.move_to(self, place: Square, chosen: Lynx) -> Move {
+  claim match result {
+    :hop(to) => to == place
+    :leap(lynx, to) => to == place and (lynx == chosen or place == @now().hare)
+    else => false
+  }
+
+  // No hop, leap or pounce is out of a press's reach.
   claim if @options().has(:hop(place)) { result == :hop(place) }
   claim if @options().has(:leap(chosen, place)) and place != @now().hare {
     result == :leap(chosen, place)

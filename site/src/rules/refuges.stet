@@ -71,6 +71,7 @@ pub fn slips(solution: Solution, record: Game) -> List<Int> {
         != can_survive(solution.hill, turn + 1, record.positions[turn + 1]))
   }
 
+  // The latest comes last.
   claim every turn in result {
     0 <= turn < record.turn() and turn <= result[result.size - 1]
   }
