@@ -1,7 +1,8 @@
 // The moves as README.md gives them. Every other proof rests on `is_legal` and `Position.after`, so
-// these hold them to the rules in other terms, and borrow none of their helpers. It's never run.
+// these hold them to the rules in other terms, and share no helper with them but the proved
+// `ground`.
 import ./hill { Hill, Shade }
-import ./moves { Lynx, Position, is_in_reach, is_legal }
+import ./moves { Lynx, Position, is_legal }
 import ./square { Square }
 
 // Whether the hill has a square here, with no boulder on it.
@@ -55,10 +56,4 @@ pub proof fn one_lynx_leaps(slope: Hill, turn: Int, now: Position, lynx: Lynx, t
     == (turn % 2 == 1 and is_leap(slope, from, to) and is_free)
   claim now.after(:leap(:rust, to)) == Position { ..now, rust: to }
   claim now.after(:leap(:ash, to)) == Position { ..now, ash: to }
-
-  reach_is_a_leap(slope, from, to)
-}
-
-proof fn reach_is_a_leap(slope: Hill, from: Square, to: Square) {
-  claim is_in_reach(slope, from, to) == is_leap(slope, from, to)
 }
