@@ -23,37 +23,75 @@ The page lists its keys. There are six hillsides, and each has one start that th
 another that the lynxes can. Two players get the hare's start. The browser remembers wins against
 the page, even those that used Hint or Undo, but not a game that's under way.
 
+Hint turns the winning moves green, and brings the hill back to today. The hill marks the leaps of
+one lynx at a time, so each lynx's button says whether it has a green one.
+
 ## The rules that it keeps
+
+### Proved
 
 `stet prove` proves these for every hillside, forecast and position on the 7 by 6 grid.
 
 | Rule | In site/src/rules |
 |-|-|
+| The legal moves are exactly the hops, molts, leaps and rests above, and each changes only the square or the coat that it names. | rulebook.stet |
 | The hare is caught only on ground that differs from its coat. | game.stet |
 | A coat changes by at most one shade a turn, and a molt takes the hare's whole turn. | game.stet |
 | Each day's ground is exactly what the forecast says, and no move changes the forecast. | hill.stet, game.stet |
+| The lynxes win exactly when the hare is caught, and the hare exactly when it outlives the last dusk. A day is two turns. Every legal move is offered until the game ends, and no other. | game.stet |
 | A square without a boulder is listed as a refuge if, and only if, a hare that woke there could survive to the end against any play. That's for one morning, one coat and where the lynxes stand. | refuges.stet, solver.stet |
 | The page's move is legal, and never gives up a forced win. Its hare, starting in a refuge, is never caught. | computer.stet |
-| A hint lists exactly the moves that keep a forced win. | computer.stet |
 | A hare's move counts as "caught at dusk" exactly when a lynx could then land on it. | game.stet |
 
 survival.stet defines "survive against any play", and the solver's table is proved against it.
 
-These are only tested, by `stet test`:
+These are proved of the game that the page holds, after any series of moves, hints, undos and changes
+of hillside.
 
-- That the moves allowed by `is_legal`, on which the proofs rest, are the hops and leaps above.
-- That the canvas, the forecast chart, the maps and the words show what the rules worked out, for
-  the right day and position.
+| Rule | In site/src |
+|-|-|
+| The game is on the chosen hillside, from that hillside's start. The solution behind its maps, its hints and the page's moves is for the same ground and forecast. | contest.stet |
+| A person can't move for the page. Once the page's side can force a win, the person can't win without taking moves back. | contest.stet |
+| A hint lists exactly the moves that keep a forced win on the present turn. | contest.stet, rules/computer.stet |
+| There are no maps until the game is over and solved. Then each day that was played has one, with that morning's animals, the coat that was asked for, and exactly their refuges. | contest.stet, rules/refuges.stet |
+| The deciding move is the last one that changed who would win. | contest.stet |
+| A green square in the picture is a refuge, or a winning move, for the hill, day, coat and lynxes that are in the picture with it. A morning's picture marks all of its refuges. | picture/scene.stet |
+| Today's picture has the game's own day and position. After a hint, a square in it is green exactly when the move that a press there asks for keeps a forced win. | picture/scene.stet, rules/game.stet |
+
+### Where the proofs stop
+
+They end at the `Scene` and the `Morning`s that the views are given. No claim covers the markup, the
+words or the paint, or which day, coat and lynx the controls ask for. The second table assumes that
+the maps and starts in levels.stet can be read without a panic, and the tests read them all.
+
+### Checked as the page runs
+
+- A solution that comes from the worker is compared with the game's hill, and dropped if they differ.
+- A previewed day has to be in the forecast, and a replay has to start from a turn that was played.
+
+### Only tested
+
+- That the screen shows the right refuges. A second solver, in rules/model.tests, agrees with the
+  page's on every morning, coat and pair of lynxes on the six hillsides. After one whole game on each,
+  the maps, the squares' labels and the banner are compared with it for every morning in every coat,
+  and the canvas for every morning in one coat.
+- That the painted snow is the forecast's, on every square and day of each hillside. With motion on,
+  it's read back through False Spring's snowfall and thaw. The snow and the animals then take up to
+  two seconds to catch up with the marks.
+- That the forecast chart and the words show what the rules worked out, mostly on First Snow.
 - That each of the twelve starts can be won by its side.
 - That the page's hare puts off a certain capture, and its lynxes hasten one.
-- The controls: turns, keys, touch, Undo, replays and saved wins.
+- The controls: turns, keys, touch, previews, Hint, Undo, replays and saved wins.
+
+Page tests don't start a real worker, so solving in one has only been tried by hand.
 
 ## The code
 
 In site/src, rules/ has the game and its solver, picture/ paints the canvas, and views/ has the
-markup. session.stet holds the game that's being played, and staging.stet decides what the picture
-shows. The solver works back from the last dusk through all 222,264 positions of each turn, in a
-worker.
+markup. contest.stet ties a game to its players, solution and hint, and session.stet holds the one
+that's being played. staging.stet picks the day that the picture shows, and picture/scene.stet says
+what's in it. The solver works back from the last dusk through all 222,264 positions of each turn, in
+a worker.
 
 The page uses Stet's look, icons, dialog and shortcuts. It leaves out extra/undo, since a game
 already keeps every position for the maps; extra/data_table, since the forecast is a chart with
