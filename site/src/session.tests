@@ -33,6 +33,14 @@ test "two people take turns, and a pounce only lands once the ground has changed
   expect heading(tab) == "Caught on day 3" and squares_with(tab, "Rust") == "b5"
 }
 
+test "when both lynxes could pounce, the chosen one does" {
+  set_time_limit(120s)
+  tab = open_game()
+  tab.click("Two players")
+  make_moves(tab, ["c6", "c4", "Sit still", "Ash", "e6", "Sit still", "c6"])
+  expect squares_with(tab, "Ash") == "c6" and squares_with(tab, "Rust") == "c4"
+}
+
 test "changing sides asks before it drops a game" {
   set_time_limit(120s)
   tab = open_game()

@@ -112,3 +112,12 @@ test "a hint says that the other lynx has winning leaps too, and marks them once
   make_moves(tab, ["Ash"])
   expect squares_with(tab, "sure to win") == "e5 f4 f5 f6 g4 g6"
 }
+
+test "a hint stays with the chosen lynx if it has a winning leap" {
+  set_time_limit(120s)
+  tab = first_dusk()
+  make_moves(tab, ["Ash"])
+  tab.click("Hint")
+  expect squares_with(tab, "chosen") == "g5"
+  expect squares_with(tab, "sure to win") == "e5 f4 f5 f6 g4 g6"
+}
