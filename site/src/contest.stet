@@ -4,9 +4,10 @@ import ./levels { Level, start_of }
 import ./rules/computer { choose_move, is_winning, winning_moves }
 import ./rules/game { Game }
 import ./rules/hill { Shade }
-import ./rules/moves { Move, Side, side_at }
+import ./rules/moves { Lynx, Move, Side, side_at }
 import ./rules/refuges { Morning, morning_of, slips, woke_in }
 import ./rules/solver { Solution }
+import ./rules/square { Square }
 import ./rules/survival { can_survive }
 
 // The part that the person plays.
@@ -147,6 +148,24 @@ pub fn Contest.is_hinted(self, move: Move) -> Bool {
     == (@hint is not none and is_winning(@record.hill, @record.turn(), @record.now(), move))
 
   @hint is some(hinted) and hinted.has(move)
+}
+
+pub fn Contest.has_hinted_leap(self, lynx: Lynx) -> Bool {
+  claim result == any to: Square { @is_hinted(:leap(lynx, to)) }
+
+  @hint is some(hinted) and hinted.any(move => move is :leap(leaper, _) and leaper == lynx)
+}
+
+// The hill marks the leaps of one lynx at a time, and this is the one to choose after a hint.
+pub fn Contest.lynx_for_hint(self, chosen: Lynx) -> Lynx {
+  claim every lynx: Lynx {
+    if @has_hinted_leap(lynx) { @has_hinted_leap(result) }
+  }
+
+  // The person's choice stands, unless it would hide every winning leap.
+  claim result == chosen or (@has_hinted_leap(result) and not @has_hinted_leap(chosen))
+
+  if @hint is some(hinted) and hinted.last() is some(:leap(lynx, _)) { lynx } else { chosen }
 }
 
 pub fn Contest.ask_for_hint(edit self) {

@@ -22,7 +22,6 @@ pub live level = @state.level
 pub live role = @state.role
 pub live record = @state.record
 pub live is_solved = @state.solution is not none
-live hinted: List<Move> = @state.hint else []
 pub live persons_side = @state.persons_side()
 
 pub live has_person_moved = @record.turn() > if @role == :lynxes { 1 } else { 0 }
@@ -90,19 +89,14 @@ pub fn rewind_to(turn: Int) {
 
 pub fn ask_for_hint() {
   @state.ask_for_hint()
-  if @state.hint is none { return }
-  @notice = if @hinted.is_empty() {
+  hinted = @state.hint else return
+  @notice = if hinted.is_empty() {
     "No move is sure to win from here. Undo to look for the turning point."
   } else {
     "A green move is sure to win, if you go on playing well."
   }
 
-  // Only the chosen lynx's leaps are marked, so it has to be one that has a winning leap.
-  if @hinted.last() is some(:leap(lynx, _)) { @chosen_lynx = lynx }
-}
-
-pub fn has_hinted_leap(lynx: Lynx) -> Bool {
-  @hinted.any(move => move is :leap(leaper, _) and leaper == lynx)
+  @chosen_lynx = @state.lynx_for_hint(@chosen_lynx)
 }
 
 pub fn press(place: Square) {

@@ -117,10 +117,7 @@ pub fn Game.move_to(self, place: Square, chosen: Lynx) -> Move {
 
   // No hop, leap or pounce is out of a press's reach.
   claim if @options().has(:hop(place)) { result == :hop(place) }
-  claim if @options().has(:leap(chosen, place)) and place != @now().hare {
-    result == :leap(chosen, place)
-  }
-
+  claim if @options().has(:leap(chosen, place)) { result == :leap(chosen, place) }
   claim every lynx: Lynx {
     if place == @now().hare and @options().has(:leap(lynx, place)) {
       @options().has(result) and @now().after(result).is_caught()

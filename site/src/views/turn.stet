@@ -55,7 +55,7 @@ view LynxMoves() {
   for lynx in Lynx.all {
     <button aria-pressed={lynx == session.chosen_lynx} on.click={session.choose_lynx(lynx)}>
       <span><i class="swatch {lynx.name}"></i>{lynx.title}</span>
-      if session.has_hinted_leap(lynx) { <small class="hinted">"has a green leap"</small> }
+      if session.state.has_hinted_leap(lynx) { <small class="hinted">"has a green leap"</small> }
     </button>
   }
   <MoveButton move={:rest}>"Lie in wait"</MoveButton>
