@@ -165,7 +165,8 @@ pub fn Contest.lynx_for_hint(self, chosen: Lynx) -> Lynx {
   // The person's choice stands, unless it would hide every winning leap.
   claim result == chosen or (@has_hinted_leap(result) and not @has_hinted_leap(chosen))
 
-  if @hint is some(hinted) and hinted.last() is some(:leap(lynx, _)) { lynx } else { chosen }
+  other = chosen.other()
+  if @has_hinted_leap(other) and not @has_hinted_leap(chosen) { other } else { chosen }
 }
 
 pub fn Contest.ask_for_hint(edit self) {

@@ -47,7 +47,7 @@ pub fn press(event: KeyEvent) {
     :brown => session.play(:molt(:brown))
     :patchy => session.play(:molt(:patchy))
     :white => session.play(:molt(:white))
-    :other_lynx => session.choose_lynx(if session.chosen_lynx == :rust { :ash } else { :rust })
+    :other_lynx => session.choose_lynx(session.chosen_lynx.other())
     :hint => staging.ask_for_hint()
     :undo => session.undo()
   }

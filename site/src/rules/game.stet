@@ -106,8 +106,8 @@ pub fn Game.options(self) -> List<Move> {
   if @is_over() { [] } else { legal_moves(@hill, @turn(), @now()) }
 }
 
-// The move that a press on this square asks for. A pounce is made by whichever lynx can make it,
-// and any other leap by the chosen one.
+// The move that a press on this square asks for. A leap is made by the chosen lynx, unless it's a
+// pounce that only the other can make.
 pub fn Game.move_to(self, place: Square, chosen: Lynx) -> Move {
   claim match result {
     :hop(to) => to == place
@@ -126,7 +126,8 @@ pub fn Game.move_to(self, place: Square, chosen: Lynx) -> Move {
 
   if @side_to_move() != Side.lynxes { return :hop(place) }
   if place != @now().hare { return :leap(chosen, place) }
-  :leap(if is_legal(@hill, @turn(), @now(), :leap(:rust, place)) { :rust } else { :ash }, place)
+  can_pounce = is_legal(@hill, @turn(), @now(), :leap(chosen, place))
+  :leap(if can_pounce { chosen } else { chosen.other() }, place)
 }
 
 // Whether this move of the hare's would let a lynx catch it at once.

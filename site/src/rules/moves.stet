@@ -9,6 +9,10 @@ pub table Lynx | title: Str {
   ash          | "Ash"
 }
 
+pub fn Lynx.other(self) -> Lynx {
+  if self == :rust { :ash } else { :rust }
+}
+
 pub data Position { hare: Square, coat: Shade = :brown, rust: Square, ash: Square }
 
 pub type Move = rest | hop(to: Square) | molt(to: Shade) | leap(lynx: Lynx, to: Square)

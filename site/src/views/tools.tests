@@ -46,7 +46,7 @@ test "lynxes that follow the hints catch the hare" {
 test "a hint doesn't point to a lynx that has no winning leap" {
   set_time_limit(120s)
   tab = first_dusk()
-  follow_hints(tab, 5)
+  make_moves(tab, ["Lie in wait", "Lie in wait", "Lie in wait", "Ash", "g3", "Rust", "d1"])
   expect ["hare", "Rust", "Ash"].map(animal => squares_with(tab, animal)) == ["g1", "d1", "g3"]
   tab.click("Hint")
   expect read(tab, ".moves button:has(.hinted) span") == "Ash"
