@@ -1,4 +1,4 @@
-import test_tabs { BrowserTab, css }
+import test_tabs { BrowserTab, css, wait }
 import ../player { heading, label_of, make_moves, open_game, read, squares_with }
 
 with test_tabs
@@ -52,4 +52,14 @@ test "a move ends the preview" {
   tab.click("Day 6: white everywhere")
   make_moves(tab, ["Sit still"])
   expect label_of(tab, "a1") == "a1, height 1, brown"
+}
+
+test "a move by key is seen, though the pointer was left on the forecast" {
+  set_time_limit(120s)
+  tab = open_game()
+  tab.hover("Day 4: snow line at height 2")
+  tab.press("s")
+  wait(1100ms)
+  expect heading(tab) == "Morning of day 2"
+  expect read(tab, ".banner") == "" and squares_with(tab, "white") == ""
 }
