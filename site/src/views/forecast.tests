@@ -1,4 +1,4 @@
-import test_tabs { BrowserTab, css, wait }
+import test_tabs { BrowserTab, becomes_true, css, wait }
 import ../player { heading, label_of, make_moves, open_game, read, squares_with }
 
 with test_tabs
@@ -62,4 +62,50 @@ test "a move by key is seen, though the pointer was left on the forecast" {
   wait(1100ms)
   expect heading(tab) == "Morning of day 2"
   expect read(tab, ".banner") == "" and squares_with(tab, "white") == ""
+}
+
+// Each step is a key, or else a control on which Enter is pressed. They start at dusk on day 3,
+// when Rust can pounce on b6.
+const keyboard_errands: List<List<Text>> = [
+  ["s"],
+  ["u"],
+  ["h"],
+  [".moves button:last-child"],
+  [".tools button:first-child"],
+  [".day:nth-of-type(2)"],
+  ["#square-1", ".morning:first-child"],
+  ["#square-1", ".morning:first-child", ".next button"],
+]
+
+fn hill_after(steps: [Text], pointer: Str) -> (Text, Text) {
+  tab = open_game()
+  tab.click("Two players")
+  make_moves(tab, ["Sit still", "c4", "Sit still", "b5", "Sit still"])
+  for index, step in steps {
+    if index == steps.size - 1 { tab.hover(css(pointer)) }
+    if step.size == 1 { tab.press(step) } else { tab.press_in(css(step), "enter") }
+    wait(3s)
+  }
+
+  seen = (read(tab, ".banner"), squares_with(tab, "patchy"))
+  tab.close()
+  seen
+}
+
+test "the keyboard turns the hill to the same day, wherever the pointer was left" {
+  set_time_limit(5m)
+  steps = keyboard_errands[each(0..keyboard_errands.size)]
+  expect hill_after(steps, ".day:nth-of-type(6)") == hill_after(steps, "h1")
+}
+
+test "a day that slides under a resting pointer, as the result appears, isn't previewed" {
+  set_time_limit(120s)
+  tab = open_game()
+  tab.resize(1280, 800)
+  make_moves(tab, ["Sit still", "Sit still"])
+  tab.hover(css("summary", text: "How to play"))
+  tab.press("s")
+  wait(5s)
+  expect becomes_true(60s, () => tab.count(css(".day:hover")) == 1)
+  expect read(tab, ".banner").starts_with("Morning of day 2:")
 }
