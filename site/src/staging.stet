@@ -4,7 +4,8 @@ import ./picture/scene { present_scene, scene_on }
 import ./rules/square { Square }
 import ./session
 
-// A day of the forecast is shown while the pointer is on it, and stays if it's pressed.
+// A day of the forecast is shown once the pointer moves on it, and stays if it's pressed. A pointer
+// that's only resting there gives way to a move, or to another day that's picked.
 var hovered_day: Int? = none
 pub var pinned_day: Int? = none
 
@@ -20,18 +21,21 @@ pub live shown = match @previewed_day {
 task follow_the_game {
   restart on session.record
 
-  @pinned_day = none
+  end_preview()
   if not session.record.is_over() { return }
   await sleep(2500ms)
   if @pinned_day is none { @pinned_day = hindsight.deciding_day else 0 }
 }
 
-pub fn pin(day: Int) { @pinned_day = day }
+pub fn pin(day: Int?) {
+  @hovered_day = none
+  @pinned_day = day
+}
 
 pub fn hover(day: Int?) { @hovered_day = day }
 
 pub fn toggle_pin(day: Int) {
-  @pinned_day = if @pinned_day == day { none } else { day }
+  pin(if @pinned_day == day { none } else { day })
 }
 
 // Nobody should move while they're looking at another day's snow.
@@ -46,10 +50,7 @@ pub fn ask_for_hint() {
   end_preview()
 }
 
-fn end_preview() {
-  @hovered_day = none
-  @pinned_day = none
-}
+fn end_preview() { pin(none) }
 
 // Today needs no preview, and a day that was picked on a longer hillside may not exist on this one.
 fn other_day(picked: Int?) -> Int? {

@@ -32,7 +32,7 @@ view Day(day: Int, snow_line: SnowLine) {
     aria-label="Day {day + 1}: {outlook(snow_line)}"
     aria-pressed={staging.pinned_day == day}
     on.click={staging.toggle_pin(day)}
-    on.pointerenter={staging.hover(day)}
+    on.pointermove={staging.hover(day)}
     on.pointerleave={staging.hover(none)}
   >
     for height in reverse 1..=summit {
