@@ -1,5 +1,5 @@
-import test_tabs { wait }
-import ./player { heading, open_game, square_named, squares_with }
+import test_tabs { css, wait }
+import ./player { heading, make_moves, open_game, read, square_named, squares_with }
 
 with test_tabs
 
@@ -20,4 +20,21 @@ test "keys can't skip a shade, leave the hill or move for the page" {
   for key in ["s", "s", "s"] { tab.press(key) }
   wait(5s)
   expect heading(tab) == "Morning of day 2"
+}
+
+test "the key for a hint leaves a finished game's map on the hill" {
+  set_time_limit(120s)
+  tab = open_game()
+  make_moves(tab, ["Sit still", "Sit still", "Sit still"])
+  wait(3s)
+  tab.press("h")
+  expect read(tab, ".next button") == "Replay from day 2"
+  expect read(tab, ".banner").starts_with("Morning of day 2:")
+}
+
+test "the key for the other lynx doesn't wipe the hare's hint" {
+  set_time_limit(120s)
+  tab = open_game()
+  for key in ["h", "l"] { tab.press(key) }
+  expect read(tab, ".prompt").starts_with("A green move is sure to win")
 }
