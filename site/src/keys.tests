@@ -1,4 +1,4 @@
-import test_tabs { css, wait }
+import test_tabs { BrowserTab, css, wait }
 import ./player { heading, make_moves, open_game, read, square_named, squares_with }
 
 with test_tabs
@@ -37,4 +37,48 @@ test "the key for the other lynx doesn't wipe the hare's hint" {
   tab = open_game()
   for key in ["h", "l"] { tab.press(key) }
   expect read(tab, ".prompt").starts_with("A green move is sure to win")
+}
+
+// The words on the button that does each key's job.
+table button_for(shortcut: Shortcut) -> Str? {
+  :up or :down or :left or :right => none
+  :rest                           => "Sit still"
+  :brown                          => "Molt brown"
+  :patchy                         => "Molt patchy"
+  :white                          => "Molt white"
+  :other_lynx                     => "Ash"
+  :hint                           => "Hint"
+  :undo                           => "Undo"
+}
+
+type Stage = hares_turn | lynxes_turn | pages_turn | ended
+
+fn game_at(stage: Stage) -> BrowserTab {
+  tab = open_game()
+  match stage {
+    :hares_turn => tab.click("Hint")
+    :pages_turn => tab.click("Lynxes")
+    :lynxes_turn => {
+      tab.click("Lynxes")
+      wait(1100ms)
+      tab.click("Hint")
+    }
+    :ended => make_moves(tab, ["Sit still", "Sit still", "Sit still"])
+  }
+
+  tab.click(css(".day:nth-of-type(2)"))
+  tab
+}
+
+test "no key does anything unless its button could be pressed" {
+  set_time_limit(120s)
+  tab = game_at(Stage.all[each(0..Stage.all.size)])
+  before = tab.screen()
+  offered = read(tab, ".moves span, .tools button:enabled").replace("Lie in wait", "Sit still")
+  for shortcut in Shortcut.all {
+    button = button_for(shortcut) else continue
+    if offered.contains(button) { continue }
+    tab.press(shortcut.keys)
+    expect tab.screen() == before
+  }
 }
