@@ -4,7 +4,7 @@ import widgets/dialog
 import ./contest { Contest, Role }
 import ./levels { Level }
 import ./progress { Challenge }
-import ./rules/moves { Lynx, Move, side_at }
+import ./rules/moves { Lynx, Move, Side, side_at }
 import ./rules/solver { solve }
 import ./rules/square { Square }
 import ./words
@@ -23,6 +23,7 @@ pub live role = @state.role
 pub live record = @state.record
 pub live is_solved = @state.solution is not none
 pub live persons_side = @state.persons_side()
+pub live can_hint = @persons_side is not none and @is_solved
 
 pub live has_person_moved = @record.turn() > if @role == :lynxes { 1 } else { 0 }
 
@@ -111,6 +112,7 @@ pub fn press(place: Square) {
 }
 
 pub fn choose_lynx(lynx: Lynx) {
+  if @persons_side != Side.lynxes { return }
   @chosen_lynx = lynx
   @notice = ""
 }

@@ -46,6 +46,7 @@ pub fn press(place: Square) {
 
 // A hint's squares are only marked on today's hill.
 pub fn ask_for_hint() {
+  if not session.can_hint { return }
   session.ask_for_hint()
   end_preview()
 }

@@ -9,7 +9,7 @@ pub view Tools() {
     </button>
     <button
       class="ghost"
-      disabled={session.persons_side is none or not session.is_solved}
+      disabled={not session.can_hint}
       on.click={staging.ask_for_hint()}
     >
       <Icon name={icons.lightbulb}/>"Hint"
