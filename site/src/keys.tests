@@ -82,3 +82,12 @@ test "no key does anything unless its button could be pressed" {
     expect tab.screen() == before
   }
 }
+
+test "a hare that holds the key to sit still doesn't spend a friend's turn too" {
+  set_time_limit(120s)
+  tab = open_game()
+  tab.click("Two players")
+  tab.key_down("s")
+  for _ in 0..3 { tab.key_repeat("s") }
+  expect heading(tab) == "Dusk of day 1"
+}
