@@ -1,5 +1,6 @@
 import test_tabs { BrowserTab, css, wait }
 import ./player { heading, make_moves, open_game, read, square_named, squares_with }
+import ./rules/square { at }
 
 with test_tabs
 
@@ -90,4 +91,22 @@ test "a hare that holds the key to sit still doesn't spend a friend's turn too" 
   tab.key_down("s")
   for _ in 0..3 { tab.key_repeat("s") }
   expect heading(tab) == "Dusk of day 1"
+}
+
+fn focused_square(tab: BrowserTab) -> Square? {
+  if tab.count(css(".board :focus")) == 0 { return none }
+  at(tab.name_of(css(".board :focus")).first_bytes(2))
+}
+
+test "a key that's held acts once, unless it's an arrow" {
+  set_time_limit(120s)
+  shortcut = Shortcut.all[each(0..Shortcut.all.size)]
+  tab = open_game()
+  tab.click("Two players")
+  make_moves(tab, ["Sit still", "Lie in wait", "Sit still"])
+  tab.key_down(shortcut.keys)
+  before = (tab.screen(), focused_square(tab))
+  tab.key_repeat(shortcut.keys)
+  is_arrow = button_for(shortcut) is none
+  expect ((tab.screen(), focused_square(tab)) != before) == is_arrow
 }
