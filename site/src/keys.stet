@@ -43,6 +43,8 @@ pub fn press(event: KeyEvent) {
     :down => step(0, 1)
     :left => step(-1, 0)
     :right => step(1, 0)
+    // Only the arrows repeat, or a key that's held would go on to spend the next turn.
+    _ if event.repeat => {}
     :rest => session.play(:rest)
     :brown => session.play(:molt(:brown))
     :patchy => session.play(:molt(:patchy))
