@@ -110,3 +110,11 @@ test "a key that's held acts once, unless it's an arrow" {
   is_arrow = button_for(shortcut) is none
   expect ((tab.screen(), focused_square(tab)) != before) == is_arrow
 }
+
+test "the highlight goes to the lynx that's chosen, so Enter doesn't choose the first again" {
+  set_time_limit(120s)
+  tab = game_at(:lynxes_turn)
+  tab.focus(square_named("c2"))
+  for key in ["l", "enter"] { tab.press(key) }
+  expect squares_with(tab, "chosen") == "g5" and focused_square(tab) == at("g5")
+}
