@@ -1,3 +1,4 @@
+import random
 import test_tabs { BrowserTab, css, wait }
 import ./player { heading, make_moves, open_game, read, square_named, squares_with }
 import ./rules/square { at }
@@ -113,8 +114,39 @@ test "a key that's held acts once, unless it's an arrow" {
 
 test "the highlight goes to the lynx that's chosen, so Enter doesn't choose the first again" {
   set_time_limit(120s)
-  tab = game_at(:lynxes_turn)
+  tab = open_game()
+  tab.click("Lynxes")
+  wait(1100ms)
   tab.focus(square_named("c2"))
   for key in ["l", "enter"] { tab.press(key) }
   expect squares_with(tab, "chosen") == "g5" and focused_square(tab) == at("g5")
+}
+
+test "after any keys, an arrow goes to the neighbor of the square that's highlighted" {
+  set_time_limit(120s)
+  tab = open_game()
+  tab.click(each("Hare", "Lynxes", "Two players"))
+  tab.press("down")
+  var dice = random.new(1)
+  for _ in 0..40 {
+    tab.press(["enter", "enter", "s", "p", "l", "h", "u"][dice.below(7)])
+    if dice.below(2) == 0 { wait(1100ms) }
+    from = focused_square(tab) else panic("no key takes the focus off the hill")
+    (arrow, stride, is_at_edge) = [
+      ("up", -7, from < 7),
+      ("down", 7, from >= 35),
+      ("left", -1, from % 7 == 0),
+      ("right", 1, from % 7 == 6),
+    ][dice.below(4)]
+    tab.press(arrow)
+    expect focused_square(tab) == Square(if is_at_edge { from } else { from + stride })
+  }
+}
+
+test "a new turn doesn't take the focus from a control beside the hill" {
+  set_time_limit(120s)
+  tab = open_game()
+  tab.press_in("Day 6: white everywhere", "s")
+  wait(1100ms)
+  expect heading(tab) == "Morning of day 2" and tab.is_focused("Day 6: white everywhere")
 }
