@@ -1,4 +1,5 @@
 // Playing from the keyboard.
+import browser
 import widgets/shortcuts { Command, Keys, Listener }
 import ./rules/moves { Side }
 import ./rules/square { Square, column_of, columns, row_of, rows }
@@ -32,6 +33,11 @@ task return_cursor {
   restart on session.record, session.chosen_lynx
 
   @pointed = none
+
+  // Enter presses the square that has the focus, so that has to come along.
+  if document.query_selector(".board :focus") is not none {
+    document.element("#square-{@cursor}").focus(prevent_scroll: true)
+  }
 }
 
 pub fn point_at(place: Square) { @pointed = place }
