@@ -7,11 +7,7 @@ pub view Tools() {
     <button class="ghost" disabled={not session.has_person_moved} on.click={session.undo()}>
       <Icon name={icons.undo_2}/>"Undo"
     </button>
-    <button
-      class="ghost"
-      disabled={not session.can_hint}
-      on.click={staging.ask_for_hint()}
-    >
+    <button class="ghost" disabled={not session.can_hint} on.click={staging.ask_for_hint()}>
       <Icon name={icons.lightbulb}/>"Hint"
     </button>
     <button

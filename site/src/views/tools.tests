@@ -121,3 +121,14 @@ test "a hint stays with the chosen lynx if it has a winning leap" {
   expect squares_with(tab, "chosen") == "g5"
   expect squares_with(tab, "sure to win") == "e5 f4 f5 f6 g4 g6"
 }
+
+test "a friend's lynxes that never had a forced win aren't told that they did" {
+  set_time_limit(120s)
+  tab = open_game()
+  expect read(tab, "details li:last-child").ends_with("your side starts with a way to win.")
+  tab.click("Two players")
+  make_moves(tab, ["Sit still"])
+  tab.click("Hint")
+  expect read(tab, ".prompt") == "No move is sure to win yet. The other side has to slip first."
+  expect read(tab, "details li:last-child").ends_with("the lynxes need it to slip.")
+}
