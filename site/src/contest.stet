@@ -178,6 +178,25 @@ pub fn Contest.ask_for_hint(edit self) {
   @hint = winning_moves(solved, @record.turn(), @record.now())
 }
 
+pub type Advice = play_green | undo | await_slip
+
+// What a hint tells the person to do.
+pub fn Contest.advice(self) -> Advice? {
+  claim (result is none) == (@hint is none)
+  claim (result == Advice.play_green) == any move: Move { @is_hinted(move) }
+
+  // Nobody is sent back through a game unless their side had a forced win to go back to.
+  claim if result is some(:undo | :await_slip) {
+    (result == Advice.undo) == any earlier in 0..@record.turn() {
+      side_at(earlier) == side_at(@record.turn())
+        and is_safe_on(@record, earlier) == (side_at(earlier) == :hare)
+    }
+  }
+
+  hinted = try @hint
+  if hinted.is_empty() { :undo } else { :play_green }
+}
+
 // There are no maps until the game is over, so that they give nothing away. Then there's one for
 // each day that was played.
 pub spec fn mapped_days(state: Contest) -> Int {

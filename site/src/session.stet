@@ -90,13 +90,8 @@ pub fn rewind_to(turn: Int) {
 
 pub fn ask_for_hint() {
   @state.ask_for_hint()
-  hinted = @state.hint else return
-  @notice = if hinted.is_empty() {
-    "No move is sure to win from here. Undo to look for the turning point."
-  } else {
-    "A green move is sure to win, if you go on playing well."
-  }
-
+  advice = @state.advice() else return
+  @notice = words.hint(advice)
   @chosen_lynx = @state.lynx_for_hint(@chosen_lynx)
 }
 

@@ -1,4 +1,5 @@
 // What the page says about a game.
+import ./contest { Advice }
 import ./rules/game { Game }
 import ./rules/moves { Lynx, Side, day_of, is_hidden, side_at }
 import ./rules/square { Square }
@@ -29,6 +30,12 @@ pub fn cover(record: Game) -> Text {
   ground = record.hill.ground(record.day(), now.hare)
   verdict = if is_hidden(record.hill, record.day(), now) { "Hidden" } else { "Exposed" }
   "{verdict}: {now.coat.name} coat on {ground.name} ground"
+}
+
+pub table hint(advice: Advice) -> Str {
+  :play_green => "A green move is sure to win, if you go on playing well."
+  :undo       => "No move is sure to win from here. Undo to look for the turning point."
+  :await_slip => "No move is sure to win yet. The other side has to slip first."
 }
 
 // How a finished game was decided.
