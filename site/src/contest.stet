@@ -35,7 +35,7 @@ pub type Contest {
   claim @record.hill == @level.hill() and @record.positions[0] == start_of(@level, @role.favored)
   claim if @solution is some(solved) { solved.hill == @record.hill }
   claim if @hint is some(hinted) {
-    @role.plays(side_at(@record.turn())) and is_true_hint(@record, hinted)
+    @solution is not none and @role.plays(side_at(@record.turn())) and is_true_hint(@record, hinted)
   }
   // Only a person's move ever changes who would win.
   claim every turn in 0..@record.turn() { @role.plays(side_at(turn)) or not is_slip(@record, turn) }
@@ -194,7 +194,15 @@ pub fn Contest.advice(self) -> Advice? {
   }
 
   hinted = try @hint
-  if hinted.is_empty() { :undo } else { :play_green }
+  if not hinted.is_empty() { return :play_green }
+  solved = @solution else panic("a hint comes from a solution")
+  side = side_at(@record.turn())
+  for earlier in 0..@record.turn() {
+    was_safe = solved.shortfall(earlier, @record.positions[earlier]) == 0
+    if side_at(earlier) == side and was_safe == (side == :hare) { return :undo }
+  }
+
+  :await_slip
 }
 
 // There are no maps until the game is over, so that they give nothing away. Then there's one for

@@ -1,5 +1,6 @@
 import widgets/shortcuts
 import ../keys
+import ../session
 
 pub view Help() {
   <div class="panel">
@@ -20,7 +21,12 @@ pub view Help() {
           "The hare can be caught only while its " <b>"coat differs from the ground"</b> "."
         </li>
         <li>
-          "The hare wins by outliving the last dusk. The page never errs, but your side starts with a way to win."
+          "The hare wins by outliving the last dusk. "
+          if session.role == :both {
+            "It starts with a way to win, so the lynxes need it to slip."
+          } else {
+            "The page never errs, but your side starts with a way to win."
+          }
         </li>
       </ul>
     </details>
