@@ -1,0 +1,48 @@
+#!/usr/bin/env python3
+"""Tries the built site on what a page test can't, such as a real worker."""
+import os
+import sys
+import unittest
+
+sys.dont_write_bytecode = True
+from support import chromium
+
+HARE_SITS = ".moves button:first-child"
+B6, B5, C4 = "#square-1", "#square-8", "#square-16"
+
+# This is `lost_game` of review.tests.
+LOST_GAME = [HARE_SITS, C4, HARE_SITS, B5, HARE_SITS, B6]
+
+
+class BuiltSite(unittest.TestCase):
+    def setUp(self):
+        self.server = chromium.Server()
+        self.addCleanup(self.server.close)
+        self.tab = chromium.Tab()
+        self.addCleanup(self.tab.close)
+
+    def play_both_sides(self, moves):
+        self.tab.visit(self.server.url)
+        self.tab.click("#masthead .segmented button:last-child")
+        for move in moves:
+            self.tab.click(move)
+
+    def check_refuges(self):
+        self.play_both_sides(LOST_GAME)
+        self.tab.wait_for(".morning")
+        self.assertTrue(self.server.was_asked_for_worker)
+        self.assertEqual(self.tab.texts(".morning small"), ["18 refuges", "17 refuges", "19 refuges"])
+
+    def test_a_worker_finds_the_refuges(self):
+        self.check_refuges()
+
+    def test_the_page_finds_them_if_its_worker_cant_be_loaded(self):
+        self.server.has_worker = False
+        self.check_refuges()
+
+
+if chromium.PROGRAM:
+    unittest.main()
+else:
+    with open(os.environ["SKIP_FILE"], "w") as reason:
+        reason.write("Chromium wasn't found.")

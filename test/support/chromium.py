@@ -1,0 +1,107 @@
+"""Serves the built site on the loopback address, and opens it in a real Chromium."""
+import functools
+import http.server
+import json
+import os
+import shutil
+import subprocess
+import tempfile
+import threading
+import time
+
+PROGRAM = os.environ.get("CHROME_PATH") or shutil.which("chromium")
+
+
+class Server(http.server.ThreadingHTTPServer):
+    """Can hold back the worker's script, or refuse it."""
+
+    def __init__(self):
+        handler = functools.partial(Handler, directory=os.environ["SITE"])
+        super().__init__(("127.0.0.1", 0), handler)
+        self.has_worker = True
+        self.was_asked_for_worker = False
+        self.may_send_worker = threading.Event()
+        self.may_send_worker.set()
+        self.url = f"http://127.0.0.1:{self.server_port}/"
+        threading.Thread(target=self.serve_forever, daemon=True).start()
+
+    def close(self):
+        self.may_send_worker.set()
+        self.shutdown()
+        self.server_close()
+
+
+class Handler(http.server.SimpleHTTPRequestHandler):
+    def do_GET(self):
+        if "worker" in self.path:
+            self.server.was_asked_for_worker = True
+            self.server.may_send_worker.wait()
+            if not self.server.has_worker:
+                return self.send_error(404)
+        super().do_GET()
+
+    def log_message(self, *_):
+        pass
+
+
+class Tab:
+    """Speaks the DevTools protocol, which Chromium reads from file 3 and answers on file 4."""
+
+    def __init__(self):
+        self.profile = tempfile.TemporaryDirectory(ignore_cleanup_errors=True)
+        flags = ["--headless", "--remote-debugging-pipe", "--disable-background-networking",
+                 "--window-size=1280,800", f"--user-data-dir={self.profile.name}"]
+        if os.geteuid() == 0:
+            flags.append("--no-sandbox")  # Chromium has none for root, as in Stet's page tests.
+        self.process = subprocess.Popen(
+            ["sh", "-c", 'exec "$@" 3<&0 4>&1 >/dev/null 2>&1', "sh", PROGRAM, *flags],
+            stdin=subprocess.PIPE, stdout=subprocess.PIPE)
+        self.last_id = 0
+        self.session = {}
+        target = self.call("Target.createTarget", url="about:blank")
+        self.session = self.call("Target.attachToTarget", flatten=True, **target)
+
+    def close(self):
+        # Chromium ends when its pipe is closed.
+        self.process.communicate(timeout=60)
+        self.profile.cleanup()
+
+    def call(self, method, **params):
+        self.last_id += 1
+        request = {"id": self.last_id, "method": method, "params": params, **self.session}
+        self.process.stdin.write(json.dumps(request).encode() + b"\0")
+        self.process.stdin.flush()
+        while (reply := self.receive()).get("id") != self.last_id:
+            pass
+        assert "result" in reply, reply
+        return reply["result"]
+
+    def receive(self):
+        message = bytearray()
+        while (byte := self.process.stdout.read(1)) != b"\0":
+            assert byte, "Chromium has ended"
+            message += byte
+        return json.loads(message)
+
+    def evaluate(self, code):
+        reply = self.call("Runtime.evaluate", expression=code, returnByValue=True, awaitPromise=True)
+        assert "exceptionDetails" not in reply, reply
+        return reply["result"].get("value")
+
+    def visit(self, url):
+        self.call("Page.navigate", url=url)
+        self.wait_for(".board")
+
+    def wait_for(self, selector):
+        deadline = time.monotonic() + 60
+        while not self.evaluate(f"document.querySelector({selector!r}) != null"):
+            assert time.monotonic() < deadline, f"nothing matches {selector}"
+            time.sleep(0.05)
+
+    def click(self, selector):
+        self.wait_for(f"{selector}:enabled")
+        self.evaluate(f"document.querySelector({selector!r}).click()")
+        self.evaluate("new Promise(requestAnimationFrame)")
+
+    def texts(self, selector):
+        return self.evaluate(f"[...document.querySelectorAll({selector!r})].map(e => e.innerText)")
