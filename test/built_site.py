@@ -2,6 +2,7 @@
 """Tries the built site on what a page test can't, such as a real worker."""
 import os
 import sys
+import time
 import unittest
 
 sys.dont_write_bytecode = True
@@ -39,6 +40,15 @@ class BuiltSite(unittest.TestCase):
     def test_the_page_finds_them_if_its_worker_cant_be_loaded(self):
         self.server.has_worker = False
         self.check_refuges()
+
+    def test_a_game_that_ends_unsolved_still_turns_to_its_deciding_morning(self):
+        self.server.may_send_worker.clear()
+        self.play_both_sides(LOST_GAME)
+        time.sleep(3)
+        self.assertEqual(self.tab.texts(".verdict"), ["Working back from the last day…"])
+        self.server.may_send_worker.set()
+        self.tab.wait_for(".next button")
+        self.assertEqual(self.tab.texts(".next button"), ["Replay from day 2"])
 
 
 if chromium.PROGRAM:
