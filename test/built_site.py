@@ -50,6 +50,32 @@ class BuiltSite(unittest.TestCase):
         self.tab.wait_for(".next button")
         self.assertEqual(self.tab.texts(".next button"), ["Replay from day 2"])
 
+    def review_after(self, presses, is_late):
+        if is_late:
+            self.server.may_send_worker.clear()
+        self.play_both_sides(LOST_GAME)
+        if not is_late:
+            self.tab.wait_for(".next button")
+        for press in presses:
+            self.tab.click(press)
+        if is_late:
+            time.sleep(3)
+            self.assertEqual(self.tab.texts(".morning"), [])
+            self.server.may_send_worker.set()
+        self.tab.wait_for(".next button")
+        return self.tab.texts("main")
+
+    def test_the_review_is_the_same_however_late_the_solution_comes(self):
+        errands = {
+            "nothing": [],
+            "picking a day": [".day:nth-of-type(3)"],
+            "picking a coat": ["aside .segmented button:last-child"],
+        }
+        for name, presses in errands.items():
+            with self.subTest(meanwhile=name):
+                late = self.review_after(presses, is_late=True)
+                self.assertEqual(late, self.review_after(presses, is_late=False))
+
 
 if chromium.PROGRAM:
     unittest.main()

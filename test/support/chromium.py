@@ -40,6 +40,10 @@ class Handler(http.server.SimpleHTTPRequestHandler):
                 return self.send_error(404)
         super().do_GET()
 
+    def end_headers(self):
+        self.send_header("Cache-Control", "no-store")
+        super().end_headers()
+
     def log_message(self, *_):
         pass
 
@@ -89,6 +93,8 @@ class Tab:
         return reply["result"].get("value")
 
     def visit(self, url):
+        # The last visit's board mustn't be taken for the new one.
+        self.evaluate("document.querySelector('.board')?.remove()")
         self.call("Page.navigate", url=url)
         self.wait_for(".board")
 
