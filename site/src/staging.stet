@@ -24,6 +24,7 @@ task follow_the_game {
   end_preview()
   if not session.record.is_over() { return }
   await sleep(2500ms)
+  await until session.is_solved
   if @pinned_day is none { @pinned_day = hindsight.deciding_day else 0 }
 }
 
