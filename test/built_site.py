@@ -1,5 +1,5 @@
 #!/usr/bin/env python3
-"""Tries the built site on what a page test can't, such as a real worker."""
+"""Tries the built site on what a page test can't, such as a real worker and high contrast."""
 import os
 import sys
 import time
@@ -75,6 +75,11 @@ class BuiltSite(unittest.TestCase):
             with self.subTest(meanwhile=name):
                 late = self.review_after(presses, is_late=True)
                 self.assertEqual(late, self.review_after(presses, is_late=False))
+
+    def test_the_forecast_has_three_shades_in_high_contrast(self):
+        self.tab.visit(self.server.url)
+        self.tab.set_high_contrast(True)
+        self.assertEqual(len(set(self.tab.backgrounds(".day span"))), 3)
 
 
 if chromium.PROGRAM:

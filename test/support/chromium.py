@@ -98,6 +98,10 @@ class Tab:
         self.call("Page.navigate", url=url)
         self.wait_for(".board")
 
+    def set_high_contrast(self, is_on):
+        feature = {"name": "forced-colors", "value": "active" if is_on else "none"}
+        self.call("Emulation.setEmulatedMedia", features=[feature])
+
     def wait_for(self, selector):
         deadline = time.monotonic() + 60
         while not self.evaluate(f"document.querySelector({selector!r}) != null"):
@@ -111,3 +115,8 @@ class Tab:
 
     def texts(self, selector):
         return self.evaluate(f"[...document.querySelectorAll({selector!r})].map(e => e.innerText)")
+
+    def backgrounds(self, selector):
+        self.evaluate("document.getAnimations().forEach(transition => transition.finish())")
+        return self.evaluate(
+            f"[...document.querySelectorAll({selector!r})].map(e => getComputedStyle(e).background)")
