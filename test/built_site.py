@@ -81,6 +81,18 @@ class BuiltSite(unittest.TestCase):
         self.tab.set_high_contrast(True)
         self.assertEqual(len(set(self.tab.backgrounds(".day span"))), 3)
 
+    def test_whatever_speaks_only_by_its_color_keeps_it_in_high_contrast(self):
+        wordless = "main :is(span, i):empty, main button:empty:focus-visible"
+        for turn in [0, 1, len(LOST_GAME)]:
+            with self.subTest(turn=turn):
+                self.play_both_sides(LOST_GAME[:turn])
+                self.tab.evaluate(f"document.querySelector({C4!r}).focus()")
+                self.tab.wait_for(".board :focus-visible")
+                self.tab.set_high_contrast(False)
+                usual = self.tab.backgrounds(wordless)
+                self.tab.set_high_contrast(True)
+                self.assertEqual(self.tab.backgrounds(wordless), usual)
+
 
 if chromium.PROGRAM:
     unittest.main()

@@ -64,6 +64,7 @@ class Tab:
         self.session = {}
         target = self.call("Target.createTarget", url="about:blank")
         self.session = self.call("Target.attachToTarget", flatten=True, **target)
+        self.call("Emulation.setFocusEmulationEnabled", enabled=True)
 
     def close(self):
         # Chromium ends when its pipe is closed.
