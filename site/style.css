@@ -62,6 +62,9 @@ p { margin: 0 }
 .white { background: var(--snow) }
 .patchy { background: repeating-linear-gradient(135deg, var(--snow) 0 4px, #b99a70 4px 8px) }
 
+/* These have no words, so they keep their colors in high contrast. */
+.swatch, .day span, .board button { forced-color-adjust: none }
+
 @media (max-width: 54rem) {
   .page { padding-inline: 0.5rem }
   .masthead { gap: 0.35rem; padding: 0.5rem 0 }
