@@ -150,3 +150,21 @@ test "a new turn doesn't take the focus from a control beside the hill" {
   wait(1100ms)
   expect heading(tab) == "Morning of day 2" and tab.is_focused("Day 6: white everywhere")
 }
+
+test "a narrow window lists the keys" {
+  set_time_limit(120s)
+  tab = open_game()
+  tab.resize(640, 400)
+  expect tab.is_visible("Keys")
+}
+
+test "in a narrow window, going back to Replay brings it out from behind the hill" {
+  set_time_limit(120s)
+  tab = game_at(:ended)
+  tab.resize(360, 640)
+  tab.focus("Start over")
+  for _ in 0..15 { tab.press("shift+tab") }
+  expect tab.is_focused("Replay from day 2")
+  board = tab.bounding_box(css(".board"))
+  expect tab.bounding_box("Replay from day 2").y >= board.y + board.height
+}
