@@ -168,3 +168,28 @@ test "in a narrow window, going back to Replay brings it out from behind the hil
   board = tab.bounding_box(css(".board"))
   expect tab.bounding_box("Replay from day 2").y >= board.y + board.height
 }
+
+// Goes back through the page from its last control, and returns the name of each that it reaches.
+fn tab_stops(tab: BrowserTab) -> List<Text> {
+  tab.focus(
+    css(if tab.is_visible("Keys") { "details:last-child summary" } else { ".day:last-child" })
+  )
+  var names = List<Text>()
+  while focused_square(tab) is none {
+    names.push(tab.name_of(css(":focus")))
+    expect not tab.bounding_box(css(":focus")).overlaps(tab.bounding_box(css(".board")))
+    tab.press("shift+tab")
+  }
+
+  names
+}
+
+test "the keyboard reaches the same controls in any window, and the hill hides none of them" {
+  set_time_limit(5m)
+  tab = game_at(each(Stage.lynxes_turn, Stage.ended))
+  wide = tab_stops(tab)
+  for (width, height) in [(360, 640), (480, 820), (640, 400), (900, 500)] {
+    tab.resize(width, height)
+    expect tab_stops(tab) == wide
+  }
+}
