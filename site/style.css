@@ -71,6 +71,11 @@ p { margin: 0 }
   main { grid-template-columns: minmax(0, 1fr); gap: 0.6rem }
 }
 
+/* Here the panels scroll behind the hill, so a control that gets the focus has to stop below it. */
+@media (max-width: 54rem) and (max-aspect-ratio: 3 / 5) {
+  aside :is(button, summary) { scroll-margin-top: calc(100vw * 720 / 840) }
+}
+
 @media (max-width: 40rem) {
   h1 { font-size: clamp(1.1rem, 5.2vw, 1.6rem) }
   .masthead > button { padding-inline: 0.45rem; font-size: 0.8rem }

@@ -30,7 +30,7 @@ pub view Help() {
         </li>
       </ul>
     </details>
-    <details name="help" class="wide-only">
+    <details name="help">
       <summary>"Keys"</summary>
       <p>"Point at a square with the arrows, and press Enter."</p>
       <shortcuts.Sheet commands={keys.commands}/>
