@@ -46,6 +46,12 @@ spec fn is_true_hint(record: Game, hinted: [Move]) -> Bool {
   }
 }
 
+spec fn has_same_setup(state: Contest, earlier: Contest) -> Bool {
+  state.level == earlier.level
+    and state.role == earlier.role
+    and identical(state.solution, earlier.solution)
+}
+
 spec fn is_safe_on(record: Game, turn: Int) -> Bool {
   require 0 <= turn <= record.turn()
 
@@ -113,6 +119,7 @@ pub fn Contest.is_pages_turn(self) -> Bool {
 // Makes a person's move. Returns false, and changes nothing, if it isn't theirs to make.
 pub fn Contest.play(edit self, move: Move) -> Bool {
   claim result == old (not @is_pages_turn() and @record.options().has(move))
+  claim has_same_setup(self, old self)
   claim if result {
     @record.played == old @record.played + [move]
   } else {
@@ -127,6 +134,8 @@ pub fn Contest.play(edit self, move: Move) -> Bool {
 pub fn Contest.play_for_page(edit self) -> Bool {
   claim result == old (@is_pages_turn() and @solution is not none)
   claim if result { @record.turn() == old @record.turn() + 1 } else { identical(self, old self) }
+  claim has_same_setup(self, old self)
+  claim @record.played[..old @record.turn()] == old @record.played
 
   if not @is_pages_turn() { return false }
   solved = @solution else return false
@@ -138,6 +147,7 @@ pub fn Contest.play_for_page(edit self) -> Bool {
 pub fn Contest.rewind_to(edit self, turn: Int) {
   require 0 <= turn <= @record.turn()
   claim @record.positions == (old @record.positions)[..turn + 1]
+  claim has_same_setup(self, old self)
 
   @hint = none
   @record.rewind_to(turn)

@@ -135,6 +135,8 @@ fn mark_on(state: Contest, chosen: Lynx, place: Square) -> Mark? {
   spec is_offered = not state.is_pages_turn() and state.record.options().has(pressed)
   claim (result is some(mark) and mark != :chosen) == is_offered
   claim result != Mark.refuge
+  claim (result == Mark.chosen)
+    == (state.persons_side() == Side.lynxes and place == state.record.now().square_of(chosen))
 
   // After a hint, a square is green exactly when a press on it would keep a forced win.
   claim (result == Mark.winning) == state.is_hinted(pressed)
@@ -154,6 +156,9 @@ fn mark_on(state: Contest, chosen: Lynx, place: Square) -> Mark? {
 pub fn mark_for(state: Contest, move: Move) -> Mark {
   claim (result == :winning) == state.is_hinted(move)
   claim if result != :winning { (result == :deadly) == state.record.is_fatal(move) }
+  claim if result != :winning and state.record.options().has(move) {
+    (result == :prey) == (move is :leap(_, to) and to == state.record.now().hare)
+  }
 
   if state.is_hinted(move) { return :winning }
   if state.record.is_fatal(move) { return :deadly }

@@ -39,6 +39,8 @@ pub type Morning {
   claim every place: Square {
     @refuges.has(place) == is_refuge(@hill, @day, @position, place)
   }
+  // They're in order, so none is counted twice.
+  claim every later in 1..@refuges.size { @refuges[later - 1] < @refuges[later] }
 
 pub fn Morning.count(self) -> Text { @refuges.size.with_noun("refuge", "refuges") }
 
