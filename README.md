@@ -24,7 +24,11 @@ another that the lynxes can. Two players get the hare's start. The browser remem
 the page, even those that used Hint or Undo, but not a game that's under way.
 
 Hint turns the winning moves green, and brings the hill back to today. The hill marks the leaps of
-one lynx at a time, so each lynx's button says whether it has a green one.
+one lynx at a time, so each lynx's button says whether it has a green one. A hint or a pounce uses the
+chosen lynx, unless only the other will do.
+
+A move, by either side, ends a preview. Each turn, the arrow keys and their highlight start from the
+animal that's to move. No other shortcut repeats while it's held.
 
 ## The rules that it keeps
 
@@ -52,8 +56,10 @@ of hillside.
 |-|-|
 | The game is on the chosen hillside, from that hillside's start. The solution behind its maps, its hints and the page's moves is for the same ground and forecast. | contest.stet |
 | A person can't move for the page. Once the page's side can force a win, the person can't win without taking moves back. | contest.stet |
-| A hint lists exactly the moves that keep a forced win on the present turn. | contest.stet, rules/computer.stet |
-| There are no maps until the game is over and solved. Then each day that was played has one, with that morning's animals, the coat that was asked for, and exactly their refuges. | contest.stet, rules/refuges.stet |
+| A move or an undo never changes the hillside, the players or the solution, and a move leaves the earlier ones as they were. | contest.stet |
+| A hint lists exactly the moves that keep a forced win on the present turn. If there's none, it advises Undo exactly when that side had a forced win on one of its earlier turns. | contest.stet, rules/computer.stet |
+| A press moves the chosen lynx whenever that lynx can leap there. A hint picks the other lynx exactly when only that one has a winning leap. | rules/game.stet, contest.stet |
+| There are no maps until the game is over and solved. Then each day that was played has one, with that morning's animals, the coat that was asked for, and exactly their refuges, each listed once. | contest.stet, rules/refuges.stet |
 | The deciding move is the last one that changed who would win. | contest.stet |
 | A green square in the picture is a refuge, or a winning move, for the hill, day, coat and lynxes that are in the picture with it. A morning's picture marks all of its refuges. | picture/scene.stet |
 | Today's picture has the game's own day and position. After a hint, a square in it is green exactly when the move that a press there asks for keeps a forced win. | picture/scene.stet, rules/game.stet |
@@ -81,9 +87,10 @@ the maps and starts in levels.stet can be read without a panic, and the tests re
 - That the forecast chart and the words show what the rules worked out, mostly on First Snow.
 - That each of the twelve starts can be won by its side.
 - That the page's hare puts off a certain capture, and its lynxes hasten one.
-- The controls: turns, keys, touch, previews, Hint, Undo, replays and saved wins.
-
-Page tests don't start a real worker, so solving in one has only been tried by hand.
+- The controls: turns, keys, the focus, touch, previews, Hint, Undo, replays and saved wins.
+- That the built site solves First Snow with a real worker, a late one or none, and keeps the chart's
+  colors in high contrast. Page tests can't do those, so test/built_site.py does. It needs Python and
+  Chromium, and `stet test --scripts` runs it.
 
 ## The code
 
