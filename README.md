@@ -20,8 +20,12 @@ only been tried in Chromium.
 
 Press a marked square to move, and a lynx to choose it. Pick a day in the forecast to see its snow.
 The page lists its keys. There are six hillsides, and each has one start that the hare can win and
-another that the lynxes can. Two players get the hare's start. The browser remembers wins against
-the page, even those that used Hint or Undo, but not a game that's under way.
+another that the lynxes can. Against the page, you get your own side's start. The browser remembers
+wins against the page, even those that used Hint or Undo.
+
+Two players choose their start, which is the hare's each time that Two players is picked. Changing
+it begins a new game, and asks first if one is under way. The choice lasts through Start over and a
+change of hillside. Two players earn no saved wins.
 
 Hint turns the winning moves green, and brings the hill back to today. The hill marks the leaps of
 one lynx at a time, so each lynx's button says whether it has a green one. A hint or a pounce uses the
@@ -29,6 +33,17 @@ chosen lynx, unless only the other will do.
 
 A move, by either side, ends a preview. Each turn, the arrow keys and their highlight start from the
 animal that's to move. No other shortcut repeats while it's held.
+
+## After a reload
+
+- The browser remembers the game after every move, Undo, replay and new game, and opening the page
+  brings it back. A hint or a preview isn't remembered.
+- A saved game is dropped whole if it can't be read, or has a move that the rules forbid. So is one
+  in which the page gives up a forced win, or has the favored start, since neither ever happens. The
+  page then opens First Snow as the hare, and keeps the saved wins.
+- No tab changes another's game. The game that changed last is remembered, and opening a tab isn't
+  a change.
+- If the browser won't store the game, play goes on without a warning, and a reload starts afresh.
 
 ## The rules that it keeps
 
