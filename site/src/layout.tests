@@ -1,6 +1,7 @@
 // What's in sight in windows of different shapes.
-import test_tabs { BrowserTab, css }
-import ./player { open_game, read }
+import random
+import test_tabs { BrowserTab, css, wait }
+import ./player { choose_hillside, make_moves, open_game, read }
 
 with test_tabs
 
@@ -22,4 +23,64 @@ test "a phone held sideways shows the hill and the turn, and keeps the hill whil
   tab.click("Day 4: snow line at height 2")
   expect read(tab, ".banner") == "Forecast for day 4"
   expect is_in_sight(tab, size, ".board button, .day:nth-of-type(4)")
+}
+
+// The extremes of the windows that are wider than they're tall, and some drawn from between them.
+fn wide_windows() -> List<(Int, Int)> {
+  var sizes: List<(Int, Int)> = [
+    (640, 360), (640, 639), (864, 360), (865, 360), (865, 864), (2560, 360), (2560, 1440),
+  ]
+  var dice = random.new(1)
+  for _ in 0..12 {
+    width = 640 + dice.below(700)
+    sizes.push((width, 360 + dice.below(width / 2 - 200)))
+  }
+
+  sizes
+}
+
+fn check_turn(tab: BrowserTab) {
+  for size in wide_windows() {
+    tab.resize(size.0, size.1)
+    tab.scroll_by(css(".board"), 0.0, -9999.0)
+    expect is_in_sight(tab, size, "#masthead, .board, .board button, aside h2, .moves button")
+    expect not tab.overflows_horizontally(css("html"))
+    expect not tab.overflows_horizontally(css(".moves"))
+  }
+}
+
+test "any wide window shows the whole hill and the turn, even with the longest words" {
+  set_time_limit(5m)
+  tab = open_game()
+  tab.click("Two players")
+  choose_hillside(tab, :long_autumn)
+  make_moves(tab, ["Molt patchy", "Lie in wait"])
+  tab.press("h")
+  expect tab.count(css(".moves button")) == 3 and tab.count(css(".moves small")) > 0
+  check_turn(tab)
+  tab.click("Lynxes")
+  tab.click("Leave")
+  wait(1100ms)
+  tab.press("h")
+  expect tab.count(css(".moves .hinted")) == 2
+  check_turn(tab)
+}
+
+test "any wide window keeps the whole hill in sight while a day or a map is picked" {
+  set_time_limit(5m)
+  tab = open_game()
+  tab.click("Two players")
+  choose_hillside(tab, :long_autumn)
+  for _ in 0..24 { tab.press("s") }
+  for size in wide_windows() {
+    tab.resize(size.0, size.1)
+    for picked in [".day:last-child", ".morning:last-child", ".morning:first-child"] {
+      tab.click(css(picked))
+      expect is_in_sight(tab, size, ".board")
+      expect not tab.bounding_box(css(picked)).overlaps(tab.bounding_box(css(".board")))
+    }
+
+    tab.scroll_by(css(".board"), 0.0, 9999.0)
+    expect is_in_sight(tab, size, ".board, .tools") and not tab.overflows_horizontally(css("html"))
+  }
 }
