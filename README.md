@@ -34,6 +34,9 @@ chosen lynx, unless only the other will do.
 A move, by either side, ends a preview. Each turn, the arrow keys and their highlight start from the
 animal that's to move. No other shortcut repeats while it's held.
 
+In a window that's wider than it's tall, from 640 by 360 up, the whole hill, the turn's heading and its
+buttons are in sight together. The hill stays there while the panels beside it are scrolled.
+
 ## After a reload
 
 - The browser remembers the game after every move, Undo, replay and new game, and opening the page
@@ -103,6 +106,7 @@ the maps and starts in levels.stet can be read without a panic, and the tests re
 - That each of the twelve starts can be won by its side.
 - That the page's hare puts off a certain capture, and its lynxes hasten one.
 - The controls: turns, keys, the focus, touch, previews, Hint, Undo, replays and saved wins.
+- What's in sight, in 19 wide windows from 640 by 360 to 2560 by 1440.
 - That the built site solves First Snow with a real worker, a late one or none, and keeps the chart's
   colors in high contrast. Page tests can't do those, so test/built_site.py does. It needs Python and
   Chromium, and `stet test --scripts` runs it.

@@ -32,9 +32,11 @@ html, body, .page { background: var(--night) }
 /* The picture is as large as it can be while all of it fits in the window. */
 .page {
   --sidebar: 23rem;
-  max-width: max(58rem, calc((100dvh - 5.5rem) * 840 / 720 + var(--sidebar) + 3rem));
+  --gutter: 1rem;
+  --picture-height: calc(100dvh - 5.5rem);
+  max-width: max(640px, var(--picture-height) * 840 / 720 + var(--sidebar) + 3 * var(--gutter));
   margin: 0 auto;
-  padding: 0 1rem 1rem;
+  padding: 0 var(--gutter) var(--gutter);
 }
 
 .masthead { display: flex; flex-wrap: wrap; align-items: center; gap: 0.5rem; padding: 0.9rem 0 }
@@ -44,7 +46,7 @@ main {
   display: grid;
   grid-template-columns: minmax(0, 1fr) var(--sidebar);
   align-items: start;
-  gap: 1rem;
+  gap: var(--gutter);
 }
 
 aside { display: grid; grid-template-columns: minmax(0, 1fr); gap: 0.6rem }
@@ -76,9 +78,20 @@ p { margin: 0 }
   aside :is(button, summary) { scroll-margin-top: calc(100vw * 720 / 840) }
 }
 
-@media (max-width: 40rem) {
+@media (max-width: 40rem) and (orientation: portrait), (width < 640px) {
   h1 { font-size: clamp(1.1rem, 5.2vw, 1.6rem) }
   .masthead > button { padding-inline: 0.45rem; font-size: 0.8rem }
   .masthead .segmented { flex-basis: 100% }
   .masthead .segmented button { flex: 1 }
+}
+
+/* On a phone held sideways, the panels stay beside the hill, and all around it is drawn tighter. */
+@media (orientation: landscape) and (min-width: 640px) and ((max-width: 54rem) or (max-height: 33rem)) {
+  .page { --sidebar: min(45vw, 23rem); --gutter: 0.5rem; --picture-height: calc(100svh - 4rem) }
+  .masthead { flex-wrap: nowrap; padding: 0.35rem 0 }
+  main { grid-template-columns: minmax(0, 1fr) var(--sidebar); gap: var(--gutter) }
+  h1, h2 { font-size: 1.15rem }
+  .masthead button, aside, .moves button { font-size: 0.875rem }
+  .panel { padding: 0.5rem 0.6rem }
+  aside :is(button, summary) { scroll-margin-block: var(--gutter) }
 }

@@ -51,7 +51,9 @@ fn check_turn(tab: BrowserTab) {
 
 test "any wide window shows the whole hill and the turn, even with the longest words" {
   set_time_limit(5m)
-  tab = open_game()
+
+  // A touch screen gets larger controls.
+  tab = open_game(has_touch: each(false, true))
   tab.click("Two players")
   choose_hillside(tab, :long_autumn)
   make_moves(tab, ["Molt patchy", "Lie in wait"])

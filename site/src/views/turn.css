@@ -7,7 +7,7 @@
 
 .notice { color: var(--gold) }
 button { flex: 1 1 auto; flex-direction: column; gap: 0; height: auto; padding: 0.25rem 0.3rem }
-button span { display: flex; align-items: center; gap: 0.35rem; white-space: nowrap }
+button span { display: flex; align-items: center; gap: 0.35rem; white-space: normal }
 button small { font-size: 0.72rem }
 button[aria-pressed="true"] { box-shadow: inset 0 0 0 2px #7cc4ff }
 .winning { box-shadow: inset 0 0 0 2px var(--safe) }
