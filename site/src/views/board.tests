@@ -1,0 +1,47 @@
+import test_tabs { BoundingBox, BrowserTab, css }
+import ../levels { Level }
+import ../picture/projection { across, corners_of, downhill }
+import ../player { open_game }
+import ../rules/hill { Hill }
+import ../rules/square { at }
+
+with test_tabs
+
+// A number's box is as tall as its type, and this many pixels can be read on a phone.
+const legible_size = 12.0
+
+// The numbers on each square that are large enough to read, going by where they are on the screen.
+fn legible_heights(tab: BrowserTab, slope: Hill) -> List<Text> {
+  numbers = tab.texts(css(".board .height"))
+  var found: List<Text> = List.filled(all_squares.size, "")
+  if numbers.is_empty() { return found }
+  board = tab.bounding_box(css(".board"))
+  for index, box in tab.bounding_boxes(css(".board .height")) {
+    place = square_under(slope, board, box) else panic("a number is off the hill")
+    if box.height >= legible_size { found[place].add(numbers[index]) }
+  }
+
+  found
+}
+
+// Where two squares overlap, the later one is painted in front.
+fn square_under(slope: Hill, board: BoundingBox, box: BoundingBox) -> Square? {
+  scale = board.width / picture_width
+  area = across.x * downhill.y - across.y * downhill.x
+  all_squares.last_where(place => {
+    corner = corners_of(slope, place)[0]
+    x = (box.x + box.width / 2.0 - board.x) / scale - corner.x
+    y = (box.y + box.height / 2.0 - board.y) / scale - corner.y
+    0.0 < x * downhill.y - y * downhill.x < area and 0.0 < y * across.x - x * across.y < area
+  })
+}
+
+test "the heights of the animals' squares can be read, on a phone too" {
+  set_time_limit(120s)
+  tab = open_game()
+  for (width, height) in [(390, 844), (1280, 800)] {
+    tab.resize(width, height)
+    heights = legible_heights(tab, Level.first_snow.hill())
+    expect ["d3", "f5", "b6"].map(name => heights[at(name)]) == ["3", "5", "6"]
+  }
+}
