@@ -93,6 +93,12 @@ class BuiltSite(unittest.TestCase):
                 self.tab.set_high_contrast(True)
                 self.assertEqual(self.tab.backgrounds(wordless), usual)
 
+    def test_no_animal_mark_or_highlight_can_be_drawn_over_a_height(self):
+        for turn in [0, 1, len(LOST_GAME)]:
+            with self.subTest(turn=turn):
+                self.play_both_sides(LOST_GAME[:turn])
+                self.assertEqual(self.tab.are_in_front(".board .height"), [True] * 39)
+
 
 if chromium.PROGRAM:
     unittest.main()

@@ -121,3 +121,11 @@ class Tab:
         self.evaluate("document.getAnimations().forEach(transition => transition.finish())")
         return self.evaluate(
             f"[...document.querySelectorAll({selector!r})].map(e => getComputedStyle(e).background)")
+
+    def are_in_front(self, selector):
+        """Whether each match has nothing over its middle, not even a clear canvas."""
+        return self.evaluate(f"""[...document.querySelectorAll({selector!r})].map(e => {{
+            const box = e.getBoundingClientRect();
+            e.style.pointerEvents = 'auto';
+            return document.elementFromPoint(box.x + box.width / 2, box.y + box.height / 2) == e;
+        }})""")

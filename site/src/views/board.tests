@@ -1,7 +1,7 @@
 import test_tabs { BoundingBox, BrowserTab, css }
 import ../levels { Level }
 import ../picture/projection { across, corners_of, downhill }
-import ../player { open_game }
+import ../player { choose_hillside, open_game }
 import ../rules/hill { Hill }
 import ../rules/square { at }
 
@@ -43,5 +43,19 @@ test "the heights of the animals' squares can be read, on a phone too" {
     tab.resize(width, height)
     heights = legible_heights(tab, Level.first_snow.hill())
     expect ["d3", "f5", "b6"].map(name => heights[at(name)]) == ["3", "5", "6"]
+  }
+}
+
+test "every square without a boulder has its own height on it, legible in any window" {
+  set_time_limit(5m)
+  tab = open_game()
+  for level in Level.all {
+    slope = level.hill()
+    expected = slope.plots.map(plot => if plot.has_boulder { "" } else { "{plot.height}" })
+    choose_hillside(tab, level)
+    for (width, height) in [(320, 568), (640, 360), (1920, 1080)] {
+      tab.resize(width, height)
+      expect legible_heights(tab, slope) == expected
+    }
   }
 }
