@@ -10,8 +10,8 @@ only been tried in Chromium.
 
 ## How to play
 
-- Every square has a height. The ground is white above the day's snow line, patchy on it, and brown
-  below it.
+- Every square has a height, which it shows unless it has a boulder. The ground is white above the
+  day's snow line, patchy on it, and brown below it.
 - Each morning the hare hops one square, molts one shade, or sits still. No step is diagonal.
 - Each dusk one lynx leaps up to two steps, or both wait. A leap can turn a corner or pass over an
   animal, but can't cross a boulder.
@@ -106,6 +106,8 @@ the maps and starts in levels.stet can be read without a panic, and the tests re
 - That each of the twelve starts can be won by its side.
 - That the page's hare puts off a certain capture, and its lynxes hasten one.
 - The controls: turns, keys, the focus, touch, previews, Hint, Undo, replays and saved wins.
+- That every square without a boulder shows its own height, in front of the animals and marks, in
+  type of at least 12 pixels.
 - What's in sight, in 19 wide windows from 640 by 360 to 2560 by 1440.
 - That the built site solves First Snow with a real worker, a late one or none, and keeps the chart's
   colors in high contrast. Page tests can't do those, so test/built_site.py does. It needs Python and

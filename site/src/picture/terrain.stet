@@ -34,9 +34,6 @@ pub fn draw_terrace(pen: Pen, slope: Hill, place: Square, snow_line: F64) {
     draw_turf(pen, place, height)
     draw_snow(pen, place, cover)
     stroke_shape(pen, mix("#6d4a28", "#aebdd6", frost), 1.5, "M0 0H100V100H0Z")
-    pen.fill_style = if cover < 0.25 { "#fbeccd" } else { "#27314a" }
-    pen.font = "600 22px system-ui, sans-serif"
-    if slope.is_open(place) { pen.fill_text("{height}", 9, 27) }
   })
 }
 
@@ -57,7 +54,7 @@ fn draw_turf(pen: Pen, place: Square, height: Int) {
   }
 }
 
-// Each drift is a center and a radius. They keep clear of the corner that has the height in it.
+// Each drift is a center and a radius.
 const drifts = [(70.0, 27.0, 19.0), (25.0, 62.0, 17.0), (72.0, 76.0, 16.0), (38.0, 25.0, 8.0)]
 
 fn draw_snow(pen: Pen, place: Square, cover: F64) {

@@ -1,4 +1,10 @@
-.board { position: relative; overflow: hidden; border-radius: 14px; aspect-ratio: 840 / 720 }
+.board {
+  position: relative;
+  container-type: inline-size;
+  overflow: hidden;
+  border-radius: 14px;
+  aspect-ratio: 840 / 720;
+}
 
 /* The hill stays in view while the forecast and the maps are scrolled, if there's room. */
 @media (min-width: 54.01rem), (max-aspect-ratio: 3 / 5), (orientation: landscape) and (min-width: 640px) {
@@ -13,6 +19,18 @@
   border-radius: 1em;
   background: #111a24d8;
   font-size: clamp(0.8rem, 2vw, 1.05rem);
+}
+
+.height {
+  position: absolute;
+  padding: 0 0.18em;
+  border-radius: 0.3em;
+  translate: -50% -50%;
+  background: #2a1d14b8;
+  color: #fff6e3;
+  font: 600 max(12px, 2.1cqw) / 1 var(--font-sans);
+  pointer-events: none;
+  user-select: none;
 }
 
 /* A square takes up 116 by 92 of the picture's 840 by 720. */

@@ -1,7 +1,7 @@
 // The picture of the hill. An unseen button lies over each square, so that a pointer, the keys and
 // a screen reader all reach it in the same way.
 import ../keys
-import ../picture/projection { center_of, picture_height, picture_width }
+import ../picture/projection { across, center_of, downhill, picture_height, picture_width }
 import ../rules/square { Square, all_squares, name_of }
 import ../staging
 import ./canvases { Canvases }
@@ -11,7 +11,26 @@ pub view Board() {
     <Canvases/>
     if not staging.shown.banner.is_empty() { <p class="banner">{staging.shown.banner}</p> }
     for place in all_squares { <SquareButton place={place}/> }
+    for place in all_squares {
+      if staging.shown.hill.is_open(place) { <HeightLabel place={place}/> }
+    }
   </div>
+}
+
+// A height is text in front of the picture, so no paint covers it and it needn't shrink with the
+// hill. It's in the square's near left corner, beside an animal's feet.
+view HeightLabel(place: Square) {
+  live slope = staging.shown.hill
+  live spot = center_of(@slope, place).plus(across, times: -0.35).plus(downhill, times: 0.28)
+
+  <span
+    class="height"
+    aria-hidden="true"
+    style.left="{@spot.x / picture_width * 100.0}%"
+    style.top="{@spot.y / picture_height * 100.0}%"
+  >
+    "{@slope.height(place)}"
+  </span>
 }
 
 view SquareButton(place: Square) {
