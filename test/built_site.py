@@ -6,13 +6,15 @@ import time
 import unittest
 
 sys.dont_write_bytecode = True
-from support import chromium
+from support import chromium, small_maps
 
 HARE_SITS = ".moves button:first-child"
 B6, B5, C4 = "#square-1", "#square-8", "#square-16"
 
 # This is `lost_game` of review.tests.
 LOST_GAME = [HARE_SITS, C4, HARE_SITS, B5, HARE_SITS, B6]
+
+GROUND_COLORS = {"white": {"snow"}, "patchy": {"snow", "earth"}, "brown": {"earth"}}
 
 
 class BuiltSite(unittest.TestCase):
@@ -98,6 +100,18 @@ class BuiltSite(unittest.TestCase):
             with self.subTest(turn=turn):
                 self.play_both_sides(LOST_GAME[:turn])
                 self.assertEqual(self.tab.are_in_front(".board .height"), [True] * 39)
+
+    def test_refuges_on_a_small_map_are_white_patchy_or_brown(self):
+        self.play_both_sides(LOST_GAME)
+        self.tab.wait_for(".morning")
+        colors = small_maps.colors_on(self.tab, day=3)
+        for square, ground in {"d6": "white", "d4": "patchy", "d3": "brown"}.items():
+            self.assertEqual(colors[square], GROUND_COLORS[ground] | {"green"})
+
+    def test_a_boulder_on_a_small_map_isnt_a_hole(self):
+        self.play_both_sides(LOST_GAME)
+        self.tab.wait_for(".morning")
+        self.assertEqual(small_maps.colors_on(self.tab, day=3)["d5"], {"stone"})
 
 
 if chromium.PROGRAM:

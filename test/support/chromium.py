@@ -129,3 +129,20 @@ class Tab:
             e.style.pointerEvents = 'auto';
             return document.elementFromPoint(box.x + box.width / 2, box.y + box.height / 2) == e;
         }})""")
+
+    def pixels(self, selector, width, height):
+        """Photographs an element at this size, and returns its rows of (red, green, blue)."""
+        box = self.evaluate(f"""(e => {{
+            e.scrollIntoView({{block: 'center'}});
+            const {{x, y, width, height}} = e.getBoundingClientRect();
+            return {{x: x + scrollX, y: y + scrollY, width, height}};
+        }})(document.querySelector({selector!r}))""")
+        png = self.call("Page.captureScreenshot", clip={**box, "scale": width / box["width"]})["data"]
+        levels = self.evaluate(f"""(async () => {{
+            const bytes = Uint8Array.from(atob({png!r}), letter => letter.charCodeAt(0));
+            const pen = new OffscreenCanvas({width}, {height}).getContext('2d');
+            pen.drawImage(await createImageBitmap(new Blob([bytes])), 0, 0);
+            return [...pen.getImageData(0, 0, {width}, {height}).data];
+        }})()""")
+        colors = [tuple(levels[at:at + 3]) for at in range(0, len(levels), 4)]
+        return [colors[at:at + width] for at in range(0, len(colors), width)]
