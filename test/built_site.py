@@ -1,5 +1,6 @@
 #!/usr/bin/env python3
 """Tries the built site on what a page test can't, such as a real worker and high contrast."""
+import itertools
 import os
 import sys
 import time
@@ -9,6 +10,7 @@ sys.dont_write_bytecode = True
 from support import chromium, small_maps
 
 HARE_SITS = ".moves button:first-child"
+LYNXES_WAIT = ".moves button:last-child"
 B6, B5, C4 = "#square-1", "#square-8", "#square-16"
 
 # This is `lost_game` of review.tests.
@@ -112,6 +114,20 @@ class BuiltSite(unittest.TestCase):
         self.play_both_sides(LOST_GAME)
         self.tab.wait_for(".morning")
         self.assertEqual(small_maps.colors_on(self.tab, day=3)["d5"], {"stone"})
+
+    def test_every_small_map_shows_what_the_hills_labels_say_even_under_the_hare(self):
+        self.play_both_sides([HARE_SITS, LYNXES_WAIT] * 6)
+        for coat, day in itertools.product([2, 3, 4], range(1, 7)):
+            self.tab.click(f"[aria-label=Refuges] .segmented button:nth-child({coat})")
+            self.tab.click(f".morning:nth-child({day})")
+            colors = small_maps.colors_on(self.tab, day)
+            for label in self.tab.labels(".board button"):
+                square, *facts = label.split(", ")
+                if "refuge" in facts:
+                    self.assertEqual(colors[square], GROUND_COLORS[facts[1]] | {"green"}, label)
+                else:
+                    self.assertNotIn("green", colors[square], label)
+                    self.assertEqual("stone" in colors[square], "boulder" in facts, label)
 
 
 if chromium.PROGRAM:

@@ -117,6 +117,9 @@ class Tab:
     def texts(self, selector):
         return self.evaluate(f"[...document.querySelectorAll({selector!r})].map(e => e.innerText)")
 
+    def labels(self, selector):
+        return self.evaluate(f"[...document.querySelectorAll({selector!r})].map(e => e.ariaLabel)")
+
     def backgrounds(self, selector):
         self.evaluate("document.getAnimations().forEach(transition => transition.finish())")
         return self.evaluate(
