@@ -6,14 +6,18 @@ b { margin-top: 0.15rem; font-size: 0.78rem; color: var(--deadly) }
 b.safe { color: var(--safe) }
 small { font-size: 0.72rem }
 
-/* The ground is dimmed, so that the refuges stand out. */
-.on-brown { fill: #54422f }
-.on-patchy { fill: #7b746b }
-.on-white { fill: #9aa6b6 }
-.boulder { fill: transparent }
-.refuge { fill: #2fd38e }
+.on-brown, .on-patchy { fill: var(--brown) }
+.on-white, .drifts { fill: var(--snow) }
+
+/* A refuge is framed, so that its ground shows, and the other ground is dimmed. */
+.refuge { fill: none; stroke: #1fc47e; stroke-width: 1.3 }
+.dimmed { opacity: 0.42 }
+
+.boulder { fill: #8b8c8f; stroke: var(--night); stroke-width: 0.6 }
+.lit-face { fill: #bfc1c6 }
+.shaded-face { fill: #575b69 }
 
 .hare, .lynx { stroke: var(--night); stroke-width: 1.1 }
-.hare { fill: #ffd84a }
+.hare { fill: #ffd84a; stroke-width: 0.8 }
 .lynx { fill: #f08f45 }
 .gray { fill: #dde2ea }

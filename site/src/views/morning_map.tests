@@ -62,7 +62,7 @@ fn play_to_the_end(tab: BrowserTab, level: Level) -> Game {
 data Answer { slope: Hill, day: Int, position: Position, refuges: List<Square> }
 
 fn Answer.ground(self, shade: Shade) -> List<Square> {
-  all_squares.filter(place => @slope.is_open(place) and ground_of(@slope, @day, place) == shade)
+  all_squares.filter(place => ground_of(@slope, @day, place) == shade)
 }
 
 fn check_map(tab: BrowserTab, answer: Answer) {
@@ -75,8 +75,14 @@ fn check_map(tab: BrowserTab, answer: Answer) {
   expect is_mapped(tab, map, ".hare", [position.hare])
   expect is_mapped(tab, map, ".lynx:not(.gray)", [position.rust])
   expect is_mapped(tab, map, ".lynx.gray", [position.ash])
+  expect is_mapped(
+    tab,
+    map,
+    ".boulder",
+    all_squares.filter(place => not answer.slope.is_open(place)),
+  )
   for shade in Shade.all {
-    expect is_mapped(tab, map, ".on-{shade.name}:not(.boulder)", answer.ground(shade))
+    expect is_mapped(tab, map, ".on-{shade.name}", answer.ground(shade))
   }
 }
 

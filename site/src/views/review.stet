@@ -32,7 +32,7 @@ pub view Review() {
   <section class="panel" aria-label="Refuges">
     <h3>"Refuges, morning by morning"</h3>
     <p class="caption">
-      "A hare that woke on a green square could outlast anything the lynxes tried."
+      "A hare that woke in a green frame could outlast anything the lynxes tried."
     </p>
     <div class="maps">
       for morning in hindsight.mornings { <MorningMap morning={morning}/> }
