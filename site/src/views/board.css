@@ -18,7 +18,7 @@
   padding: 0.3em 0.9em;
   border-radius: 1em;
   background: #111a24d8;
-  font-size: clamp(0.8rem, 2vw, 1.05rem);
+  font-size: clamp(0.8rem, 3cqw, 1.05rem);
 }
 
 .height {
