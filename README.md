@@ -72,9 +72,9 @@ of hillside.
 
 | Rule | In site/src |
 |-|-|
-| The game is on the chosen hillside, from that hillside's start. The solution behind its maps, its hints and the page's moves is for the same ground and forecast. | contest.stet |
+| The game is on the chosen hillside, from the chosen start, which is never the one for the page's side. The solution behind its maps, its hints and the page's moves is for the same ground and forecast. | contest.stet |
 | A person can't move for the page. Once the page's side can force a win, the person can't win without taking moves back. | contest.stet |
-| A move or an undo never changes the hillside, the players or the solution, and a move leaves the earlier ones as they were. | contest.stet |
+| A move or an undo never changes the hillside, the players, the start or the solution, and a move leaves the earlier ones as they were. | contest.stet |
 | A hint lists exactly the moves that keep a forced win on the present turn. If there's none, it advises Undo exactly when that side had a forced win on one of its earlier turns. | contest.stet, rules/computer.stet |
 | A press moves the chosen lynx whenever that lynx can leap there. A hint picks the other lynx exactly when only that one has a winning leap. | rules/game.stet, contest.stet |
 | There are no maps until the game is over and solved. Then each day that was played has one, with that morning's animals, the coat that was asked for, and exactly their refuges, each listed once. | contest.stet, rules/refuges.stet |

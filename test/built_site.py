@@ -73,7 +73,7 @@ class BuiltSite(unittest.TestCase):
         errands = {
             "nothing": [],
             "picking a day": [".day:nth-of-type(3)"],
-            "picking a coat": ["aside .segmented button:last-child"],
+            "picking a coat": ["[aria-label=Refuges] .segmented button:last-child"],
         }
         for name, presses in errands.items():
             with self.subTest(meanwhile=name):

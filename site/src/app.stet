@@ -6,6 +6,7 @@ import ./views/forecast { Forecast }
 import ./views/help { Help }
 import ./views/masthead { Masthead }
 import ./views/review { Review }
+import ./views/starts { Starts }
 import ./views/tools { Tools }
 import ./views/turn { Turn }
 
@@ -15,6 +16,7 @@ view Page() {
     <main>
       <Board/>
       <aside>
+        if session.role == :both { <Starts/> }
         if session.record.is_over() { <Review/> } else { <Turn/> }
         <Forecast/>
         <Tools/>

@@ -10,8 +10,8 @@ import ./rules/solver { Solution }
 import ./rules/square { Square }
 import ./rules/survival { can_survive }
 
-// The part that the person plays.
-pub table Role | title: Str    | favored: Side {
+// The part that the person plays, and the side that its start favors until another is chosen.
+pub table Role | title: Str    | favored_at_first: Side {
   hare         | "Hare"        | :hare
   lynxes       | "Lynxes"      | :lynxes
   both         | "Two players" | :hare
@@ -20,19 +20,23 @@ pub table Role | title: Str    | favored: Side {
 pub fn Role.plays(self, side: Side) -> Bool {
   claim result == if side == :hare { self != :lynxes } else { self != :hare }
 
-  self == :both or @favored == side
+  self == :both or @favored_at_first == side
 }
 
 pub type Contest {
   pub readonly level: Level,
   pub readonly role: Role,
+  // The side that can force a win from this game's start.
+  pub readonly favored: Side,
   pub readonly record: Game,
   // This is none for a moment after a hillside is chosen.
   pub readonly solution: Solution? = none,
   // This is none until a hint is asked for on this turn.
   pub readonly hint: List<Move>? = none,
 }
-  claim @record.hill == @level.hill() and @record.positions[0] == start_of(@level, @role.favored)
+  claim @record.hill == @level.hill() and @record.positions[0] == start_of(@level, @favored)
+  // The start never favors the page.
+  claim @role.plays(@favored)
   claim if @solution is some(solved) { solved.hill == @record.hill }
   claim if @hint is some(hinted) {
     @solution is not none and @role.plays(side_at(@record.turn())) and is_true_hint(@record, hinted)
@@ -49,6 +53,7 @@ spec fn is_true_hint(record: Game, hinted: [Move]) -> Bool {
 spec fn has_same_setup(state: Contest, earlier: Contest) -> Bool {
   state.level == earlier.level
     and state.role == earlier.role
+    and state.favored == earlier.favored
     and identical(state.solution, earlier.solution)
 }
 
@@ -69,18 +74,20 @@ pub proof fn page_keeps_its_win(state: Contest, turn: Int) {
   require 0 <= turn <= state.record.turn()
   require state.role == if is_safe_on(state.record, turn) { :lynxes } else { :hare }
   decreases state.record.turn() - turn
-  claim state.record.winner() != state.role.favored
+  claim state.record.winner() != state.favored
 
   if turn < state.record.turn() { page_keeps_its_win(state, turn + 1) }
 }
 
-pub fn Contest.new(level: Level, role: Role) -> Contest {
+pub fn Contest.new(level: Level, role: Role, favored: Side) -> Contest {
+  require role.plays(favored)
   claim result.level == level
     and result.role == role
+    and result.favored == favored
     and result.record.turn() == 0
     and result.hint is none
 
-  Contest { level, role, record: Game(level.hill(), start_of(level, role.favored)) }
+  Contest { level, role, favored, record: Game(level.hill(), start_of(level, favored)) }
 }
 
 // A solution that's for another hillside is ignored.
@@ -92,11 +99,13 @@ pub fn Contest.learn(edit self, take solved: Solution) {
 }
 
 // A new game on the same hillside doesn't have to be solved again.
-pub fn Contest.start(edit self, level: Level, role: Role) {
-  claim @level == level and @role == role and @record.turn() == 0 and @hint is none
+pub fn Contest.start(edit self, level: Level, role: Role, favored: Side) {
+  require role.plays(favored)
+  claim @level == level and @role == role and @favored == favored
+  claim @record.turn() == 0 and @hint is none
 
   kept = @solution.take()
-  self = Contest(level, role)
+  self = Contest(level, role, favored)
   if take kept is some(solved) { @learn(solved) }
 }
 

@@ -69,3 +69,10 @@ pub fn follow_hints(tab: BrowserTab, turns: Int) {
     make_moves(tab, [move])
   }
 }
+
+// The squares of the hare, Rust and Ash.
+pub fn animals(tab: BrowserTab) -> Text {
+  ["hare", "Rust", "Ash"]
+    .map(animal => copy tab.name_of(css(".board button[aria-label*={animal}]")).first_bytes(2))
+    .join(" ")
+}

@@ -12,7 +12,7 @@ import ./words
 // The page knows its move at once, but waits so that a person can follow the play.
 const thinking_time = 1s
 
-pub var state = Contest(:first_snow, :hare)
+pub var state = Contest(:first_snow, :hare, :hare)
 pub var chosen_lynx = Lynx.rust
 
 // The answer to a request for a hint, or to a press that did nothing.
@@ -20,6 +20,7 @@ pub var notice = ""
 
 pub live level = @state.level
 pub live role = @state.role
+pub live favored = @state.favored
 pub live record = @state.record
 pub live is_solved = @state.solution is not none
 pub live persons_side = @state.persons_side()
@@ -27,7 +28,7 @@ pub live can_hint = @persons_side is not none and @is_solved
 
 pub live has_person_moved = @record.turn() > if @role == :lynxes { 1 } else { 0 }
 
-pub live has_beaten_page = @role != :both and @record.winner() == @role.favored
+pub live has_beaten_page = @role != :both and @record.winner() == @favored
 
 // Solving takes about a second, so it's done on another thread while the person looks at the hill.
 task solve_hillside {
@@ -48,13 +49,13 @@ task computer_plays {
   if @state.play_for_page() { finish_move() }
 }
 
-pub fn start(new_level: Level, new_role: Role) {
-  @state.start(new_level, new_role)
+pub fn start(new_level: Level, new_role: Role, new_favored: Side) {
+  @state.start(new_level, new_role, new_favored)
   @notice = ""
 }
 
 // Starts another game, but asks first if that would lose one that's under way.
-pub action leave_for(new_level: Level, new_role: Role) {
+pub action leave_for(new_level: Level, new_role: Role, new_favored: Side) {
   skip if running
 
   if @has_person_moved and not @record.is_over() {
@@ -62,7 +63,7 @@ pub action leave_for(new_level: Level, new_role: Role) {
     if not is_sure { return }
   }
 
-  start(new_level, new_role)
+  start(new_level, new_role, new_favored)
 }
 
 pub fn play(move: Move) {
@@ -72,7 +73,7 @@ pub fn play(move: Move) {
 fn finish_move() {
   @notice = ""
   if @has_beaten_page {
-    progress.add_win(Challenge { level: @level, side: @role.favored })
+    progress.add_win(Challenge { level: @level, side: @favored })
   }
 }
 

@@ -22,10 +22,12 @@ pub view Help() {
         </li>
         <li>
           "The hare wins by outliving the last dusk. "
-          if session.role == :both {
+          if session.role != :both {
+            "The page never errs, but your side starts with a way to win."
+          } else if session.favored == :hare {
             "It starts with a way to win, so the lynxes need it to slip."
           } else {
-            "The page never errs, but your side starts with a way to win."
+            "The lynxes start with a way to win, so the hare needs them to slip."
           }
         </li>
       </ul>

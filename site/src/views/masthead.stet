@@ -10,7 +10,13 @@ pub view Masthead() {
 
   fn choose(level: Level) {
     @is_choosing = false
-    if level != session.level { session.leave_for(level, session.role) }
+    if level != session.level { session.leave_for(level, session.role, session.favored) }
+  }
+
+  fn play_as(role: Role) {
+    if role != session.role {
+      session.leave_for(session.level, role, role.favored_at_first)
+    }
   }
 
   <header id="masthead" class="masthead">
@@ -24,12 +30,7 @@ pub view Masthead() {
     </button>
     <div class="segmented" role="group" aria-label="Play as">
       for role in Role.all {
-        <button
-          aria-pressed={role == session.role}
-          on.click={if role != session.role { session.leave_for(session.level, role) }}
-        >
-          {role.title}
-        </button>
+        <button aria-pressed={role == session.role} on.click={play_as(role)}>{role.title}</button>
       }
     </div>
   </header>

@@ -48,7 +48,11 @@ view NextChallenge() {
   if progress.next_from(session.level) is some(next) {
     <button
       class="primary"
-      on.click={session.start(next.level, if next.side == :hare { :hare } else { :lynxes })}
+      on.click={session.start(
+        next.level,
+        if next.side == :hare { :hare } else { :lynxes },
+        next.side,
+      )}
     >
       "Next: {next.level.title}, as the {next.side.name}"
     </button>

@@ -13,7 +13,7 @@ pub view Tools() {
     <button
       class="ghost"
       disabled={not session.has_person_moved}
-      on.click={session.leave_for(session.level, session.role)}
+      on.click={session.leave_for(session.level, session.role, session.favored)}
     >
       <Icon name={icons.rotate_ccw}/>"Start over"
     </button>

@@ -1,0 +1,3 @@
+.starts { display: flex; align-items: center; gap: 0.6rem; padding-left: 0.6rem }
+.segmented, button { flex: 1 }
+button { font-size: inherit }
