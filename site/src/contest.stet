@@ -41,8 +41,13 @@ pub type Contest {
   claim if @hint is some(hinted) {
     @solution is not none and @role.plays(side_at(@record.turn())) and is_true_hint(@record, hinted)
   }
-  // Only a person's move ever changes who would win.
-  claim every turn in 0..@record.turn() { @role.plays(side_at(turn)) or not is_slip(@record, turn) }
+  // It takes the solution to tell this of a game that came from storage.
+  claim if @solution is not none { page_never_slipped(@record, @role) }
+
+// Only a person's move ever changes who would win.
+spec fn page_never_slipped(record: Game, role: Role) -> Bool {
+  every turn in 0..record.turn() { role.plays(side_at(turn)) or not is_slip(record, turn) }
+}
 
 spec fn is_true_hint(record: Game, hinted: [Move]) -> Bool {
   not record.is_over() and every move: Move {
@@ -71,7 +76,7 @@ spec fn is_slip(record: Game, turn: Int) -> Bool {
 
 // Once the page's side can force a win, the person doesn't win that game.
 pub proof fn page_keeps_its_win(state: Contest, turn: Int) {
-  require 0 <= turn <= state.record.turn()
+  require state.solution is not none and 0 <= turn <= state.record.turn()
   require state.role == if is_safe_on(state.record, turn) { :lynxes } else { :hare }
   decreases state.record.turn() - turn
   claim state.record.winner() != state.favored
@@ -90,11 +95,28 @@ pub fn Contest.new(level: Level, role: Role, favored: Side) -> Contest {
   Contest { level, role, favored, record: Game(level.hill(), start_of(level, favored)) }
 }
 
-// A solution that's for another hillside is ignored.
+// The game that the page opens on, unless it has one to bring back.
+pub fn Contest.opening() -> Contest { Contest(:first_snow, :hare, :hare) }
+
+// This is none if the start favors the page, or the rules forbid a move.
+pub fn Contest.from_moves(level: Level, role: Role, favored: Side, played: [Move]) -> Contest? {
+  if not role.plays(favored) { return none }
+  record = try Game.from_moves(level.hill(), start_of(level, favored), played)
+  Contest { level, role, favored, record }
+}
+
+// A solution that's for another hillside is ignored. If it shows that the page gave up a forced
+// win, the page never played this game, which is dropped.
 pub fn Contest.learn(edit self, take solved: Solution) {
   claim if solved.hill == @record.hill { @solution is not none }
-  claim identical(self, Contest { ..old self, solution: @solution })
+  claim if old (solved.hill != @record.hill or page_never_slipped(@record, @role)) {
+    identical(self, Contest { ..old self, solution: @solution })
+  } else {
+    @level == :first_snow and @role == :hare and @record.turn() == 0
+  }
 
+  if solved.hill != @record.hill { return }
+  if slips(solved, @record).any(turn => not @role.plays(side_at(turn))) { self = Contest.opening() }
   if solved.hill == @record.hill { @solution = solved }
 }
 

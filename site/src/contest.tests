@@ -1,5 +1,6 @@
 import ./rules/hill { Hill }
 import ./rules/solver { solve }
+import ./rules/square { at }
 
 test "a solution is kept for a new game on its own hillside, and for no other" {
   set_time_limit(120s)
@@ -20,4 +21,19 @@ test "the same ground under another forecast is another hillside" {
   state.learn(solve(Hill { ..state.record.hill, forecast: [7] }))
   state.ask_for_hint()
   expect state.solution is none and state.hint is none
+}
+
+test "once it's solved, a game is dropped if the page let a win go, and kept if a person did" {
+  set_time_limit(120s)
+  solved = solve(Level.first_snow.hill())
+
+  // Rust gets next to a hare that sits brown in the snow, and then never pounces.
+  var played = List.filled(12, Move.rest)
+  played[1] = :leap(:rust, at("c4"))
+  played[3] = :leap(:rust, at("b5"))
+  for (role, turns_kept) in [(Role.hare, 0), (Role.both, 12)] {
+    var state = Contest.from_moves(:first_snow, role, :hare, played) else panic("resting is legal")
+    state.learn(solved)
+    expect state.record.turn() == turns_kept and state.solution is not none
+  }
 }

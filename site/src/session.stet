@@ -12,7 +12,7 @@ import ./words
 // The page knows its move at once, but waits so that a person can follow the play.
 const thinking_time = 1s
 
-pub var state = Contest(:first_snow, :hare, :hare)
+pub var state = Contest.opening()
 pub var chosen_lynx = Lynx.rust
 
 // The answer to a request for a hint, or to a press that did nothing.

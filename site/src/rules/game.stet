@@ -56,6 +56,26 @@ pub fn Game.new(hill: Hill, start: Position) -> Game {
   Game { hill, positions: [start], played: [] }
 }
 
+// The game in which these moves were made, or none if the rules forbid one of them.
+pub fn Game.from_moves(hill: Hill, start: Position, moves: [Move]) -> Game? {
+  require not start.is_caught()
+  claim if result is some(game) { is_game_of(game, hill, start, moves) }
+  claim every game: Game {
+    if is_game_of(game, hill, start, moves) { result == game }
+  }
+
+  var replayed = Game(hill, start)
+  for move in moves {
+    if not replayed.play(move) { return none }
+  }
+
+  replayed
+}
+
+spec fn is_game_of(game: Game, hill: Hill, start: Position, moves: [Move]) -> Bool {
+  game.hill == hill and game.positions[0] == start and game.played == moves
+}
+
 pub fn Game.turn(self) -> Int { @played.size }
 
 pub fn Game.now(self) -> Position {

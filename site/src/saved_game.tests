@@ -1,0 +1,40 @@
+import ./rules/moves { Position }
+import ./rules/square { at }
+
+const sample = `{"level":"first_snow","role":"both","favored":"hare","played":[{"hop":8},{"leap":["rust",16]},{"molt":"patchy"},"rest"],"chosen":"ash"}`
+
+test "a saved game with every kind of move is read, and written the same again" {
+  (state, chosen) = decode(sample) else panic("the sample is a legal game")
+  expect state.record.now()
+    == Position { hare: at("b5"), coat: :patchy, rust: at("c4"), ash: at("f5") }
+  expect encode(state, chosen) == sample
+}
+
+test "one fault drops the whole game" {
+  for (right, wrong) in [
+    ("first_snow", "last_snow"),
+    (`"favored":"hare",`, ""),
+    ("played", "moves"),
+    // The start favors the page, or isn't the one that the moves were made from.
+    ("both", "lynxes"),
+    ("hare", "lynxes"),
+    (`"hop":8`, `"hop":42`),
+    (`"hop":8`, `"hop":-6`),
+    (`"hop":8`, `"hop":9`),
+    ("patchy", "white"),
+    // The hare moves at dusk, and after it's caught.
+    (`"rest"`, `{"hop":1}`),
+    (`"rest"`, `{"leap":["rust",8]},"rest"`),
+  ] {
+    expect decode(sample.replace(right, wrong)) is none
+  }
+
+  for size in 0..sample.size { expect decode(sample[..size]) is none }
+}
+
+test "a game may run to the last dusk, and no further" {
+  (rests, rest) = (`"rest",`, `"rest"`)
+  expect decode(sample.replace(rest, rests.repeat(8) + rest)) is some((state, _))
+    and state.record.is_over()
+  expect decode(sample.replace(rest, rests.repeat(9) + rest)) is none
+}
