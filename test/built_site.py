@@ -27,6 +27,7 @@ class BuiltSite(unittest.TestCase):
         self.addCleanup(self.tab.close)
 
     def play_both_sides(self, moves):
+        self.tab.call("Storage.clearDataForOrigin", origin=self.server.url, storageTypes="local_storage")
         self.tab.visit(self.server.url)
         self.tab.click("#masthead .segmented button:last-child")
         for move in moves:

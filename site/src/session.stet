@@ -7,13 +7,19 @@ import ./progress { Challenge }
 import ./rules/moves { Lynx, Move, Side, side_at }
 import ./rules/solver { solve }
 import ./rules/square { Square }
+import ./saved_game
 import ./words
 
 // The page knows its move at once, but waits so that a person can follow the play.
 const thinking_time = 1s
 
-pub var state = Contest.opening()
-pub var chosen_lynx = Lynx.rust
+const storage_key = "hare-turns-white-game"
+
+// Storage is read only as the page opens, so no other tab can change this one's game.
+var opened_on = recall() else (Contest.opening(), Lynx.rust)
+
+pub var state = @opened_on.0
+pub var chosen_lynx = @opened_on.1
 
 // The answer to a request for a hint, or to a press that did nothing.
 pub var notice = ""
@@ -51,7 +57,7 @@ task computer_plays {
 
 pub fn start(new_level: Level, new_role: Role, new_favored: Side) {
   @state.start(new_level, new_role, new_favored)
-  @notice = ""
+  finish_change()
 }
 
 // Starts another game, but asks first if that would lose one that's under way.
@@ -71,7 +77,7 @@ pub fn play(move: Move) {
 }
 
 fn finish_move() {
-  @notice = ""
+  finish_change()
   if @has_beaten_page {
     progress.add_win(Challenge { level: @level, side: @favored })
   }
@@ -86,8 +92,19 @@ pub fn undo() {
 
 pub fn rewind_to(turn: Int) {
   @state.rewind_to(turn)
-  @notice = ""
+  finish_change()
 }
+
+fn finish_change() {
+  @notice = ""
+
+  // If this game can't be stored, an older one mustn't come back in its place.
+  if not Storage.set(:local, storage_key, saved_game.encode(@state, @chosen_lynx)) {
+    _ = Storage.set(:local, storage_key, none)
+  }
+}
+
+fn recall() -> (Contest, Lynx)? { saved_game.decode(try Storage.get(:local, storage_key)) }
 
 pub fn ask_for_hint() {
   @state.ask_for_hint()

@@ -1,0 +1,155 @@
+// What the browser remembers, and what a reload brings back.
+import test_tabs { BrowserTab, css, wait }
+import ./player { animals, choose_hillside, heading, make_moves, open_game, read, squares_with }
+
+with test_tabs
+
+const game_key = "hare-turns-white-game"
+
+fn reload(tab: BrowserTab) {
+  tab.reload()
+  wait(100ms)
+}
+
+fn setup(tab: BrowserTab) -> Text {
+  read(tab, "#masthead > button, :is(#masthead, .starts) [aria-pressed=true]")
+}
+
+fn two_players(moves: [Str]) -> BrowserTab {
+  tab = open_game()
+  tab.click("Two players")
+  make_moves(tab, moves)
+  tab
+}
+
+test "a reload brings back the game, and Undo reaches as far back as it did" {
+  set_time_limit(120s)
+  tab = two_players(["Sit still", "c4", "Sit still"])
+  reload(tab)
+  expect heading(tab) == "Dusk of day 2" and setup(tab) == "First Snow | Two players | the hare"
+  expect animals(tab) == "b6 c4 f5" and squares_with(tab, "brown hare") == "b6"
+  for _ in 0..2 { tab.click("Undo") }
+  reload(tab)
+  expect heading(tab) == "Dusk of day 1" and animals(tab) == "b6 d3 f5"
+}
+
+test "a finished game comes back with its verdict and maps, and a replay is remembered" {
+  set_time_limit(120s)
+  tab = two_players(["Sit still", "c4", "Sit still", "b5", "Sit still", "b6"])
+  reload(tab)
+  expect heading(tab) == "Caught on day 3" and read(tab, ".verdict").contains("a refuge on day 2")
+  expect read(tab, ".morning small") == "18 refuges | 17 refuges | 19 refuges"
+  wait(3s)
+  tab.click("Replay from day 2")
+  reload(tab)
+  expect heading(tab) == "Morning of day 2" and animals(tab) == "b6 c4 f5"
+}
+
+test "after a reload on its turn, the page makes the one move that it would have made" {
+  set_time_limit(120s)
+  tab = open_game()
+  choose_hillside(tab, :gully)
+  tab.click("Lynxes")
+  wait(5s)
+  without_reload = tab.screen()
+  for role in ["Hare", "Lynxes"] { tab.click(role) }
+  reload(tab)
+  expect setup(tab) == "The Gully | Lynxes" and heading(tab) == "Morning of day 1"
+  wait(5s)
+  expect heading(tab) == "Dusk of day 1" and tab.screen() == without_reload
+  reload(tab)
+  expect tab.screen() == without_reload
+}
+
+const gully_molt =
+  `{"level":"gully","role":"both","favored":"hare","played":[{"molt":"patchy"}],"chosen":"rust"}`
+
+test "a saved game that's forbidden, nonsense or missing leaves First Snow and the saved wins" {
+  set_time_limit(120s)
+  tab = open_game()
+  tab.store(:local, "hare-turns-white", `{"won":[{"level":"first_snow","side":"hare"}]}`)
+  tab.store(:local, game_key, gully_molt)
+  reload(tab)
+  expect setup(tab) == "The Gully | Two players | the hare"
+  texts: List<Text?> = [gully_molt.replace("patchy", "white"), "nonsense", none]
+  for text in texts {
+    tab.store(:local, game_key, text)
+    reload(tab)
+    expect setup(tab) == "First Snow | Hare" and heading(tab) == "Morning of day 1"
+    expect squares_with(tab, "brown hare") == "b6"
+    tab.click("Hillside: First Snow")
+    expect read(tab, ".hillside:first-child .badge") == "Won as hare"
+  }
+}
+
+test "a saved game that the page never played gives way to First Snow, which can be played" {
+  set_time_limit(120s)
+  tab = open_game()
+
+  // Rust waits beside a brown hare until the whole hill is white.
+  played = `"rest",{"leap":["rust",16]}` + `,"rest"`.repeat(12)
+  tab.store(
+    :local,
+    game_key,
+    gully_molt.replace(`{"molt":"patchy"}`, played).replace("both", "hare"),
+  )
+  reload(tab)
+  expect setup(tab) == "First Snow | Hare" and tab.stored(:local, "hare-turns-white") is none
+  make_moves(tab, ["b5"])
+  expect heading(tab) == "Morning of day 2"
+}
+
+test "two players' start is remembered" {
+  set_time_limit(120s)
+  tab = two_players([])
+  tab.click("Start favors the lynxes")
+  choose_hillside(tab, :gully)
+  reload(tab)
+  expect setup(tab) == "The Gully | Two players | the lynxes" and animals(tab) == "d2 c4 f5"
+}
+
+test "a hint and a preview are forgotten, and asking again gives the same hint" {
+  set_time_limit(120s)
+  tab = open_game()
+  tab.click("Lynxes")
+  wait(1100ms)
+  make_moves(tab, ["Ash", "g4"])
+  plain = tab.screen()
+  tab.click("Hint")
+  hinted = tab.screen()
+  tab.press_in("Day 6: white everywhere", "enter")
+  reload(tab)
+  expect tab.screen() == plain
+  tab.click("Hint")
+  expect tab.screen() == hinted and hinted != plain
+}
+
+test "no tab changes another's game, and the game that changed last is remembered" {
+  set_time_limit(120s)
+  (first, second) = (open_game(), open_game())
+  first.click("Two players")
+  make_moves(first, ["Molt patchy"])
+  expect heading(second) == "Morning of day 1" and squares_with(second, "brown hare") == "b6"
+
+  // A hint and a refused move don't change the second tab's game.
+  second.click("Hint")
+  make_moves(second, ["g1"])
+  reload(second)
+  expect heading(second) == "Dusk of day 1" and squares_with(second, "patchy hare") == "b6"
+  expect setup(second) == "First Snow | Two players | the hare"
+  make_moves(second, ["c4", "b5"])
+  make_moves(first, ["d4"])
+  expect animals(second) == "b5 c4 f5" and animals(open_game()) == "b6 d4 f5"
+}
+
+test "play goes on quietly when storage is full, and an older game doesn't come back" {
+  set_time_limit(120s)
+  tab = two_players(["b5", "c4"])
+  usual = tab.screen()
+  tab.click("Undo")
+  tab.set_storage_full(true)
+  make_moves(tab, ["c4"])
+  expect tab.screen() == usual
+  reload(tab)
+  expect setup(tab) == "First Snow | Hare" and heading(tab) == "Morning of day 1"
+}
