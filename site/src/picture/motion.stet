@@ -39,9 +39,9 @@ pub data Life {
   hare: Bound,
   rust: Bound,
   ash: Bound,
-  whiteness: F64 = 0.0,
+  whiteness: F64,
   // This goes from 0 to 1 as a pounce plays out.
-  capture: F64 = 0.0,
+  capture: F64,
   snowfall: F64 = 0.0,
   clock: F64 = 0.0,
 }
@@ -51,6 +51,8 @@ pub fn Life.new(shown: Scene) -> Life {
     hare: Bound.resting_at(center_of(shown.hill, shown.position.hare)),
     rust: Bound.resting_at(center_of(shown.hill, shown.position.rust)),
     ash: Bound.resting_at(center_of(shown.hill, shown.position.ash)),
+    whiteness: whiteness_in(shown),
+    capture: if shown.position.is_caught() { 1.0 } else { 0.0 },
   }
 }
 
@@ -58,12 +60,14 @@ pub fn Life.follow(edit self, shown: Scene, seconds: F64) {
   @hare.follow(center_of(shown.hill, shown.position.hare), seconds)
   @rust.follow(center_of(shown.hill, shown.position.rust), seconds)
   @ash.follow(center_of(shown.hill, shown.position.ash), seconds)
-  approach(edit @whiteness, F64(Int(shown.position.coat)) / 2.0, 0.9 * seconds)
+  approach(edit @whiteness, whiteness_in(shown), 0.9 * seconds)
   approach(edit @capture, 1.0, seconds)
   if not shown.position.is_caught() { @capture = 0.0 }
   approach(edit @snowfall, snowfall_in(shown), 1.5 * seconds)
   @clock += seconds
 }
+
+fn whiteness_in(shown: Scene) -> F64 { F64(Int(shown.position.coat)) / 2.0 }
 
 // It snows on the days when the line has come down, and harder the further it came.
 fn snowfall_in(shown: Scene) -> F64 {

@@ -19,3 +19,9 @@ test "the picture settles on its scene, even if a change is interrupted" (
   expect life.whiteness == [0.0, 0.5, 1.0][Int(last.coat)]
   expect (life.capture == 1.0) == last.is_caught()
 }
+
+test "a picture that opens on a saved game doesn't play its molts or its capture again" {
+  position = Position { hare: 1, coat: :white, rust: each(1, 2), ash: 3 }
+  life = Life(Scene(even_slope([7, 0]), 1, position))
+  expect life.whiteness == 1.0 and life.capture == if position.is_caught() { 1.0 } else { 0.0 }
+}
