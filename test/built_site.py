@@ -81,6 +81,32 @@ class BuiltSite(unittest.TestCase):
                 late = self.review_after(presses, is_late=True)
                 self.assertEqual(late, self.review_after(presses, is_late=False))
 
+    def test_a_game_against_the_page_comes_back_before_its_solution_does(self):
+        self.tab.visit(self.server.url)
+        self.tab.click(B5)
+        self.tab.wait_for(HARE_SITS)
+        left = self.tab.labels(".board button")
+        self.server.may_send_worker.clear()
+        self.tab.visit(self.server.url)
+        self.assertEqual(self.tab.texts("aside h2"), ["Morning of day 2"])
+        self.assertEqual(self.tab.labels(".board button"), left)
+        self.server.may_send_worker.set()
+        self.tab.wait_for(".tools button:nth-child(2):enabled")
+        self.assertEqual(self.tab.labels(".board button"), left)
+
+    def test_play_is_the_same_in_a_browser_that_refuses_all_storage(self):
+        self.play_both_sides(LOST_GAME[:3])
+        usual = self.tab.texts("body")
+        self.tab.call("Page.enable")
+        self.tab.call("Page.addScriptToEvaluateOnNewDocument", source="""
+            Object.defineProperty(window, 'localStorage', {
+                get() { throw new DOMException('Access is denied', 'SecurityError') }
+            })""")
+        self.play_both_sides(LOST_GAME[:3])
+        self.assertEqual(self.tab.texts("body"), usual)
+        self.tab.visit(self.server.url)
+        self.assertEqual(self.tab.texts("aside h2"), ["Morning of day 1"])
+
     def test_the_forecast_has_three_shades_in_high_contrast(self):
         self.tab.visit(self.server.url)
         self.tab.set_high_contrast(True)

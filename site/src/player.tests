@@ -6,8 +6,8 @@ import ./rules/hill { Hill }
 import ./rules/square { Square, all_squares, at, name_of }
 
 // Without motion the picture is only painted when it changes, which keeps the tests quick.
-pub fn open_game(has_touch: Bool = false) -> BrowserTab {
-  tab = open_blank_tab()
+pub fn open_game(has_touch: Bool = false, browser: Str = "tab") -> BrowserTab {
+  tab = open_blank_tab(browser: browser)
   if has_touch { tab.add_touch_screen() }
   tab.set_reduced_motion(true)
   tab.visit("/")

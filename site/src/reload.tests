@@ -1,6 +1,8 @@
 // What the browser remembers, and what a reload brings back.
+import random
 import test_tabs { BrowserTab, css, wait }
 import ./player { animals, choose_hillside, heading, make_moves, open_game, read, squares_with }
+import ./rules/square { all_squares }
 
 with test_tabs
 
@@ -152,4 +154,41 @@ test "play goes on quietly when storage is full, and an older game doesn't come 
   expect tab.screen() == usual
   reload(tab)
   expect setup(tab) == "First Snow | Hare" and heading(tab) == "Morning of day 1"
+}
+
+// All that's on the screen, and then all that a hint adds.
+fn seen_with_hint(tab: BrowserTab) -> Text {
+  plain = tab.screen()
+  tab.press("h")
+  plain + tab.screen()
+}
+
+test "a random game that's reloaded after every change looks like one that never is" {
+  set_time_limit(5m)
+  role = each("Hare", "Lynxes", "Two players")
+  (steady, reloaded) = (open_game(), open_game(browser: "phone"))
+  for tab in [steady, reloaded] { tab.click(role) }
+  wait(1100ms)
+  offered = ":is([aria-label*=reach], [aria-label*=caught], [aria-label*=win])"
+  var dice = random.new(1)
+  for _ in 0..14 {
+    choices = steady.count(css(".board {offered}"))
+    choice = dice.below(choices + 1)
+    is_undo = steady.count(css(".moves")) == 0 or dice.below(5) == 0
+    for tab in [steady, reloaded] {
+      if is_undo and tab.is_enabled("Undo") {
+        tab.press("u")
+      } else if choice == 0 {
+        tab.press("s")
+      } else {
+        tab.click(css(".board :nth-child({choice} of {offered})"))
+      }
+    }
+
+    // The reload comes either before the page's reply or after it.
+    if dice.below(2) == 0 { wait(1100ms) }
+    reloaded.reload()
+    wait(5s)
+    expect seen_with_hint(reloaded) == seen_with_hint(steady)
+  }
 }
