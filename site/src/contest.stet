@@ -116,8 +116,15 @@ pub fn Contest.learn(edit self, take solved: Solution) {
   }
 
   if solved.hill != @record.hill { return }
-  if slips(solved, @record).any(turn => not @role.plays(side_at(turn))) { self = Contest.opening() }
+  if has_page_slipped(solved, @record, @role) { self = Contest.opening() }
   if solved.hill == @record.hill { @solution = solved }
+}
+
+fn has_page_slipped(solved: Solution, record: Game, role: Role) -> Bool {
+  require solved.hill == record.hill
+  claim result == not page_never_slipped(record, role)
+
+  slips(solved, record).any(turn => not role.plays(side_at(turn)))
 }
 
 // A new game on the same hillside doesn't have to be solved again.

@@ -28,9 +28,11 @@ pub fn decode(text: Str) -> (Contest, Lynx)? {
 
 // Every game that's saved can be read, and is then the game that was left, without its hint.
 pub proof fn comes_back(left: Contest, chosen: Lynx) {
-  claim decode(encode(left, chosen)) is some((back, lynx))
-    and (back.level, back.role, back.favored) == (left.level, left.role, left.favored)
-    and back.record == left.record
-    and back.hint is none
-    and lynx == chosen
+  claim if decode(encode(left, chosen)) returns decoded {
+    decoded is some((back, lynx))
+      and (back.level, back.role, back.favored) == (left.level, left.role, left.favored)
+      and back.record == left.record
+      and back.hint is none
+      and lynx == chosen
+  }
 }

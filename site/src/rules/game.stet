@@ -65,7 +65,12 @@ pub fn Game.from_moves(hill: Hill, start: Position, moves: [Move]) -> Game? {
   }
 
   var replayed = Game(hill, start)
-  for move in moves {
+  for turn, move in moves {
+    invariant is_game_of(replayed, hill, start, moves[..turn])
+    invariant every game: Game {
+      if is_game_of(game, hill, start, moves) { replayed.positions == game.positions[..turn + 1] }
+    }
+
     if not replayed.play(move) { return none }
   }
 
