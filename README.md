@@ -111,8 +111,8 @@ the maps and starts in levels.stet can be read without a panic, and the tests re
 - What's in sight, in 19 wide windows from 640 by 360 to 2560 by 1440.
 - That the built site solves First Snow with a real worker, a late one or none, and keeps the chart's
   colors in high contrast, and that its small maps show each refuge's ground and each boulder. Page
-  tests can't do those, so test/built_site.py does. It needs Python and Chromium, and
-  `stet test --scripts` runs it.
+  tests can't do those, so the scripts in test/ do. They need Python and Chromium, and
+  `stet test --scripts` runs them.
 
 ## The code
 

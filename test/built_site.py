@@ -1,38 +1,13 @@
 #!/usr/bin/env python3
 """Tries the built site on what a page test can't, such as a real worker and high contrast."""
-import itertools
-import os
 import sys
 import time
-import unittest
 
 sys.dont_write_bytecode = True
-from support import chromium, small_maps
-
-HARE_SITS = ".moves button:first-child"
-LYNXES_WAIT = ".moves button:last-child"
-B6, B5, C4 = "#square-1", "#square-8", "#square-16"
-
-# This is `lost_game` of review.tests.
-LOST_GAME = [HARE_SITS, C4, HARE_SITS, B5, HARE_SITS, B6]
-
-GROUND_COLORS = {"white": {"snow"}, "patchy": {"snow", "earth"}, "brown": {"earth"}}
+from support.site_test import B5, C4, HARE_SITS, LOST_GAME, SiteTest, main
 
 
-class BuiltSite(unittest.TestCase):
-    def setUp(self):
-        self.server = chromium.Server()
-        self.addCleanup(self.server.close)
-        self.tab = chromium.Tab()
-        self.addCleanup(self.tab.close)
-
-    def play_both_sides(self, moves):
-        self.tab.call("Storage.clearDataForOrigin", origin=self.server.url, storageTypes="local_storage")
-        self.tab.visit(self.server.url)
-        self.tab.click("#masthead .segmented button:last-child")
-        for move in moves:
-            self.tab.click(move)
-
+class BuiltSite(SiteTest):
     def check_refuges(self):
         self.play_both_sides(LOST_GAME)
         self.tab.wait_for(".morning")
@@ -124,41 +99,5 @@ class BuiltSite(unittest.TestCase):
                 self.tab.set_high_contrast(True)
                 self.assertEqual(self.tab.backgrounds(wordless), usual)
 
-    def test_no_animal_mark_or_highlight_can_be_drawn_over_a_height(self):
-        for turn in [0, 1, len(LOST_GAME)]:
-            with self.subTest(turn=turn):
-                self.play_both_sides(LOST_GAME[:turn])
-                self.assertEqual(self.tab.are_in_front(".board .height"), [True] * 39)
 
-    def test_refuges_on_a_small_map_are_white_patchy_or_brown(self):
-        self.play_both_sides(LOST_GAME)
-        self.tab.wait_for(".morning")
-        colors = small_maps.colors_on(self.tab, day=3)
-        for square, ground in {"d6": "white", "d4": "patchy", "d3": "brown"}.items():
-            self.assertEqual(colors[square], GROUND_COLORS[ground] | {"green"})
-
-    def test_a_boulder_on_a_small_map_isnt_a_hole(self):
-        self.play_both_sides(LOST_GAME)
-        self.tab.wait_for(".morning")
-        self.assertEqual(small_maps.colors_on(self.tab, day=3)["d5"], {"stone"})
-
-    def test_every_small_map_shows_what_the_hills_labels_say_even_under_the_hare(self):
-        self.play_both_sides([HARE_SITS, LYNXES_WAIT] * 6)
-        for coat, day in itertools.product([2, 3, 4], range(1, 7)):
-            self.tab.click(f"[aria-label=Refuges] .segmented button:nth-child({coat})")
-            self.tab.click(f".morning:nth-child({day})")
-            colors = small_maps.colors_on(self.tab, day)
-            for label in self.tab.labels(".board button"):
-                square, *facts = label.split(", ")
-                if "refuge" in facts:
-                    self.assertEqual(colors[square], GROUND_COLORS[facts[1]] | {"green"}, label)
-                else:
-                    self.assertNotIn("green", colors[square], label)
-                    self.assertEqual("stone" in colors[square], "boulder" in facts, label)
-
-
-if chromium.PROGRAM:
-    unittest.main()
-else:
-    with open(os.environ["SKIP_FILE"], "w") as reason:
-        reason.write("Chromium wasn't found.")
+main()

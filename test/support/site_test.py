@@ -1,0 +1,35 @@
+"""What the scripts that play the built site share."""
+import os
+import unittest
+
+from . import chromium
+
+HARE_SITS = ".moves button:first-child"
+LYNXES_WAIT = ".moves button:last-child"
+B6, B5, C4 = "#square-1", "#square-8", "#square-16"
+
+# This is `lost_game` of review.tests.
+LOST_GAME = [HARE_SITS, C4, HARE_SITS, B5, HARE_SITS, B6]
+
+
+class SiteTest(unittest.TestCase):
+    def setUp(self):
+        self.server = chromium.Server()
+        self.addCleanup(self.server.close)
+        self.tab = chromium.Tab()
+        self.addCleanup(self.tab.close)
+
+    def play_both_sides(self, moves):
+        self.tab.call("Storage.clearDataForOrigin", origin=self.server.url, storageTypes="local_storage")
+        self.tab.visit(self.server.url)
+        self.tab.click("#masthead .segmented button:last-child")
+        for move in moves:
+            self.tab.click(move)
+
+
+def main():
+    if chromium.PROGRAM:
+        unittest.main()
+    else:
+        with open(os.environ["SKIP_FILE"], "w") as reason:
+            reason.write("Chromium wasn't found.")
