@@ -40,10 +40,11 @@ buttons are in sight together. The hill stays there while the panels beside it a
 ## After a reload
 
 - The browser remembers the game after every move, Undo, replay and new game, and opening the page
-  brings it back. A hint or a preview isn't remembered.
-- A saved game is dropped whole if it can't be read, or has a move that the rules forbid. So is one
-  in which the page gives up a forced win, or has the favored start, since neither ever happens. The
-  page then opens First Snow as the hare, and keeps the saved wins.
+  brings it back, with the lynx that was chosen then. A hint or a preview isn't remembered.
+- A saved game is dropped whole if it can't be read, has a move that the rules forbid, or has a start
+  that favors the page. The page then opens First Snow as the hare, and keeps the saved wins.
+- So is a legal game in which the page gives up a forced win, since the page never played it. It
+  takes the solution to tell, so such a game is shown until its hillside is solved.
 - No tab changes another's game. The game that changed last is remembered, and opening a tab isn't
   a change.
 - If the browser won't store the game, play goes on without a warning, and a reload starts afresh.
@@ -67,13 +68,16 @@ buttons are in sight together. The hill stays there while the panels beside it a
 
 survival.stet defines "survive against any play", and the solver's table is proved against it.
 
-These are proved of the game that the page holds, after any series of moves, hints, undos and changes
-of hillside.
+These are proved of the game that the page holds, after any series of moves, hints, undos, reloads and
+changes of hillside, whatever was in storage.
 
 | Rule | In site/src |
 |-|-|
 | The game is on the chosen hillside, from the chosen start, which is never the one for the page's side. The solution behind its maps, its hints and the page's moves is for the same ground and forecast. | contest.stet |
-| A person can't move for the page. Once the page's side can force a win, the person can't win without taking moves back. | contest.stet |
+| Each of its positions was reached from that start by legal moves. | rules/game.stet |
+| The text that's saved for a game reads back as the same hillside, players, start, moves, positions and chosen lynx, with no hint. Any text gives all of its moves, or no game. | saved_game.stet |
+| A person can't move for the page. In a game whose hillside has been solved, once the page's side can force a win, the person can't win without taking moves back. | contest.stet |
+| When its solution comes, a game is dropped for First Snow if the page gave up a forced win in it, and is otherwise left as it was. | contest.stet |
 | A move or an undo never changes the hillside, the players, the start or the solution, and a move leaves the earlier ones as they were. | contest.stet |
 | A hint lists exactly the moves that keep a forced win on the present turn. If there's none, it advises Undo exactly when that side had a forced win on one of its earlier turns. | contest.stet, rules/computer.stet |
 | A press moves the chosen lynx whenever that lynx can leap there. A hint picks the other lynx exactly when only that one has a winning leap. | rules/game.stet, contest.stet |
@@ -85,8 +89,9 @@ of hillside.
 ### Where the proofs stop
 
 They end at the `Scene` and the `Morning`s that the views are given. No claim covers the markup, the
-words or the paint, or which day, coat and lynx the controls ask for. The second table assumes that
-the maps and starts in levels.stet can be read without a panic, and the tests read them all.
+words or the paint, which day, coat and lynx the controls ask for, or when storage is read and
+written. The second table assumes that the maps and starts in levels.stet can be read without a
+panic, and the tests read them all. It assumes the same of writing and reading a saved game.
 
 ### Checked as the page runs
 
@@ -105,7 +110,9 @@ the maps and starts in levels.stet can be read without a panic, and the tests re
 - That the forecast chart and the words show what the rules worked out, mostly on First Snow.
 - That each of the twelve starts can be won by its side.
 - That the page's hare puts off a certain capture, and its lynxes hasten one.
-- The controls: turns, keys, the focus, touch, previews, Hint, Undo, replays and saved wins.
+- The controls: turns, keys, the focus, touch, previews, Hint, Undo, replays, starts and saved wins.
+- That each change is saved and brought back, with two tabs, and with storage that's full or refused.
+  Random games on First Snow show the same hints and replies with reloads as without.
 - That every square without a boulder shows its own height, in front of the animals and marks, in
   type of at least 12 pixels.
 - What's in sight, in 19 wide windows from 640 by 360 to 2560 by 1440.
@@ -118,11 +125,11 @@ the maps and starts in levels.stet can be read without a panic, and the tests re
 
 In site/src, rules/ has the game and its solver, picture/ paints the canvas, and views/ has the
 markup. contest.stet ties a game to its players, solution and hint, and session.stet holds the one
-that's being played. staging.stet picks the day that the picture shows, and picture/scene.stet says
-what's in it. The solver works back from the last dusk through all 222,264 positions of each turn, in
-a worker.
+that's being played, and stores it as saved_game.stet writes it. staging.stet picks the day that the
+picture shows, and picture/scene.stet says what's in it. The solver works back from the last dusk
+through all 222,264 positions of each turn, in a worker.
 
 The page uses Stet's look, icons, dialog and shortcuts. It leaves out extra/undo, since a game
 already keeps every position for the maps; extra/data_table, since the forecast is a chart with
-nothing to sort; tabs, since choosing a side starts a game and doesn't switch a panel; and toasts,
-since a refused move is explained beside the turn's buttons, until the next move.
+nothing to sort; tabs, since choosing a side or a start begins a game and doesn't switch a panel;
+and toasts, since a refused move is explained beside the turn's buttons, until the next move.
