@@ -66,7 +66,6 @@ pub fn Game.from_moves(hill: Hill, start: Position, moves: [Move]) -> Game? {
 
   var replayed = Game(hill, start)
   for turn, move in moves {
-    invariant is_game_of(replayed, hill, start, moves[..turn])
     invariant every game: Game {
       if is_game_of(game, hill, start, moves) { replayed.positions == game.positions[..turn + 1] }
     }
