@@ -78,7 +78,8 @@ const keyboard_errands: List<List<Text>> = [
 ]
 
 fn hill_after(steps: [Text], pointer: Str) -> (Text, Text) {
-  tab = open_game()
+  // A browser that's been used would bring back its last game.
+  tab = open_game(browser: pointer)
   tab.click("Two players")
   make_moves(tab, ["Sit still", "c4", "Sit still", "b5", "Sit still"])
   for index, step in steps {
