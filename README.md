@@ -37,6 +37,51 @@ animal that's to move. No other shortcut repeats while it's held.
 In a window that's wider than it's tall, from 640 by 360 up, the whole hill, the turn's heading and its
 buttons are in sight together. The hill stays there while the panels beside it are scrolled.
 
+## Your own hillsides
+
+**Making.** "Make a hillside", in the hillside dialog, opens an editor on a copy of the present
+hillside and start. The game stands still meanwhile, and Cancel returns to it.
+
+- Choose a height from 1 to 7, the boulder or an animal, and press a square. A second press takes a
+  boulder away. An edit that would put an animal on a boulder or on another is refused, with the reason.
+- The forecast has 1 to 14 days. Pick one to see its snow, to set its line from 0 to 7, or to remove it.
+- A name has 1 to 30 characters, counted as Unicode code points, and isn't all spaces. A copy of one
+  of the six starts as "My hillside".
+- Each edit ends a preview. The editor then says which side the start favors, and marks and counts
+  the first morning's refuges for a brown hare. Until that's worked out, it marks nothing and Play is off.
+- "Surprise me" draws new ground, 6 to 12 days, and a start for the side that you ask for. It has 10
+  to 25 refuges on day 1, and a hare that plays well isn't caught before day 3. An edit calls off a
+  surprise that's still being drawn.
+- Where a square would hide the one behind or beside it, the whole picture is drawn flatter.
+
+**Playing.** Play asks first if a game is under way. An own hillside has one start. Against the page
+you get the side that it favors, which is worked out afresh each time, and the other side's button is
+off. Two players stay two players, and their choice of start is kept for the six.
+
+**Keeping.** Play lists the hillside after the six, oldest first.
+
+- The same heights, boulders, forecast and start are the same hillside, listed once, under its latest
+  name. An unchanged copy of one of the six is still your own, with its own card and win.
+- A win against the page shows on that card alone. Next offers only the twelve.
+- Deleting asks first, and forgets the win too. A game on it goes on, and doesn't list it again.
+- No tab loses what another has listed. If the browser won't store a hillside, the page says so, and
+  the game begins all the same.
+
+**Sharing.** "Copy link" shows the link if the browser won't copy it. Opening a link lists its
+hillside, and begins a game against the page. It asks first if the remembered game or this tab's is
+under way, or the editor is open. The link then leaves the address, so a reload doesn't open it again.
+
+A link is the page's address and then `#hillside=GROUND-START-FORECAST-NAME-CHECK`. Any other
+spelling is refused, as is one that's cut short or breaks a limit above.
+
+| Part | Form |
+|-|-|
+| GROUND | 42 characters, for a6 to g6 and so on down to g1. A height is `1` to `7`, or `a` to `g` under a boulder. |
+| START | The squares of the hare, Rust and Ash, as in `b6d3f5`. |
+| FORECAST | Each day's snow line, as a digit. |
+| NAME | Its UTF-8, in lowercase hex. |
+| CHECK | The CRC-32 (zlib's) of `GROUND-START-FORECAST-NAME`, as 8 lowercase hex digits. |
+
 ## After a reload
 
 - The browser remembers the game after every move, Undo, replay and new game, and opening the page
@@ -44,7 +89,9 @@ buttons are in sight together. The hill stays there while the panels beside it a
 - A saved game is dropped whole if it can't be read, has a move that the rules forbid, or has a start
   that favors the page. The page then opens First Snow as the hare, and keeps the saved wins.
 - So is a legal game in which the page gives up a forced win, since the page never played it. It
-  takes the solution to tell, so such a game is shown until its hillside is solved.
+  takes the solution to tell, as it does to tell whom an own hillside favors. Until then a game
+  against the page is shown, but takes no move and shows no result. A game on one of the six in
+  which the page has yet to move has nothing to check, and doesn't wait.
 - No tab changes another's game. The game that changed last is remembered, and opening a tab isn't
   a change.
 - If the browser won't store the game, play goes on without a warning, and a reload starts afresh.
