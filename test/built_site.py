@@ -64,7 +64,8 @@ class BuiltSite(SiteTest):
         self.server.may_send_worker.clear()
         self.tab.visit(self.server.url)
         self.assertEqual(self.tab.texts("aside h2"), ["Morning of day 2"])
-        self.assertEqual(self.tab.labels(".board button"), left)
+        unmarked = [label.removesuffix(", in reach").removesuffix(", caught at dusk") for label in left]
+        self.assertEqual(self.tab.labels(".board button"), unmarked)
         self.server.may_send_worker.set()
         self.tab.wait_for(".tools button:nth-child(2):enabled")
         self.assertEqual(self.tab.labels(".board button"), left)

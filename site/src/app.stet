@@ -8,7 +8,7 @@ import ./views/masthead { Masthead }
 import ./views/review { Review }
 import ./views/starts { Starts }
 import ./views/tools { Tools }
-import ./views/turn { Turn }
+import ./views/turn { Turn, UncheckedTurn }
 
 view Page() {
   <div class="page dark" on.keydown={keys.press(event)}>
@@ -17,10 +17,16 @@ view Page() {
       <Board/>
       <aside>
         if session.role == :both { <Starts/> }
-        if session.record.is_over() { <Review/> } else { <Turn/> }
+        if session.has_result {
+          <Review/>
+        } else if session.is_checked {
+          <Turn/>
+        } else {
+          <UncheckedTurn/>
+        }
         <Forecast/>
         <Tools/>
-        if not session.record.is_over() { <Help/> }
+        if not session.has_result { <Help/> }
       </aside>
     </main>
     <dialog.ConfirmDialog/>

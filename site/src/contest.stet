@@ -74,14 +74,14 @@ spec fn is_slip(record: Game, turn: Int) -> Bool {
   is_safe_on(record, turn) != is_safe_on(record, turn + 1)
 }
 
-// Once the page's side can force a win, the person doesn't win that game.
+// Once the page's side can force a win, the person doesn't win that game, whatever was in storage.
 pub proof fn page_keeps_its_win(state: Contest, turn: Int) {
-  require state.solution is not none and 0 <= turn <= state.record.turn()
+  require 0 <= turn <= state.record.turn()
   require state.role == if is_safe_on(state.record, turn) { :lynxes } else { :hare }
   decreases state.record.turn() - turn
-  claim state.record.winner() != state.favored
+  claim not state.has_beaten_page()
 
-  if turn < state.record.turn() { page_keeps_its_win(state, turn + 1) }
+  if state.is_checked() and turn < state.record.turn() { page_keeps_its_win(state, turn + 1) }
 }
 
 pub fn Contest.new(level: Level, role: Role, favored: Side) -> Contest {
@@ -138,25 +138,47 @@ pub fn Contest.start(edit self, level: Level, role: Role, favored: Side) {
   if take kept is some(solved) { @learn(solved) }
 }
 
-// This is none while the page is thinking, and once the game is over.
+// Whether the page's moves are known to be its own. Until then, the game can only be looked at.
+pub fn Contest.is_checked(self) -> Bool {
+  claim if result { page_never_slipped(@record, @role) }
+  claim if @solution is not none or @role == :both or @record.turn() == 0 { result }
+
+  has_page_moved = @record.turn() > if @role == :hare { 1 } else { 0 }
+  @solution is not none or @role == :both or not has_page_moved
+}
+
+// The result that may be shown.
+pub fn Contest.winner(self) -> Side? {
+  claim result == if @is_checked() { @record.winner() } else { none }
+
+  if @is_checked() { @record.winner() } else { none }
+}
+
+pub fn Contest.has_beaten_page(self) -> Bool {
+  claim result == (@role != :both and @winner() is some(side) and @role.plays(side))
+
+  @role != :both and @winner() == @favored
+}
+
+// This is none until the game is checked, while the page is thinking, and once the game is over.
 pub fn Contest.persons_side(self) -> Side? {
   claim every side: Side {
-    (result == side) == (@record.side_to_move() == side and @role.plays(side))
+    (result == side) == (@is_checked() and @record.side_to_move() == side and @role.plays(side))
   }
 
   side = try @record.side_to_move()
-  if @role.plays(side) { side } else { none }
+  if @is_checked() and @role.plays(side) { side } else { none }
 }
 
 pub fn Contest.is_pages_turn(self) -> Bool {
   claim result == (@record.side_to_move() is some(side) and not @role.plays(side))
 
-  not @record.is_over() and @persons_side() is none
+  @record.side_to_move() is some(side) and not @role.plays(side)
 }
 
 // Makes a person's move. Returns false, and changes nothing, if it isn't theirs to make.
 pub fn Contest.play(edit self, move: Move) -> Bool {
-  claim result == old (not @is_pages_turn() and @record.options().has(move))
+  claim result == old (@is_checked() and not @is_pages_turn() and @record.options().has(move))
   claim has_same_setup(self, old self)
   claim if result {
     @record.played == old @record.played + [move]

@@ -1,7 +1,9 @@
 // What the browser remembers, and what a reload brings back.
 import random
 import test_tabs { BrowserTab, css, wait }
-import ./player { animals, choose_hillside, heading, make_moves, open_game, read, squares_with }
+import ./player {
+  animals, choose_hillside, heading, make_moves, open_game, read, square_named, squares_with,
+}
 import ./rules/square { all_squares }
 
 with test_tabs
@@ -99,6 +101,51 @@ test "a saved game that the page never played gives way to First Snow, which can
   expect setup(tab) == "First Snow | Hare" and tab.stored(:local, "hare-turns-white") is none
   make_moves(tab, ["b5"])
   expect heading(tab) == "Morning of day 2"
+}
+
+// Rust lets the hare go by leaping to a2, and the page's hare then hops into reach on f4.
+const blunder = `{"level":"first_snow","role":"lynxes","favored":"lynxes","played":[{"molt":"patchy"},{"leap":["rust",28]},{"hop":19}],"chosen":"rust"}`
+
+// A test's worker takes 10 ms, so nothing is solved until the test waits.
+fn reload_unsolved(game: Str) -> BrowserTab {
+  tab = open_game()
+  tab.store(:local, game_key, game)
+  tab.reload()
+  tab
+}
+
+test "a game in which the page blundered takes no move before it's dropped" {
+  set_time_limit(120s)
+  tab = reload_unsolved(blunder)
+  tab.click(square_named("f4"))
+  tab.press("s")
+  expect heading(tab) == "Dusk of day 2" and animals(tab) == "f4 a2 g5"
+  expect squares_with(tab, "pounce") == "" and tab.stored(:local, game_key) == blunder
+  wait(100ms)
+  expect setup(tab) == "First Snow | Hare" and heading(tab) == "Morning of day 1"
+  expect tab.stored(:local, "hare-turns-white") is none
+}
+
+test "a finished game against the page shows no result until it's checked" {
+  set_time_limit(120s)
+  won = blunder.replace(`19}]`, `19},{"leap":["ash",19]}]`)
+  tab = reload_unsolved(won)
+  expect heading(tab) == "Dusk of day 2" and tab.count(css(".verdict, .next")) == 0
+  wait(100ms)
+  expect setup(tab) == "First Snow | Hare" and tab.stored(:local, "hare-turns-white") is none
+
+  // Between two people, there's nothing to check.
+  expect heading(reload_unsolved(won.replace(`"role":"lynxes"`, `"role":"both"`)))
+    == "Caught on day 2"
+}
+
+test "a new game takes the hare's first move before it's solved" {
+  set_time_limit(120s)
+  tab = open_game()
+  tab.reload()
+  expect tab.is_disabled("Hint")
+  tab.click(square_named("b5"))
+  expect heading(tab) == "Dusk of day 1"
 }
 
 test "two players' start is remembered" {

@@ -29,12 +29,14 @@ pub live role = @state.role
 pub live favored = @state.favored
 pub live record = @state.record
 pub live is_solved = @state.solution is not none
+pub live is_checked = @state.is_checked()
+pub live has_result = @state.winner() is not none
 pub live persons_side = @state.persons_side()
 pub live can_hint = @persons_side is not none and @is_solved
 
 pub live has_person_moved = @record.turn() > if @role == :lynxes { 1 } else { 0 }
 
-pub live has_beaten_page = @role != :both and @record.winner() == @favored
+pub live has_beaten_page = @state.has_beaten_page()
 
 // Solving takes about a second, so it's done on another thread while the person looks at the hill.
 task solve_hillside {

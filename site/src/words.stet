@@ -5,12 +5,15 @@ import ./rules/moves { Lynx, Side, day_of, is_hidden, side_at }
 import ./rules/square { Square }
 
 pub fn heading(record: Game) -> Text {
-  day = record.day() + 1
   match record.winner() {
     some(:hare) => "The hare lives to see winter"
-    some(:lynxes) => "Caught on day {day}"
-    none => "{if side_at(record.turn()) == :hare { "Morning" } else { "Dusk" }} of day {day}"
+    some(:lynxes) => "Caught on day {record.day() + 1}"
+    none => time_of_day(record)
   }
+}
+
+pub fn time_of_day(record: Game) -> Text {
+  "{if record.side_to_move() == Side.hare { "Morning" } else { "Dusk" }} of day {record.day() + 1}"
 }
 
 pub fn last_move(record: Game) -> Text {

@@ -132,7 +132,8 @@ fn move_marks(state: Contest, chosen: Lynx) -> Map<Square, Mark> {
 
 fn mark_on(state: Contest, chosen: Lynx, place: Square) -> Mark? {
   spec pressed = state.record.move_to(place, chosen)
-  spec is_offered = not state.is_pages_turn() and state.record.options().has(pressed)
+  spec is_offered =
+    state.is_checked() and not state.is_pages_turn() and state.record.options().has(pressed)
   claim (result is some(mark) and mark != :chosen) == is_offered
   claim result != Mark.refuge
   claim (result == Mark.chosen)

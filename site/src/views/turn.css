@@ -1,5 +1,6 @@
 .cover { margin-top: 0.15rem; font-weight: 600; color: var(--safe) }
 .cover.exposed { color: var(--deadly) }
+.cover.waiting { color: var(--muted-foreground) }
 
 /* These keep their heights from turn to turn, so that the forecast below them holds still. */
 .prompt { min-height: 2lh; margin-top: 0.5rem }

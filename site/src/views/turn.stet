@@ -29,6 +29,18 @@ pub view Turn() {
   </section>
 }
 
+// This has the shape of a turn, so that little moves when the turn takes its place.
+pub view UncheckedTurn() {
+  <section class="panel" aria-label="This turn">
+    <div role="status">
+      <h2>{words.time_of_day(session.record)}</h2>
+      <p class="cover waiting">"Working back from the last day…"</p>
+      <p class="prompt">"The game goes on once the page has checked it."</p>
+    </div>
+    <div class="moves"></div>
+  </section>
+}
+
 fn prompt() -> Text {
   match session.persons_side {
     some(:hare) => "Hop to a marked square, or spend the day here."
