@@ -3,7 +3,7 @@ import browser
 import ../rules/hill { Hill, summit }
 import ../rules/square { Square }
 import ./paint { Pen, fill_oval, fill_polygon, fill_shape, mix, scatter, stroke_shape }
-import ./projection { Point, across, center_of, corners_of, downhill, terrace_height }
+import ./projection { Point, across, center_of, corners_of, downhill, full_terrace, terrace_height }
 
 // This is 0 for brown ground, 0.5 for patchy and 1 for white. It's in between while the snow moves.
 pub fn snow_cover(height: Int, snow_line: F64) -> F64 {
@@ -24,7 +24,7 @@ pub fn draw_terrace(pen: Pen, slope: Hill, place: Square, snow_line: F64) {
   height = slope.height(place)
   cover = snow_cover(height, snow_line)
   [_, far_right, near_right, near_left] = corners_of(slope, place)
-  depth = terrace_height * F64(height + 1)
+  depth = terrace_height(slope) * F64(height) + full_terrace
   frost = cover * 2.0 - 1.0
   draw_bank(pen, "#553a28", near_left, near_right, depth)
   draw_bank(pen, "#3c2a20", near_right, far_right, depth)
