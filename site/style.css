@@ -40,7 +40,9 @@ html, body, .page { background: var(--night) }
 }
 
 .masthead { display: flex; flex-wrap: wrap; align-items: center; gap: 0.5rem; padding: 0.9rem 0 }
-h1 { margin: 0 auto 0 0; font-size: 1.6rem; font-weight: 500; color: var(--snow) }
+.masthead > button { min-width: 0; max-width: 100%; flex-shrink: 1 }
+.masthead .name { max-height: 1lh; overflow: hidden; text-overflow: ellipsis; white-space: pre }
+h1 { flex: none; margin: 0 auto 0 0; font-size: 1.6rem; font-weight: 500; color: var(--snow) }
 
 main {
   display: grid;

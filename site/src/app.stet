@@ -6,7 +6,7 @@ import ./views/forecast { Forecast }
 import ./views/help { Help }
 import ./views/masthead { Masthead }
 import ./views/review { Review }
-import ./views/starts { Starts }
+import ./views/starts { OnlyStart, Starts }
 import ./views/tools { Tools }
 import ./views/turn { Turn, UncheckedTurn }
 
@@ -16,7 +16,7 @@ view Page() {
     <main>
       <Board/>
       <aside>
-        if session.role == :both { <Starts/> }
+        if session.played_on is :own(_) { <OnlyStart/> } else if session.role == :both { <Starts/> }
         if session.has_result {
           <Review/>
         } else if session.is_checked {

@@ -1,12 +1,12 @@
 // A game, with its players and all that has been worked out about it. The page keeps these in one
 // type, so no handler can pair a game with another hillside's solution, or another turn's hint.
-import ./levels { Level, start_of }
+import ./hillside { Hillside }
 import ./rules/computer { choose_move, is_winning, winning_moves }
 import ./rules/game { Game }
 import ./rules/hill { Shade }
 import ./rules/moves { Lynx, Move, Side, side_at }
 import ./rules/refuges { Morning, morning_of, slips, woke_in }
-import ./rules/solver { Solution }
+import ./rules/solver { Solution, favored_by }
 import ./rules/square { Square }
 import ./rules/survival { can_survive }
 
@@ -17,6 +17,12 @@ pub table Role | title: Str    | favored_at_first: Side {
   both         | "Two players" | :hare
 }
 
+pub fn Role.against_page(side: Side) -> Role {
+  claim result != :both and result.plays(side)
+
+  if side == :hare { :hare } else { :lynxes }
+}
+
 pub fn Role.plays(self, side: Side) -> Bool {
   claim result == if side == :hare { self != :lynxes } else { self != :hare }
 
@@ -24,19 +30,21 @@ pub fn Role.plays(self, side: Side) -> Bool {
 }
 
 pub type Contest {
-  pub readonly level: Level,
+  pub readonly hillside: Hillside,
+  // On an own hillside, a person's side against the page is settled when the solution comes.
   pub readonly role: Role,
-  // The side that can force a win from this game's start.
-  pub readonly favored: Side,
+  // Which of a level's two starts is played. It says nothing about an own hillside.
+  pub readonly start_for: Side,
   pub readonly record: Game,
   // This is none for a moment after a hillside is chosen.
   pub readonly solution: Solution? = none,
   // This is none until a hint is asked for on this turn.
   pub readonly hint: List<Move>? = none,
 }
-  claim @record.hill == @level.hill() and @record.positions[0] == start_of(@level, @favored)
+  claim @record.hill == @hillside.hill() and @record.positions[0] == @hillside.start(@start_for)
   // The start never favors the page.
-  claim @role.plays(@favored)
+  claim @role.plays(@start_for)
+  claim if @solution is not none { has_own_side(@hillside, @record, @role) }
   claim if @solution is some(solved) { solved.hill == @record.hill }
   claim if @hint is some(hinted) {
     @solution is not none and @role.plays(side_at(@record.turn())) and is_true_hint(@record, hinted)
@@ -49,6 +57,14 @@ spec fn page_never_slipped(record: Game, role: Role) -> Bool {
   every turn in 0..record.turn() { role.plays(side_at(turn)) or not is_slip(record, turn) }
 }
 
+spec fn favored_in(record: Game) -> Side {
+  if is_safe_on(record, 0) { :hare } else { :lynxes }
+}
+
+spec fn has_own_side(played_on: Hillside, record: Game, role: Role) -> Bool {
+  played_on is :level(_) or role.plays(favored_in(record))
+}
+
 spec fn is_true_hint(record: Game, hinted: [Move]) -> Bool {
   not record.is_over() and every move: Move {
     hinted.has(move) == is_winning(record.hill, record.turn(), record.now(), move)
@@ -56,9 +72,9 @@ spec fn is_true_hint(record: Game, hinted: [Move]) -> Bool {
 }
 
 spec fn has_same_setup(state: Contest, earlier: Contest) -> Bool {
-  state.level == earlier.level
+  state.hillside == earlier.hillside
     and state.role == earlier.role
-    and state.favored == earlier.favored
+    and state.start_for == earlier.start_for
     and identical(state.solution, earlier.solution)
 }
 
@@ -84,39 +100,58 @@ pub proof fn page_keeps_its_win(state: Contest, turn: Int) {
   if state.is_checked() and turn < state.record.turn() { page_keeps_its_win(state, turn + 1) }
 }
 
-pub fn Contest.new(level: Level, role: Role, favored: Side) -> Contest {
-  require role.plays(favored)
-  claim result.level == level
+pub fn Contest.new(played_on: Hillside, role: Role, start_for: Side) -> Contest {
+  require role.plays(start_for)
+  claim result.hillside == played_on
     and result.role == role
-    and result.favored == favored
+    and result.start_for == start_for
     and result.record.turn() == 0
     and result.hint is none
 
-  Contest { level, role, favored, record: Game(level.hill(), start_of(level, favored)) }
+  record = Game(played_on.hill(), played_on.start(start_for))
+  Contest { hillside: played_on, role, start_for, record }
 }
 
 // The game that the page opens on, unless it has one to bring back.
-pub fn Contest.opening() -> Contest { Contest(:first_snow, :hare, :hare) }
+pub fn Contest.opening() -> Contest { Contest(:level(:first_snow), :hare, :hare) }
 
-// This is none if the start favors the page, or the rules forbid a move.
-pub fn Contest.from_moves(level: Level, role: Role, favored: Side, played: [Move]) -> Contest? {
-  if not role.plays(favored) { return none }
-  record = try Game.from_moves(level.hill(), start_of(level, favored), played)
-  Contest { level, role, favored, record }
+// This is none if it asks for the page's start, or the rules forbid a move.
+pub fn Contest.from_moves(
+  played_on: Hillside,
+  role: Role,
+  start_for: Side,
+  played: [Move],
+) -> Contest? {
+  if not role.plays(start_for) { return none }
+  record = try Game.from_moves(played_on.hill(), played_on.start(start_for), played)
+  Contest { hillside: played_on, role, start_for, record }
 }
 
-// A solution that's for another hillside is ignored. If it shows that the page gave up a forced
-// win, the page never played this game, which is dropped.
+// A solution that's for another hillside is ignored. A person who has the wrong side of an own
+// hillside is given the right one, if nobody has moved. Otherwise the page never played this game,
+// as it never played one in which it gave up a forced win, and the game is dropped.
 pub fn Contest.learn(edit self, take solved: Solution) {
   claim if solved.hill == @record.hill { @solution is not none }
-  claim if old (solved.hill != @record.hill or page_never_slipped(@record, @role)) {
+
+  spec is_genuine =
+    old (has_own_side(@hillside, @record, @role) and page_never_slipped(@record, @role))
+  claim if old (solved.hill != @record.hill) or is_genuine {
     identical(self, Contest { ..old self, solution: @solution })
+  } else if old @record.turn() == 0 {
+    @hillside == old @hillside and @record == old @record and @role != :both
   } else {
-    @level == :first_snow and @role == :hare and @record.turn() == 0
+    @hillside == :level(:first_snow) and @role == :hare and @record.turn() == 0
   }
 
   if solved.hill != @record.hill { return }
-  if has_page_slipped(solved, @record, @role) { self = Contest.opening() }
+  side = favored_by(solved, @record.positions[0])
+  has_wrong_side = @hillside is :own(_) and not @role.plays(side)
+  if has_wrong_side and @record.turn() == 0 {
+    self = Contest(@hillside, Role.against_page(side), side)
+  } else if has_wrong_side or has_page_slipped(solved, @record, @role) {
+    self = Contest.opening()
+  }
+
   if solved.hill == @record.hill { @solution = solved }
 }
 
@@ -127,24 +162,40 @@ fn has_page_slipped(solved: Solution, record: Game, role: Role) -> Bool {
   slips(solved, record).any(turn => not role.plays(side_at(turn)))
 }
 
-// A new game on the same hillside doesn't have to be solved again.
-pub fn Contest.start(edit self, level: Level, role: Role, favored: Side) {
-  require role.plays(favored)
-  claim @level == level and @role == role and @favored == favored
-  claim @record.turn() == 0 and @hint is none
+// A new game on the same ground and forecast doesn't have to be solved again.
+pub fn Contest.start(edit self, played_on: Hillside, role: Role, start_for: Side) {
+  require role.plays(start_for)
+  claim @hillside == played_on and @record.turn() == 0 and @hint is none
+  claim (@role == :both) == (role == :both)
+  claim if has_own_side(played_on, @record, role) { @role == role and @start_for == start_for }
 
   kept = @solution.take()
-  self = Contest(level, role, favored)
+  self = Contest(played_on, role, start_for)
   if take kept is some(solved) { @learn(solved) }
 }
 
-// Whether the page's moves are known to be its own. Until then, the game can only be looked at.
+// The side that can force a win from the start. On an own hillside, only the solution can tell.
+pub fn Contest.favored(self) -> Side? {
+  claim match @hillside {
+    :level(_) => result == @start_for
+    :own(_) => if @solution is none { result is none } else { result == favored_in(@record) }
+  }
+
+  if @hillside is :level(_) { return @start_for }
+  favored_by(try @solution, @record.positions[0])
+}
+
+// Whether the page's side and moves are known to be its own. Until then, the game is only shown.
 pub fn Contest.is_checked(self) -> Bool {
-  claim if result { page_never_slipped(@record, @role) }
-  claim if @solution is not none or @role == :both or @record.turn() == 0 { result }
+  claim if result {
+    has_own_side(@hillside, @record, @role) and page_never_slipped(@record, @role)
+  }
+
+  claim if @solution is not none or @role == :both { result }
+  claim if @hillside is :level(_) and @record.turn() == 0 { result }
 
   has_page_moved = @record.turn() > if @role == :hare { 1 } else { 0 }
-  @solution is not none or @role == :both or not has_page_moved
+  @solution is not none or @role == :both or (@hillside is :level(_) and not has_page_moved)
 }
 
 // The result that may be shown.
@@ -157,7 +208,7 @@ pub fn Contest.winner(self) -> Side? {
 pub fn Contest.has_beaten_page(self) -> Bool {
   claim result == (@role != :both and @winner() is some(side) and @role.plays(side))
 
-  @role != :both and @winner() == @favored
+  @role != :both and @winner() == @start_for
 }
 
 // This is none until the game is checked, while the page is thinking, and once the game is over.

@@ -1,3 +1,5 @@
+import ./levels { Level }
+import ./own_samples { one_day }
 import ./rules/hill { Hill }
 import ./rules/solver { solve }
 import ./rules/square { at }
@@ -5,19 +7,19 @@ import ./rules/square { at }
 test "a solution is kept for a new game on its own hillside, and for no other" {
   set_time_limit(120s)
   solved = solve(Level.first_snow.hill())
-  var state = Contest(:first_snow, :hare, :hare)
+  var state = Contest(:level(:first_snow), :hare, :hare)
   state.learn(solved)
-  state.start(:first_snow, :lynxes, :lynxes)
+  state.start(:level(:first_snow), :lynxes, :lynxes)
   expect state.play_for_page()
 
   // The worker's answer comes after the person has gone on to another hillside.
-  state.start(:gully, :lynxes, :lynxes)
+  state.start(:level(:gully), :lynxes, :lynxes)
   state.learn(solved)
   expect state.solution is none and not state.play_for_page()
 }
 
 test "the same ground under another forecast is another hillside" {
-  var state = Contest(:first_snow, :hare, :hare)
+  var state = Contest(:level(:first_snow), :hare, :hare)
   state.learn(solve(Hill { ..state.record.hill, forecast: [7] }))
   state.ask_for_hint()
   expect state.solution is none and state.hint is none
@@ -32,8 +34,30 @@ test "once it's solved, a game is dropped if the page let a win go, and kept if 
   played[1] = :leap(:rust, at("c4"))
   played[3] = :leap(:rust, at("b5"))
   for (role, turns_kept) in [(Role.hare, 0), (Role.both, 12)] {
-    var state = Contest.from_moves(:first_snow, role, :hare, played) else panic("resting is legal")
+    var state =
+      Contest.from_moves(:level(:first_snow), role, :hare, played) else panic("resting is legal")
     state.learn(solved)
     expect state.record.turn() == turns_kept and state.solution is not none
+  }
+}
+
+test "on an own hillside the person gets the favored side, whichever they came with" {
+  (hare, side) = each(("b6", Side.hare), ("d4", Side.lynxes))
+  (own, came_with) = (one_day(hare), each(Side.hare, Side.lynxes))
+  var state = Contest(:own(own), Role.against_page(came_with), came_with)
+  expect state.favored() is none and not state.play(:rest)
+  state.learn(solve(own.design.hill))
+  expect state.favored() == side and state.role == Role.against_page(side)
+  expect state.hillside == :own(own)
+}
+
+test "a game on the wrong side of an own hillside is dropped, unless it's between two people" {
+  own = one_day("d4")
+  for role in [Role.hare, Role.both] {
+    var state = Contest.from_moves(:own(own), role, :hare, [:rest]) else panic("resting is legal")
+    state.learn(solve(own.design.hill))
+    expect (state.hillside == :own(own)) == (role == :both)
+    expect state.favored() == if role == :both { Side.lynxes } else { Side.hare }
+    expect state.start_for == :hare
   }
 }

@@ -1,10 +1,13 @@
 // What the browser remembers, and what a reload brings back.
 import random
 import test_tabs { BrowserTab, css, wait }
+import ./contest { Contest, Role }
+import ./own_samples { one_day }
 import ./player {
   animals, choose_hillside, heading, make_moves, open_game, read, square_named, squares_with,
 }
 import ./rules/square { all_squares }
+import ./saved_game
 
 with test_tabs
 
@@ -146,6 +149,19 @@ test "a new game takes the hare's first move before it's solved" {
   expect tab.is_disabled("Hint")
   tab.click(square_named("b5"))
   expect heading(tab) == "Dusk of day 1"
+}
+
+test "whom an own hillside favors is worked out after a reload, and not read from storage" {
+  set_time_limit(120s)
+  role = each(Role.hare, Role.both)
+  tab = reload_unsolved(saved_game.encode(Contest(:own(one_day("d4")), role, :hare), :rust))
+  expect read(tab, ".starts p") == "Working out which side the start favors…"
+  expect tab.is_disabled("Hare") and tab.is_disabled("Lynxes")
+  wait(100ms)
+  expect read(tab, ".starts p") == "Hare is off, since the only start favors the lynxes."
+  expect tab.is_disabled("Hare") and tab.is_enabled("Lynxes")
+  expect setup(tab) == if role == :both { "One day | Two players" } else { "One day | Lynxes" }
+  expect read(tab, ".prompt").starts_with("The hare has 1 day to get through.")
 }
 
 test "two players' start is remembered" {

@@ -1,3 +1,4 @@
+import ./own_samples { thaw }
 import ./rules/moves { Position }
 import ./rules/square { at }
 
@@ -37,4 +38,22 @@ test "a game may run to the last dusk, and no further" {
   expect decode(sample.replace(rest, rests.repeat(8) + rest)) is some((state, _))
     and state.record.is_over()
   expect decode(sample.replace(rest, rests.repeat(9) + rest)) is none
+}
+
+test "a game on an own hillside holds the hillside, and is dropped if that breaks a limit" {
+  text = encode(Contest(:own(thaw()), :hare, :hare), :rust)
+  expect decode(text) is some((state, _)) and state.hillside == :own(thaw())
+  for (right, wrong) in [
+    (thaw().name, ""),
+    (thaw().name, "x".repeat(31)),
+    (`"height":7`, `"height":8`),
+    ("[7,7,5,2,7,0]", "[]"),
+    ("[7,7,5,2,7,0]", "[7,7,5,2,7,0,0,0,0,0,0,0,0,0,0]"),
+    ("brown", "white"),
+    // The hare is on a boulder, and on Rust.
+    (`"hare":1,`, `"hare":10,`),
+    (`"hare":1,`, `"hare":24,`),
+  ] {
+    expect decode(text.replace(right, wrong)) is none
+  }
 }

@@ -2,7 +2,7 @@
 import worker
 import widgets/dialog
 import ./contest { Contest, Role }
-import ./levels { Level }
+import ./hillside { Hillside }
 import ./progress { Challenge }
 import ./rules/moves { Lynx, Move, Side, side_at }
 import ./rules/solver { solve }
@@ -24,9 +24,10 @@ pub var chosen_lynx = @opened_on.1
 // The answer to a request for a hint, or to a press that did nothing.
 pub var notice = ""
 
-pub live level = @state.level
+pub live played_on = @state.hillside
 pub live role = @state.role
-pub live favored = @state.favored
+pub live start_for = @state.start_for
+pub live favored = @state.favored()
 pub live record = @state.record
 pub live is_solved = @state.solution is not none
 pub live is_checked = @state.is_checked()
@@ -41,9 +42,9 @@ pub live has_beaten_page = @state.has_beaten_page()
 // Solving takes about a second, so it's done on another thread while the person looks at the hill.
 task solve_hillside {
   run while not @is_solved
-  restart on @level
+  restart on @record.hill
 
-  slope = @level.hill()
+  slope = @record.hill
   solved = await worker.run(() => solve(slope)) else solve(slope)
   @state.learn(solved)
 }
@@ -57,13 +58,13 @@ task computer_plays {
   if @state.play_for_page() { finish_move() }
 }
 
-pub fn start(new_level: Level, new_role: Role, new_favored: Side) {
-  @state.start(new_level, new_role, new_favored)
+pub fn start(next: Hillside, new_role: Role, side: Side) {
+  @state.start(next, new_role, side)
   finish_change()
 }
 
 // Starts another game, but asks first if that would lose one that's under way.
-pub action leave_for(new_level: Level, new_role: Role, new_favored: Side) {
+pub action leave_for(next: Hillside, new_role: Role, side: Side) {
   skip if running
 
   if @has_person_moved and not @record.is_over() {
@@ -71,7 +72,7 @@ pub action leave_for(new_level: Level, new_role: Role, new_favored: Side) {
     if not is_sure { return }
   }
 
-  start(new_level, new_role, new_favored)
+  start(next, new_role, side)
 }
 
 pub fn play(move: Move) {
@@ -80,8 +81,8 @@ pub fn play(move: Move) {
 
 fn finish_move() {
   finish_change()
-  if @has_beaten_page {
-    progress.add_win(Challenge { level: @level, side: @favored })
+  if @has_beaten_page and @played_on is :level(level) {
+    progress.add_win(Challenge { level, side: @start_for })
   }
 }
 

@@ -1,6 +1,7 @@
 // What the page says about a game.
 import ./contest { Advice }
 import ./rules/game { Game }
+import ./rules/hill { Hill }
 import ./rules/moves { Lynx, Side, day_of, is_hidden, side_at }
 import ./rules/square { Square }
 
@@ -17,7 +18,7 @@ pub fn time_of_day(record: Game) -> Text {
 }
 
 pub fn last_move(record: Game) -> Text {
-  move = record.played.last() else return "The hare has {record.hill.days()} days to get through."
+  move = record.played.last() else return "The hare has {days(record.hill)} to get through."
   match move {
     :rest if side_at(record.turn() - 1) == :hare => "The hare sat still."
     :rest => "The lynxes lay in wait."
@@ -26,6 +27,14 @@ pub fn last_move(record: Game) -> Text {
     :leap(lynx, _) if record.now().is_caught() => "{lynx.title} pounced."
     :leap(lynx, _) => "{lynx.title} leapt."
   }
+}
+
+pub fn days(slope: Hill) -> Text { slope.days().with_noun("day", "days") }
+
+pub table only_start(favored: Side?) -> Str {
+  some(:hare)   => "Lynxes is off, since the only start favors the hare."
+  some(:lynxes) => "Hare is off, since the only start favors the lynxes."
+  none          => "Working out which side the start favors…"
 }
 
 pub fn cover(record: Game) -> Text {

@@ -1,7 +1,7 @@
 // Works backward from the last day to find the hare's fate in every position, on every turn.
 import ./hill { Hill, Shade }
 import ./moves {
-  Lynx, Move, Position, day_of, is_hidden, is_in_reach, is_legal, side_at, turn_count,
+  Lynx, Move, Position, Side, day_of, is_hidden, is_in_reach, is_legal, side_at, turn_count,
 }
 import ./square { Square, square_count, steps_between }
 import ./survival { can_survive }
@@ -29,6 +29,13 @@ pub fn Solution.shortfall(self, turn: Int, position: Position) -> Shortfall {
   claim (result == 0) == can_survive(@hill, turn, position)
 
   @layers[turn][index_of(position)]
+}
+
+// The side that can force a win from this start.
+pub fn favored_by(solution: Solution, start: Position) -> Side {
+  claim (result == :hare) == can_survive(solution.hill, 0, start)
+
+  if solution.shortfall(0, start) == 0 { :hare } else { :lynxes }
 }
 
 pub fn solve(hill: Hill) -> Solution {

@@ -1,5 +1,6 @@
 import widgets/shortcuts
 import ../keys
+import ../rules/moves { Side }
 import ../session
 
 pub view Help() {
@@ -24,9 +25,9 @@ pub view Help() {
           "The hare wins by outliving the last dusk. "
           if session.role != :both {
             "The page never errs, but your side starts with a way to win."
-          } else if session.favored == :hare {
+          } else if session.favored == Side.hare {
             "It starts with a way to win, so the lynxes need it to slip."
-          } else {
+          } else if session.favored == Side.lynxes {
             "The lynxes start with a way to win, so the hare needs them to slip."
           }
         </li>

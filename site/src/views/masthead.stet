@@ -3,6 +3,7 @@ import icons { Icon }
 import ../contest { Role }
 import ../levels { Level }
 import ../session
+import ../words
 import ./hillsides { Hillsides }
 
 pub view Masthead() {
@@ -10,31 +11,46 @@ pub view Masthead() {
 
   fn choose(level: Level) {
     @is_choosing = false
-    if level != session.level { session.leave_for(level, session.role, session.favored) }
-  }
-
-  fn play_as(role: Role) {
-    if role != session.role {
-      session.leave_for(session.level, role, role.favored_at_first)
+    if session.played_on != :level(level) {
+      session.leave_for(:level(level), session.role, session.start_for)
     }
   }
 
   <header id="masthead" class="masthead">
     <h1>"The Hare Turns White"</h1>
     <button
-      aria-label="Hillside: {session.level.title}"
+      aria-label="Hillside: {session.played_on.title()}"
       aria-haspopup="dialog"
       on.click={@is_choosing = true}
     >
-      <Icon name={icons.mountain_snow}/>{session.level.title}<Icon name={icons.chevron_down}/>
+      <Icon name={icons.mountain_snow}/>
+      <span class="name">{session.played_on.title()}</span>
+      <Icon name={icons.chevron_down}/>
     </button>
     <div class="segmented" role="group" aria-label="Play as">
-      for role in Role.all {
-        <button aria-pressed={role == session.role} on.click={play_as(role)}>{role.title}</button>
-      }
+      for role in Role.all { <RoleButton role={role}/> }
     </div>
   </header>
   if @is_choosing {
     <Hillsides on.choose={choose(value)} on.close={@is_choosing = false}/>
   }
+}
+
+// On an own hillside, the only side to be had against the page is the one that it's known to favor.
+view RoleButton(role: Role) {
+  live is_off =
+    role != :both and session.favored != role.favored_at_first and session.played_on is :own(_)
+
+  <button
+    aria-pressed={role == session.role and not @is_off}
+    disabled={@is_off}
+    title={if @is_off { words.only_start(session.favored) }}
+    on.click={
+      if role != session.role {
+        session.leave_for(session.played_on, role, role.favored_at_first)
+      }
+    }
+  >
+    {role.title}
+  </button>
 }

@@ -1,5 +1,7 @@
 // How a finished game was decided, with a map of each morning's refuges.
+import ../contest { Role }
 import ../hindsight
+import ../levels { Level }
 import ../progress
 import ../rules/hill { Shade }
 import ../session
@@ -45,14 +47,12 @@ pub view Review() {
 }
 
 view NextChallenge() {
-  if progress.next_from(session.level) is some(next) {
+  live from: Level = if session.played_on is :level(level) { level } else { :first_snow }
+
+  if progress.next_from(@from) is some(next) {
     <button
       class="primary"
-      on.click={session.start(
-        next.level,
-        if next.side == :hare { :hare } else { :lynxes },
-        next.side,
-      )}
+      on.click={session.start(:level(next.level), Role.against_page(next.side), next.side)}
     >
       "Next: {next.level.title}, as the {next.side.name}"
     </button>

@@ -1,10 +1,11 @@
-// Two players' choice between the hillside's starts.
+// Two players' choice between a level's starts, or a word on an own hillside's only one.
 import ../rules/moves { Side }
 import ../session
+import ../words
 
 pub view Starts() {
   fn choose(side: Side) {
-    if side != session.favored { session.leave_for(session.level, :both, side) }
+    if side != session.start_for { session.leave_for(session.played_on, :both, side) }
   }
 
   <div class="starts">
@@ -13,12 +14,18 @@ pub view Starts() {
       for side in Side.all {
         <button
           aria-label="Start favors the {side.name}"
-          aria-pressed={side == session.favored}
+          aria-pressed={side == session.start_for}
           on.click={choose(side)}
         >
           "the {side.name}"
         </button>
       }
     </div>
+  </div>
+}
+
+pub view OnlyStart() {
+  <div class="starts only">
+    <p class="caption">{words.only_start(session.favored)}</p>
   </div>
 }

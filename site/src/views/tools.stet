@@ -13,7 +13,7 @@ pub view Tools() {
     <button
       class="ghost"
       disabled={not session.has_person_moved}
-      on.click={session.leave_for(session.level, session.role, session.favored)}
+      on.click={session.leave_for(session.played_on, session.role, session.start_for)}
     >
       <Icon name={icons.rotate_ccw}/>"Start over"
     </button>

@@ -1,0 +1,37 @@
+// What a game is played on: one of the six, or a player's own.
+import json { Json }
+import ./levels { Level, start_of }
+import ./rules/design { Design }
+import ./rules/hill { Hill }
+import ./rules/moves { Position, Side }
+
+pub const longest_name = 30
+
+pub type Name = Text where not it.is_blank() and it.char_count() <= longest_name
+
+pub data Own { name: Name, design: Design }
+pub Own is Json
+
+pub type Hillside = level(Level) | own(Own)
+
+pub fn Hillside.title(self) -> Text {
+  match self {
+    :level(level) => level.title
+    :own(own) => own.name
+  }
+}
+
+pub fn Hillside.hill(self) -> Hill {
+  match self {
+    :level(level) => level.hill()
+    :own(own) => own.design.hill
+  }
+}
+
+// An own hillside has one start, whichever side is asked for.
+pub fn Hillside.start(self, side: Side) -> Position {
+  match self {
+    :level(level) => start_of(level, side)
+    :own(own) => own.design.start
+  }
+}

@@ -1,0 +1,19 @@
+// The own hillsides of the tests. Each is First Snow's ground, with Rust on d3 and Ash on f5.
+import ./hillside { Name, Own }
+import ./levels { Level }
+import ./rules/design { Design }
+import ./rules/hill { Forecast, Hill }
+import ./rules/samples { placed }
+
+pub fn variation(name: Name, forecast: Forecast, hare: Str) -> Own {
+  slope = Hill { ..Level.first_snow.hill(), forecast }
+  Own { name, design: Design { hill: slope, start: placed(hare, :brown, "d3", "f5") } }
+}
+
+// All is white for a day, so it favors the hare on b6, and the lynxes with the hare on d4.
+pub fn one_day(hare: Str) -> Own { variation("One day", [0], hare) }
+
+// It favors the hare, who has five refuges.
+pub fn thaw() -> Own {
+  variation("Thaw & <b>50%</b> #2 é", [7, 7, 5, 2, 7, 0], "b6")
+}
