@@ -77,7 +77,7 @@ p { margin: 0 }
 
 /* Here the panels scroll behind the hill, so a control that gets the focus has to stop below it. */
 @media (max-width: 54rem) and (max-aspect-ratio: 3 / 5) {
-  aside :is(button, summary) { scroll-margin-top: calc(100vw * 720 / 840) }
+  aside :is(button, input, summary) { scroll-margin-top: calc(100vw * 720 / 840) }
 }
 
 @media (max-width: 40rem) and (orientation: portrait), (width < 640px) {
@@ -95,5 +95,5 @@ p { margin: 0 }
   h1, h2 { font-size: 1.15rem }
   .masthead button, aside, .moves button { font-size: 0.875rem }
   .panel { padding: 0.5rem 0.6rem }
-  aside :is(button, summary) { scroll-margin-block: var(--gutter) }
+  aside :is(button, input, summary) { scroll-margin-block: var(--gutter) }
 }

@@ -1,7 +1,9 @@
 import widgets/dialog
+import ./editor
 import ./keys
 import ./session
 import ./views/board { Board }
+import ./views/editing { Editing }
 import ./views/forecast { Forecast }
 import ./views/help { Help }
 import ./views/masthead { Masthead }
@@ -16,19 +18,23 @@ view Page() {
     <main>
       <Board/>
       <aside>
-        if session.played_on is :own(_) { <OnlyStart/> } else if session.role == :both { <Starts/> }
-        if session.has_result {
-          <Review/>
-        } else if session.is_checked {
-          <Turn/>
-        } else {
-          <UncheckedTurn/>
-        }
-        <Forecast/>
-        <Tools/>
-        if not session.has_result { <Help/> }
+        if editor.drawn is some(drawn) { <Editing drawn={drawn}/> } else { <Playing/> }
       </aside>
     </main>
     <dialog.ConfirmDialog/>
   </div>
+}
+
+view Playing() {
+  if session.played_on is :own(_) { <OnlyStart/> } else if session.role == :both { <Starts/> }
+  if session.has_result {
+    <Review/>
+  } else if session.is_checked {
+    <Turn/>
+  } else {
+    <UncheckedTurn/>
+  }
+  <Forecast/>
+  <Tools/>
+  if not session.has_result { <Help/> }
 }

@@ -1,6 +1,9 @@
-// Playing from the keyboard.
+// Playing and editing from the keyboard.
 import browser
 import widgets/shortcuts { Command, Keys, Listener }
+import ./editor
+import ./rules/design { Brush }
+import ./rules/hill { summit }
 import ./rules/moves { Side }
 import ./rules/square { Square, column_of, columns, row_of, rows }
 import ./session
@@ -23,6 +26,17 @@ pub table Shortcut | keys: Str | label: Str {
 pub const commands: List<Command<Shortcut>> =
   Shortcut.all.map(id => Command { id, label: id.label, keys: Keys(id.keys) })
 
+// These take the place of the game's letters in the editor.
+pub const editor_commands: List<Command<Brush>> = List.filled_by(summit, level => {
+  Command { id: Brush.height(level + 1), label: "Height {level + 1}", keys: Keys("{level + 1}") }
+})
+  + [
+    Command { id: Brush.boulder, label: "Boulder", keys: "b" },
+    Command { id: Brush.animal(:hare), label: "Move the hare", keys: "h" },
+    Command { id: Brush.animal(:rust), label: "Move Rust", keys: "r" },
+    Command { id: Brush.animal(:ash), label: "Move Ash", keys: "a" },
+  ]
+
 var listener = Listener()
 var pointed: Square? = none
 
@@ -30,7 +44,7 @@ var pointed: Square? = none
 pub live cursor: Square = @pointed else moving_animal()
 
 task return_cursor {
-  restart on session.record, session.chosen_lynx
+  restart on session.record, session.chosen_lynx, editor.is_open
 
   @pointed = none
 
@@ -43,12 +57,17 @@ task return_cursor {
 pub fn point_at(place: Square) { @pointed = place }
 
 pub fn press(event: KeyEvent) {
+  if editor.is_open and @listener.press(event, editor_commands) is some(brush) {
+    return editor.choose_brush(brush)
+  }
+
   shortcut = @listener.press(event, commands) else return
   match shortcut {
     :up => step(0, -1)
     :down => step(0, 1)
     :left => step(-1, 0)
     :right => step(1, 0)
+    _ if editor.is_open => {}
     // Only the arrows repeat, or a key that's held would go on to spend the next turn.
     _ if event.repeat => {}
     :rest => session.play(:rest)
@@ -62,6 +81,7 @@ pub fn press(event: KeyEvent) {
 }
 
 fn moving_animal() -> Square {
+  if editor.drawn is some(drawn) { return drawn.start.hare }
   now = session.record.now()
   if session.persons_side == Side.lynxes { now.square_of(session.chosen_lynx) } else { now.hare }
 }

@@ -76,3 +76,26 @@ pub fn animals(tab: BrowserTab) -> Text {
     .map(animal => copy tab.name_of(css(".board button[aria-label*={animal}]")).first_bytes(2))
     .join(" ")
 }
+
+pub fn open_editor(tab: BrowserTab) {
+  tab.click(css("#hillside"))
+  tab.click("Make a hillside")
+}
+
+// The brush is a button's label, such as "Height 7" or "Move Rust".
+pub fn paint(tab: BrowserTab, brush: Str, name: Str) {
+  tab.click(brush)
+  tab.click(square_named(name))
+}
+
+// Days count from 1, as they do on the screen.
+pub fn set_snow_line(tab: BrowserTab, day: Int, line: Int) {
+  tab.click(css(".day:nth-of-type({day})"))
+  tab.click("Snow line {line}")
+}
+
+// What the editor says once the solver has had its time.
+pub fn verdict(tab: BrowserTab) -> Text {
+  wait(100ms)
+  read(tab, ".verdict > *")
+}

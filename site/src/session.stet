@@ -2,6 +2,7 @@
 import worker
 import widgets/dialog
 import ./contest { Contest, Role }
+import ./editor
 import ./hillside { Hillside }
 import ./progress { Challenge }
 import ./rules/moves { Lynx, Move, Side, side_at }
@@ -50,7 +51,7 @@ task solve_hillside {
 }
 
 task computer_plays {
-  run while @state.is_pages_turn()
+  run while @state.is_pages_turn() and not editor.is_open
   restart on @record
 
   await sleep(thinking_time)

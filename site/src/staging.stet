@@ -1,4 +1,5 @@
 // Which day the picture is turned to.
+import ./editor
 import ./hindsight
 import ./picture/scene { present_scene, scene_on }
 import ./rules/square { Square }
@@ -11,7 +12,7 @@ pub var pinned_day: Int? = none
 
 live previewed_day = other_day(if @hovered_day is none { @pinned_day } else { @hovered_day })
 
-pub live shown = match @previewed_day {
+pub live shown = editor.shown else match @previewed_day {
   some(day) => scene_on(session.state, day, hindsight.mapped_coat)
   none => present_scene(session.state, session.chosen_lynx)
 }
@@ -41,6 +42,7 @@ pub fn toggle_pin(day: Int) {
 
 // Nobody should move while they're looking at another day's snow.
 pub fn press(place: Square) {
+  if editor.is_open { return editor.press(place) }
   if @previewed_day is none { session.press(place) }
   end_preview()
 }

@@ -1,9 +1,10 @@
 // What the page says about a game.
 import ./contest { Advice }
+import ./rules/design { Brush, Obstacle }
 import ./rules/game { Game }
 import ./rules/hill { Hill }
 import ./rules/moves { Lynx, Side, day_of, is_hidden, side_at }
-import ./rules/square { Square }
+import ./rules/square { Square, name_of }
 
 pub fn heading(record: Game) -> Text {
   match record.winner() {
@@ -79,4 +80,24 @@ pub fn refusal(record: Game, place: Square) -> Text {
   }
 
   "That's too far. A lynx leaps two steps at most, and goes round boulders."
+}
+
+pub fn brush_prompt(brush: Brush) -> Text {
+  match brush {
+    :height(height) => "Press a square to set its height to {height}."
+    :boulder => "Press a square to put a boulder there, or to take one away."
+    :animal(animal) => "Press a square to move {animal.in_sentence} there."
+  }
+}
+
+// Why the editor won't put this on a square.
+pub fn obstacle(found: Obstacle, place: Square, brush: Brush) -> Text {
+  :animal(animal) = found else return "Nobody can stand on a boulder, and {name_of(place)} has one."
+  rule = if brush == :boulder {
+    "A boulder can't go on an animal"
+  } else {
+    "Two animals can't share a square"
+  }
+
+  "{rule}, and {animal.in_sentence} is on {name_of(place)}."
 }

@@ -1,5 +1,6 @@
 // What the picture is asked to show.
 import ../contest { Contest, mapped_days }
+import ../draft { Draft }
 import ../rules/computer { is_winning }
 import ../rules/hill { Hill, Shade }
 import ../rules/moves { Lynx, Move, Position, Side, is_legal }
@@ -23,6 +24,8 @@ pub type Scene {
   pub readonly marks: Map<Square, Mark> = Map(),
   // This says which day is shown, unless it's today.
   pub readonly banner: Text = "",
+  // The editor shows the height under a boulder, which makes no difference to a game.
+  pub readonly is_draft: Bool = false,
 }
   // A green square is true of the hill, day, coat and lynxes that are shown with it.
   claim every place: Square {
@@ -49,14 +52,17 @@ pub fn Scene.new(hill: Hill, day: Int, position: Position, is_dusk: Bool = false
   Scene { hill, day, is_dusk, position }
 }
 
+pub fn Scene.shows_height(self, place: Square) -> Bool { @is_draft or @hill.is_open(place) }
+
 // Says in words all that the picture shows of a square.
 pub fn Scene.describe(self, place: Square) -> Text {
-  if not @hill.is_open(place) { return "{name_of(place)}, boulder" }
+  if not @shows_height(place) { return "{name_of(place)}, boulder" }
   var parts: List<Text> = [
     name_of(place),
     "height {@hill.height(place)}",
     @hill.ground(@day, place).name,
   ]
+  if not @hill.is_open(place) { parts.push("boulder") }
   if @position.hare == place { parts.push("{@position.coat.name} hare") }
   if @position.lynx_on(place) is some(lynx) { parts.push("{lynx.title} the lynx") }
   if @marks.get(place) is some(mark) { parts.push(mark.meaning) }
@@ -102,6 +108,32 @@ fn forecast_scene(state: Contest, day: Int) -> Scene {
   }
 
   Scene { hill: state.record.hill, day, position: state.record.now(), banner }
+}
+
+// The editor's first day has its refuges, once they're worked out. Any other has its snow alone.
+pub fn draft_scene(work: Draft, day: Int) -> Scene {
+  claim result.hill == work.design.hill
+    and result.day == day
+    and result.position == work.design.start
+  claim if day == 0 and work.solution is not none {
+    every place: Square {
+      (result.marks.get(place) == Mark.refuge) == is_refuge(result.hill, 0, result.position, place)
+    }
+  } else {
+    result.marks.is_empty()
+  }
+
+  bare = Scene { hill: work.design.hill, day, position: work.design.start, is_draft: true }
+  if day != 0 {
+    return Scene { ..bare, banner: "Forecast for day {day + 1}" }
+  }
+
+  verdict = work.verdict() else return Scene { ..bare, banner: "Working it out…" }
+  Scene {
+    ..refuge_scene(verdict.first_morning),
+    banner: "Favors the {verdict.favored.name}, with {verdict.first_morning.count()} on day 1",
+    is_draft: true,
+  }
 }
 
 pub fn present_scene(state: Contest, chosen: Lynx) -> Scene {

@@ -12,7 +12,7 @@ pub view Board() {
     if not staging.shown.banner.is_empty() { <p class="banner">{staging.shown.banner}</p> }
     for place in all_squares { <SquareButton place={place}/> }
     for place in all_squares {
-      if staging.shown.hill.is_open(place) { <HeightLabel place={place}/> }
+      if staging.shown.shows_height(place) { <HeightLabel place={place}/> }
     }
   </div>
 }

@@ -5,41 +5,47 @@ import ../staging
 
 pub view Forecast() {
   live slope = session.record.hill
-  live hare_height = @slope.height(staging.shown.position.hare)
 
   <section class="panel" aria-label="Forecast">
     <h3>"Forecast"</h3>
     <p class="caption">
       "A square's number is its height, and the dot is the hare. Pick a day to see its snow on the hill."
     </p>
-    <div class="chart">
-      <div class="axis" aria-hidden="true">
-        for height in reverse 1..=summit {
-          <span class.current={height == @hare_height}>"{height}"</span>
-        }
-        <b>"Day"</b>
-      </div>
-      for day, snow_line in @slope.forecast key day { <Day day={day} snow_line={snow_line}/> }
-    </div>
+    <Chart hare_height={@slope.height(staging.shown.position.hare)}>
+      for day, snow_line in @slope.forecast key day {
+        <Day
+          day={day}
+          snow_line={snow_line}
+          hare_height={hare_height_on(day)}
+          class.today={day == session.record.day()}
+          class.past={day < session.record.day() and not session.record.is_over()}
+          aria-pressed={staging.pinned_day == day}
+          on.click={staging.toggle_pin(day)}
+          on.pointermove={staging.hover(day)}
+          on.pointerleave={staging.hover(none)}
+        />
+      }
+    </Chart>
   </section>
 }
 
-view Day(day: Int, snow_line: SnowLine) {
-  <button
-    class="plain day"
-    class.today={day == session.record.day()}
-    class.past={day < session.record.day() and not session.record.is_over()}
-    aria-label="Day {day + 1}: {outlook(snow_line)}"
-    aria-pressed={staging.pinned_day == day}
-    on.click={staging.toggle_pin(day)}
-    on.pointermove={staging.hover(day)}
-    on.pointerleave={staging.hover(none)}
-  >
+// Its children are the days.
+pub view Chart(hare_height: Height, children: view()) {
+  <div class="chart">
+    <div class="axis" aria-hidden="true">
+      for height in reverse 1..=summit {
+        <span class.current={height == hare_height}>"{height}"</span>
+      }
+      <b>"Day"</b>
+    </div>
+    children()
+  </div>
+}
+
+pub view Day(day: Int, snow_line: SnowLine, hare_height: Height?, ...button) {
+  <button class="plain day" aria-label="Day {day + 1}: {outlook(snow_line)}" ...>
     for height in reverse 1..=summit {
-      <span
-        class={shade_at(height, snow_line).name}
-        class.hare={hare_height_on(day) == height}
-      ></span>
+      <span class={shade_at(height, snow_line).name} class.hare={hare_height == height}></span>
     }
     <b>"{day + 1}"</b>
   </button>

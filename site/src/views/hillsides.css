@@ -1,5 +1,6 @@
 .hillsides { width: min(48rem, 100vw - 1rem); max-width: none }
-header { display: flex; flex-direction: row; align-items: center; justify-content: space-between }
+header { display: flex; flex-flow: row wrap; align-items: center; gap: 0.4rem }
+h2 { margin-inline-end: auto }
 .cards { display: grid; grid-template-columns: repeat(auto-fill, minmax(min(13rem, 45%), 1fr)); gap: 0.4rem }
 
 .hillside {

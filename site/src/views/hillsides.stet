@@ -1,6 +1,7 @@
 // The dialog in which a hillside is chosen.
 import browser
 import widgets/dialog
+import ../hillside { Hillside }
 import ../levels { Level, start_of }
 import ../picture/motion { Weather }
 import ../picture/painter { paint_land }
@@ -8,14 +9,17 @@ import ../picture/scene { Scene }
 import ../progress { Challenge }
 import ../rules/moves { Side }
 
-pub view Hillsides(on.choose: Level, on.close) {
+pub view Hillsides(on.choose: Hillside, on.make, on.close) {
   <dialog.Dialog class="hillsides" aria-label="Hillsides" on.close={on.close()}>
     <header>
       <h2>"Choose a hillside"</h2>
-      <button class="ghost" on.click={on.close()}>"Close"</button>
+      <button class="primary" on.click={on.make()}>"Make a hillside"</button>
+      <button class="ghost" autofocus on.click={on.close()}>"Close"</button>
     </header>
     <div class="cards">
-      for level in Level.all { <Card level={level} on.choose={on.choose(level)}/> }
+      for level in Level.all {
+        <Card level={level} on.choose={on.choose(:level(level))}/>
+      }
     </div>
   </dialog.Dialog>
 }

@@ -1,7 +1,8 @@
 // The title, and the choice of what to play.
 import icons { Icon }
 import ../contest { Role }
-import ../levels { Level }
+import ../editor
+import ../hillside { Hillside }
 import ../session
 import ../words
 import ./hillsides { Hillsides }
@@ -9,30 +10,41 @@ import ./hillsides { Hillsides }
 pub view Masthead() {
   var is_choosing = false
 
-  fn choose(level: Level) {
+  fn choose(next: Hillside) {
     @is_choosing = false
-    if session.played_on != :level(level) {
-      session.leave_for(:level(level), session.role, session.start_for)
-    }
+    if next != session.played_on { session.leave_for(next, session.role, session.start_for) }
   }
 
   <header id="masthead" class="masthead">
-    <h1>"The Hare Turns White"</h1>
-    <button
-      aria-label="Hillside: {session.played_on.title()}"
-      aria-haspopup="dialog"
-      on.click={@is_choosing = true}
-    >
-      <Icon name={icons.mountain_snow}/>
-      <span class="name">{session.played_on.title()}</span>
-      <Icon name={icons.chevron_down}/>
-    </button>
-    <div class="segmented" role="group" aria-label="Play as">
-      for role in Role.all { <RoleButton role={role}/> }
-    </div>
+    if editor.is_open {
+      <h1>"Make a hillside"</h1>
+      <button on.click={editor.close()}>"Cancel"</button>
+    } else {
+      <h1>"The Hare Turns White"</h1>
+      <button
+        id="hillside"
+        aria-label="Hillside: {session.played_on.title()}"
+        aria-haspopup="dialog"
+        on.click={@is_choosing = true}
+      >
+        <Icon name={icons.mountain_snow}/>
+        <span class="name">{session.played_on.title()}</span>
+        <Icon name={icons.chevron_down}/>
+      </button>
+      <div class="segmented" role="group" aria-label="Play as">
+        for role in Role.all { <RoleButton role={role}/> }
+      </div>
+    }
   </header>
   if @is_choosing {
-    <Hillsides on.choose={choose(value)} on.close={@is_choosing = false}/>
+    <Hillsides
+      on.choose={choose(value)}
+      on.make={
+        @is_choosing = false
+        editor.open()
+      }
+      on.close={@is_choosing = false}
+    />
   }
 }
 

@@ -1,0 +1,105 @@
+// The hillside that's being made.
+import worker
+import ./draft { Draft }
+import ./hillside { Name }
+import ./picture/scene { Scene, draft_scene }
+import ./rules/design { Brush, Design }
+import ./rules/hill { SnowLine }
+import ./rules/solver { solve }
+import ./rules/square { Square }
+import ./session
+import ./words
+
+// This is none while the editor is closed.
+var work: Draft? = none
+
+pub var typed_name = ""
+pub var brush = Brush.animal(:hare)
+
+// The day whose snow line can be set. The picture shows it until the next edit.
+pub var picked_day = 0
+var is_previewing = false
+
+// Why the last edit was refused.
+pub var notice = ""
+
+pub live is_open = @work is not none
+pub live drawn: Design? = @work?.design
+pub live verdict = @work?.verdict()
+pub live name: Name? = Name.of(@typed_name)
+
+pub live shown: Scene? = if @work is some(work) {
+  draft_scene(work, if @is_previewing { @picked_day } else { 0 })
+} else {
+  none
+}
+
+task solve_draft {
+  run while @is_open and @verdict is none
+  restart on @drawn?.hill
+
+  slope = @drawn?.hill else return
+  solved = await worker.run(() => solve(slope)) else solve(slope)
+  if edit @work is some(work) { work.learn(solved) }
+}
+
+pub fn open() {
+  @work = Draft(Design { hill: session.record.hill, start: session.record.positions[0] })
+  @typed_name = if session.played_on is :own(own) { own.name } else { "My hillside" }
+  @picked_day = 0
+  finish_edit()
+}
+
+pub fn close() {
+  @work = none
+  Window.focus("hillside")
+}
+
+pub fn rename(typed: Text) { @typed_name = typed }
+
+pub fn choose_brush(chosen: Brush) {
+  @brush = chosen
+  @notice = ""
+}
+
+pub fn press(place: Square) {
+  before = @drawn else return
+  painted = before.painted(place, @brush) catch obstacle {
+    @notice = words.obstacle(obstacle, place, @brush)
+    return
+  }
+
+  change(painted)
+}
+
+pub fn toggle_day(day: Int) {
+  @is_previewing = not (@is_previewing and day == @picked_day)
+  @picked_day = day
+}
+
+pub fn set_snow_line(line: SnowLine) {
+  before = @drawn else return
+  change(before.with_snow_line(@picked_day, line))
+}
+
+pub fn add_day() {
+  before = @drawn else return
+  change(before.with_day_added())
+  @picked_day = before.hill.days()
+}
+
+pub fn remove_day() {
+  before = @drawn else return
+  change(before.without_day(@picked_day))
+}
+
+fn change(next: Design) {
+  if edit @work is some(work) { work.change(next) }
+  @picked_day = min(@picked_day, next.hill.days() - 1)
+  finish_edit()
+}
+
+fn finish_edit() {
+  @is_previewing = false
+  @notice = ""
+}

@@ -1,0 +1,13 @@
+.segmented, .pair { display: flex; margin-top: 0.5rem }
+.segmented span { align-self: center; padding-inline: 0.4rem }
+.pair { gap: 0.4rem }
+button { flex: 1 1 auto; min-width: 0; padding-inline: 0.2rem; font-size: inherit }
+.segmented button[aria-pressed="true"] { box-shadow: inset 0 0 0 2px #7cc4ff }
+
+/* This keeps its height, so that the forecast below it holds still. */
+.prompt { min-height: 2lh }
+.prompt, .notice, #snow-line { margin-top: 0.5rem }
+.notice { color: var(--gold) }
+
+details { margin: 0; border: 0; font-size: 0.82rem }
+summary { margin: 0; padding: 0; min-height: 0; font-size: 0.9rem }

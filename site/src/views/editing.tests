@@ -1,0 +1,88 @@
+import test_tabs { css, wait }
+import ../player {
+  animals, heading, label_of, make_moves, open_editor, open_game, paint, read, set_snow_line,
+  square_named, squares_with, verdict,
+}
+
+with test_tabs
+
+test "each edit is judged, one that would stack two things is refused, and Cancel drops them all" {
+  set_time_limit(120s)
+  tab = open_game()
+  before = tab.screen()
+  open_editor(tab)
+  expect verdict(tab) == "The start favors the hare | 18 refuges on the first morning"
+  set_snow_line(tab, 5, 7)
+  expect verdict(tab) == "The start favors the hare | 5 refuges on the first morning"
+  expect squares_with(tab, "refuge") == "b6 c5 c6 d6 e6"
+  paint(tab, "Move the hare", "a6")
+  expect verdict(tab) == "The start favors the lynxes | 5 refuges on the first morning"
+  expect squares_with(tab, "refuge") == "b6 c5 c6 d6 e6"
+  expect read(tab, ".banner") == "Favors the lynxes, with 5 refuges on day 1"
+  for (brush, name, reason) in [
+    ("Boulder", "a6", "A boulder can't go on an animal, and the hare is on a6."),
+    ("Move Rust", "f5", "Two animals can't share a square, and Ash is on f5."),
+    ("Move Ash", "d5", "Nobody can stand on a boulder, and d5 has one."),
+  ] {
+    paint(tab, brush, name)
+    expect read(tab, ".prompt") == reason
+    expect animals(tab) == "a6 d3 f5" and squares_with(tab, "boulder") == "b3 d5 f2"
+  }
+
+  tab.click("Cancel")
+  expect tab.screen() == before and tab.is_visible("Day 5: snow line at height 3")
+  expect tab.is_focused(css("#hillside"))
+}
+
+// A test's worker takes 10 ms, so nothing is solved until the test waits.
+test "nothing is marked until the last of several edits is solved" {
+  set_time_limit(120s)
+  tab = open_game()
+  open_editor(tab)
+  wait(100ms)
+  for (day, line) in [(5, 7), (5, 3), (3, 0)] {
+    set_snow_line(tab, day, line)
+    wait(4ms)
+    expect heading(tab) == "Working it out…" and squares_with(tab, "refuge") == ""
+  }
+
+  always(() => tab.count(css(".board [aria-label*=refuge]")) is 0 | 11, () => wait(100ms))
+  expect verdict(tab).ends_with("| 11 refuges on the first morning")
+  expect squares_with(tab, "refuge") == "a2 a3 a4 a5 a6 b5 b6 c5 c6 d6 e6"
+}
+
+test "any day's snow can be seen, with no refuges on it, until the next edit" {
+  set_time_limit(120s)
+  tab = open_game()
+  open_editor(tab)
+  wait(100ms)
+  tab.click("Day 4: snow line at height 2")
+  expect read(tab, ".banner") == "Forecast for day 4" and squares_with(tab, "refuge") == ""
+  expect squares_with(tab, "patchy") == "a2 b2 c2 d2 e2 f2 g2"
+  tab.click("Remove day 4")
+  expect verdict(tab) != "" and read(tab, ".banner").starts_with("Favors the")
+  expect tab.count(css(".day")) == 5 and tab.is_visible("Day 4: snow line at height 3")
+}
+
+test "the keys edit the hillside, and neither they nor the page touch the game meanwhile" {
+  set_time_limit(120s)
+  tab = open_game()
+  make_moves(tab, ["b5"])
+  tab.click(square_named("a5"))
+  before = tab.screen()
+  open_editor(tab)
+  expect animals(tab) == "b6 d3 f5" and tab.is_focused("Height 1")
+  for key in ["2", "right", "enter", "b", "enter", "r", "down", "space", "u", "s"] {
+    tab.press(key)
+  }
+
+  expect label_of(tab, "c6") == "c6, height 2, brown, boulder" and animals(tab) == "b6 c5 f5"
+  expect tab.count(css(".board .height")) == 42
+  tab.type("Name", "b7 has")
+  expect tab.value("Name") == "b7 has" and read(tab, ".prompt").contains("move Rust")
+  wait(5s)
+  tab.press_in("Cancel", "enter")
+  expect tab.screen() == before
+  wait(1100ms)
+  expect heading(tab) == "Morning of day 3"
+}
