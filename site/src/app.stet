@@ -1,4 +1,5 @@
 import widgets/dialog
+import widgets/toasts
 import ./editor
 import ./keys
 import ./session
@@ -22,6 +23,7 @@ view Page() {
       </aside>
     </main>
     <dialog.ConfirmDialog/>
+    <toasts.ToastList/>
   </div>
 }
 

@@ -198,6 +198,13 @@ pub fn Contest.is_checked(self) -> Bool {
   @solution is not none or @role == :both or (@hillside is :level(_) and not has_page_moved)
 }
 
+pub fn Contest.has_person_moved(self) -> Bool {
+  @record.turn() > if @role == :lynxes { 1 } else { 0 }
+}
+
+// Whether something would be lost by leaving.
+pub fn Contest.is_under_way(self) -> Bool { @has_person_moved() and not @record.is_over() }
+
 // The result that may be shown.
 pub fn Contest.winner(self) -> Side? {
   claim result == if @is_checked() { @record.winner() } else { none }

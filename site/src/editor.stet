@@ -1,14 +1,18 @@
 // The hillside that's being made.
 import worker
 import ./draft { Draft }
-import ./hillside { Name }
+import ./hillside { Name, Own }
 import ./picture/scene { Scene, draft_scene }
 import ./rules/design { Brush, Design }
 import ./rules/hill { SnowLine }
-import ./rules/solver { solve }
+import ./rules/solver { Solution, solve }
 import ./rules/square { Square }
 import ./session
+import ./shelf
 import ./words
+
+// A quick run of edits is solved once, and doesn't start a worker for each.
+const editing_pause = 200ms
 
 // This is none while the editor is closed.
 var work: Draft? = none
@@ -28,6 +32,8 @@ pub live drawn: Design? = @work?.design
 pub live verdict = @work?.verdict()
 pub live name: Name? = Name.of(@typed_name)
 
+pub live can_play = @verdict is not none and @name is not none
+
 pub live shown: Scene? = if @work is some(work) {
   draft_scene(work, if @is_previewing { @picked_day } else { 0 })
 } else {
@@ -38,13 +44,19 @@ task solve_draft {
   run while @is_open and @verdict is none
   restart on @drawn?.hill
 
+  await sleep(editing_pause)
   slope = @drawn?.hill else return
   solved = await worker.run(() => solve(slope)) else solve(slope)
+  learn(solved)
+}
+
+fn learn(take solved: Solution) {
   if edit @work is some(work) { work.learn(solved) }
 }
 
 pub fn open() {
   @work = Draft(Design { hill: session.record.hill, start: session.record.positions[0] })
+  if session.state.solution is some(solved) { learn(solved) }
   @typed_name = if session.played_on is :own(own) { own.name } else { "My hillside" }
   @picked_day = 0
   finish_edit()
@@ -53,6 +65,22 @@ pub fn open() {
 pub fn close() {
   @work = none
   Window.focus("hillside")
+}
+
+pub action play() {
+  skip if running
+
+  if session.state.is_under_way() and not await session.confirm_leaving(decline: "Keep editing") {
+    return
+  }
+
+  finished = @work else return
+  solved = finished.solution else return
+  own = Own { name: @name else return, design: finished.design }
+  shelf.list(own)
+  session.start(:own(own), session.role, session.start_for)
+  session.learn(solved)
+  close()
 }
 
 pub fn rename(typed: Text) { @typed_name = typed }

@@ -21,6 +21,14 @@ pub fn Hillside.title(self) -> Text {
   }
 }
 
+pub fn Hillside.is_same_as(self, other: Hillside) -> Bool {
+  if self is :own(mine) and other is :own(theirs) {
+    mine.design == theirs.design
+  } else {
+    self == other
+  }
+}
+
 pub fn Hillside.hill(self) -> Hill {
   match self {
     :level(level) => level.hill()

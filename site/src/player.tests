@@ -96,6 +96,36 @@ pub fn set_snow_line(tab: BrowserTab, day: Int, line: Int) {
 
 // What the editor says once the solver has had its time.
 pub fn verdict(tab: BrowserTab) -> Text {
-  wait(100ms)
+  wait(300ms)
   read(tab, ".verdict > *")
+}
+
+// Opens the editor on First Snow, and makes the hillside of `own_samples.one_day`.
+pub fn edit_one_day(tab: BrowserTab) {
+  open_editor(tab)
+  for _ in 0..5 { tab.click("Remove day 1") }
+}
+
+pub fn play_draft(tab: BrowserTab) {
+  wait(300ms)
+  tab.click("Play")
+}
+
+// The hillside, the players and the start that are chosen.
+pub fn setup(tab: BrowserTab) -> Text {
+  read(tab, "#masthead > button, :is(#masthead, .starts) [aria-pressed=true]")
+}
+
+pub fn reload(tab: BrowserTab) {
+  tab.reload()
+  wait(100ms)
+}
+
+// The name and the wins on each card that comes after the six.
+pub fn own_cards(tab: BrowserTab) -> Text {
+  tab.click(css("#hillside"))
+  expect tab.count(css(".hillside")) == 6 + tab.count(css(".own"))
+  cards = read(tab, ".own :is(strong, .badge)")
+  tab.click("Close")
+  cards
 }

@@ -4,7 +4,8 @@ import test_tabs { BrowserTab, css, wait }
 import ./contest { Contest, Role }
 import ./own_samples { one_day }
 import ./player {
-  animals, choose_hillside, heading, make_moves, open_game, read, square_named, squares_with,
+  animals, choose_hillside, heading, make_moves, open_game, read, reload, setup, square_named,
+  squares_with,
 }
 import ./rules/square { all_squares }
 import ./saved_game
@@ -12,15 +13,6 @@ import ./saved_game
 with test_tabs
 
 const game_key = "hare-turns-white-game"
-
-fn reload(tab: BrowserTab) {
-  tab.reload()
-  wait(100ms)
-}
-
-fn setup(tab: BrowserTab) -> Text {
-  read(tab, "#masthead > button, :is(#masthead, .starts) [aria-pressed=true]")
-}
 
 fn two_players(moves: [Str]) -> BrowserTab {
   tab = open_game()

@@ -6,9 +6,10 @@ import ./editor
 import ./hillside { Hillside }
 import ./progress { Challenge }
 import ./rules/moves { Lynx, Move, Side, side_at }
-import ./rules/solver { solve }
+import ./rules/solver { Solution, solve }
 import ./rules/square { Square }
 import ./saved_game
+import ./shelf
 import ./words
 
 // The page knows its move at once, but waits so that a person can follow the play.
@@ -36,7 +37,7 @@ pub live has_result = @state.winner() is not none
 pub live persons_side = @state.persons_side()
 pub live can_hint = @persons_side is not none and @is_solved
 
-pub live has_person_moved = @record.turn() > if @role == :lynxes { 1 } else { 0 }
+pub live has_person_moved = @state.has_person_moved()
 
 pub live has_beaten_page = @state.has_beaten_page()
 
@@ -68,13 +69,15 @@ pub fn start(next: Hillside, new_role: Role, side: Side) {
 pub action leave_for(next: Hillside, new_role: Role, side: Side) {
   skip if running
 
-  if @has_person_moved and not @record.is_over() {
-    is_sure = await dialog.confirm("Leave this game?", accept: "Leave", decline: "Keep playing")
-    if not is_sure { return }
-  }
-
+  if @state.is_under_way() and not await confirm_leaving() { return }
   start(next, new_role, side)
 }
+
+pub fn confirm_leaving(decline: Str = "Keep playing") -> Bool {
+  await dialog.confirm("Leave this game?", accept: "Leave", decline: decline)
+}
+
+pub fn learn(take solved: Solution) { @state.learn(solved) }
 
 pub fn play(move: Move) {
   if @state.play(move) { finish_move() }
@@ -82,8 +85,10 @@ pub fn play(move: Move) {
 
 fn finish_move() {
   finish_change()
-  if @has_beaten_page and @played_on is :level(level) {
-    progress.add_win(Challenge { level, side: @start_for })
+  if not @has_beaten_page { return }
+  match @played_on {
+    :level(level) => progress.add_win(Challenge { level, side: @start_for })
+    :own(own) => shelf.add_win(own.design, @start_for)
   }
 }
 

@@ -22,7 +22,11 @@ fn is_fair_start(slope: Hill, start: Position) -> Bool {
 
 // This is none if they break a limit.
 pub fn Design.checked(hill: Hill, start: Position) -> Design? {
-  if hill.days() <= most_days and is_fair_start(hill, start) { Design { hill, start } } else { none }
+  if hill.days() <= most_days and is_fair_start(hill, start) {
+    Design { hill, start }
+  } else {
+    none
+  }
 }
 
 pub table Animal | title: Str | in_sentence: Str {

@@ -34,28 +34,28 @@ test "each edit is judged, one that would stack two things is refused, and Cance
   expect tab.is_focused(css("#hillside"))
 }
 
-// A test's worker takes 10 ms, so nothing is solved until the test waits.
+// Solving starts 200 ms after an edit, and a test's worker takes 10, so each edit interrupts one.
 test "nothing is marked until the last of several edits is solved" {
   set_time_limit(120s)
   tab = open_game()
   open_editor(tab)
-  wait(100ms)
   for (day, line) in [(5, 7), (5, 3), (3, 0)] {
     set_snow_line(tab, day, line)
-    wait(4ms)
+    wait(204ms)
     expect heading(tab) == "Working it out…" and squares_with(tab, "refuge") == ""
+    expect tab.is_disabled("Play")
   }
 
   always(() => tab.count(css(".board [aria-label*=refuge]")) is 0 | 11, () => wait(100ms))
   expect verdict(tab).ends_with("| 11 refuges on the first morning")
   expect squares_with(tab, "refuge") == "a2 a3 a4 a5 a6 b5 b6 c5 c6 d6 e6"
+  expect tab.is_enabled("Play")
 }
 
 test "any day's snow can be seen, with no refuges on it, until the next edit" {
   set_time_limit(120s)
   tab = open_game()
   open_editor(tab)
-  wait(100ms)
   tab.click("Day 4: snow line at height 2")
   expect read(tab, ".banner") == "Forecast for day 4" and squares_with(tab, "refuge") == ""
   expect squares_with(tab, "patchy") == "a2 b2 c2 d2 e2 f2 g2"
@@ -85,4 +85,20 @@ test "the keys edit the hillside, and neither they nor the page touch the game m
   expect tab.screen() == before
   wait(1100ms)
   expect heading(tab) == "Morning of day 3"
+}
+
+test "Play waits for a name of 1 to 30 characters" {
+  set_time_limit(120s)
+  tab = open_game()
+  open_editor(tab)
+  for (name, is_fit) in [
+    ("", false),
+    ("  ", false),
+    ("é".repeat(30), true),
+    ("e".repeat(31), false),
+  ] {
+    tab.type("Name", name)
+    expect tab.is_enabled("Play") == is_fit
+    expect tab.is_visible("A name has 1 to 30 characters, not all spaces.") != is_fit
+  }
 }

@@ -1,51 +1,97 @@
 // The dialog in which a hillside is chosen.
 import browser
+import storage
 import widgets/dialog
-import ../hillside { Hillside }
-import ../levels { Level, start_of }
+import ../hillside { Hillside, Own }
+import ../levels { Level }
 import ../picture/motion { Weather }
 import ../picture/painter { paint_land }
 import ../picture/scene { Scene }
 import ../progress { Challenge }
 import ../rules/moves { Side }
+import ../rules/square { name_of }
+import ../shelf { Listing }
+import ../words
 
 pub view Hillsides(on.choose: Hillside, on.make, on.close) {
+  var listings = shelf.listings()
+  live other_tabs = storage.watch(shelf.key_prefix, on.outside_change: refresh())
+
+  fn refresh() { @listings = shelf.listings() }
+
+  action delete(own: Own) {
+    skip if running
+
+    if await dialog.confirm("Delete “{own.name}”?", accept: "Delete", is_destructive: true) {
+      shelf.delete(own.design)
+      refresh()
+    }
+  }
+
   <dialog.Dialog class="hillsides" aria-label="Hillsides" on.close={on.close()}>
     <header>
       <h2>"Choose a hillside"</h2>
       <button class="primary" on.click={on.make()}>"Make a hillside"</button>
       <button class="ghost" autofocus on.click={on.close()}>"Close"</button>
     </header>
-    <div class="cards">
+    <div class="cards" tabindex="-1">
       for level in Level.all {
-        <Card level={level} on.choose={on.choose(:level(level))}/>
+        <Card
+          shown={:level(level)}
+          blurb={level.blurb}
+          wins={Side.all.filter(side => progress.has_won(Challenge { level, side }))}
+          on.choose={on.choose(:level(level))}
+        />
+      }
+      for listing in @listings key listing.own.design {
+        <OwnCard
+          listing={listing}
+          on.choose={on.choose(:own(listing.own))}
+          on.delete={delete(listing.own)}
+        />
       }
     </div>
   </dialog.Dialog>
 }
 
-view Card(level: Level, on.choose) {
+view OwnCard(listing: Listing, on.choose, on.delete) {
+  live start = listing.own.design.start
+
+  <div class="own">
+    <Card
+      shown={:own(listing.own)}
+      blurb="The hare starts on {name_of(@start.hare)}, Rust on {name_of(@start.rust)} and Ash on {name_of(@start.ash)}."
+      wins={Side.all.filter(side => listing.won_as == side)}
+      on.choose={on.choose()}
+    />
+    <div class="row">
+      <button class="ghost small" aria-label="Delete {listing.own.name}" on.click={on.delete()}>
+        "Delete"
+      </button>
+    </div>
+  </div>
+}
+
+view Card(shown: Hillside, blurb: Str, wins: [Side], on.choose) {
   <button class="plain hillside" on.click={on.choose()}>
     <canvas
       width="420"
       height="360"
       aria-hidden="true"
-      on.mount={paint_thumbnail(element, level)}
+      on.mount={paint_thumbnail(element, shown)}
     ></canvas>
-    <strong>{level.title}</strong>
-    <span class="caption">"{level.hill().days()} days. {level.blurb}"</span>
+    <strong>{shown.title()}</strong>
+    <span class="caption">"{words.days(shown.hill())}. {blurb}"</span>
     <span class="wins">
-      for side in Side.all {
-        if progress.has_won(Challenge { level, side }) {
-          <span class="badge success">"Won as {side.name}"</span>
-        }
-      }
+      for side in wins { <span class="badge success">"Won as {side.name}"</span> }
     </span>
   </button>
 }
 
-fn paint_thumbnail(canvas: HTMLCanvasElement, level: Level) {
+fn paint_thumbnail(canvas: HTMLCanvasElement, subject: Hillside) {
   pen = canvas.get_context("2d") else return
-  shown = Scene(level.hill(), 4, start_of(level, :hare), is_dusk: Int(level) % 2 == 1)
+  slope = subject.hill()
+  is_dusk = subject is :level(level) and Int(level) % 2 == 1
+  shown = Scene(slope, min(4, slope.days() - 1), subject.start(:hare), is_dusk: is_dusk)
   paint_land(pen, shown, Weather.of(shown))
 }

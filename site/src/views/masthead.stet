@@ -12,13 +12,18 @@ pub view Masthead() {
 
   fn choose(next: Hillside) {
     @is_choosing = false
-    if next != session.played_on { session.leave_for(next, session.role, session.start_for) }
+    if not next.is_same_as(session.played_on) {
+      session.leave_for(next, session.role, session.start_for)
+    }
   }
 
   <header id="masthead" class="masthead">
     if editor.is_open {
       <h1>"Make a hillside"</h1>
       <button on.click={editor.close()}>"Cancel"</button>
+      <button class="primary" disabled={not editor.can_play} on.click={editor.play()}>
+        "Play"
+      </button>
     } else {
       <h1>"The Hare Turns White"</h1>
       <button

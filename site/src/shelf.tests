@@ -1,0 +1,151 @@
+// Playing an own hillside, and keeping it.
+import test_tabs { BrowserTab, css, wait }
+import ./own_samples { one_day, thaw }
+import ./player {
+  animals, choose_hillside, edit_one_day, follow_hints, heading, make_moves, open_editor, open_game,
+  own_cards, paint, play_draft, read, reload, set_snow_line, setup, squares_with, verdict,
+}
+
+with test_tabs
+
+fn play_one_day(tab: BrowserTab, name: Str, hare: Str) {
+  edit_one_day(tab)
+  paint(tab, "Move the hare", hare)
+  tab.type("Name", name)
+  play_draft(tab)
+}
+
+fn delete_last(tab: BrowserTab, answer: Str) {
+  tab.click(css("#hillside"))
+  tab.click(css(".own:last-child [aria-label^=Delete]"))
+  tab.click(css("dialog.confirm button", text: answer))
+  tab.click("Close")
+}
+
+test "an own hillside has hints, two players, maps, a replay and a reload, as the six do" {
+  set_time_limit(120s)
+  tab = open_game()
+  open_editor(tab)
+  set_snow_line(tab, 5, 7)
+  tab.type("Name", thaw().name)
+  play_draft(tab)
+  expect setup(tab) == "Thaw & <b>50%</b> #2 é | Hare" and tab.is_disabled("Lynxes")
+  expect tab.is_visible("Lynxes is off, since the only start favors the hare.")
+  tab.click("Hint")
+  expect squares_with(tab, "sure to win") == "c6"
+    and read(tab, ".moves .winning span") == "Molt patchy"
+  tab.click("Two players")
+  expect tab.count(css("[aria-label='The start']")) == 0
+  make_moves(tab, ["Sit still", "c4", "Sit still", "b5", "Sit still", "b6"])
+  reload(tab)
+  expect heading(tab) == "Caught on day 3"
+  expect read(tab, ".morning small") == "5 refuges | 3 refuges | 10 refuges"
+  wait(3s)
+  expect read(tab, ".next") == "Replay from day 1" and own_cards(tab) == thaw().name
+}
+
+test "a win is on its own card alone, and a game outlasts its deleted hillside" {
+  set_time_limit(120s)
+  tab = open_game()
+  edit_one_day(tab)
+  expect verdict(tab) == "The start favors the hare | 27 refuges on the first morning"
+  expect tab.is_visible("Day 1: white everywhere") and tab.is_disabled("Remove day 1")
+  tab.click("Play")
+  make_moves(tab, ["Sit still"])
+  expect heading(tab) == "The hare lives to see winter"
+  expect read(tab, ".next") == "Next: First Snow, as the hare"
+  expect own_cards(tab) == "My hillside | Won as hare"
+  expect tab.stored(:local, "hare-turns-white") is none
+  open_editor(tab)
+  paint(tab, "Move the hare", "d4")
+  expect verdict(tab).starts_with("The start favors the lynxes")
+  tab.click("Play")
+  expect setup(tab) == "My hillside | Lynxes" and tab.is_disabled("Hare")
+  delete_last(tab, "Cancel")
+  expect own_cards(tab) == "My hillside | Won as hare | My hillside"
+  delete_last(tab, "Delete")
+  reload(tab)
+  expect setup(tab) == "My hillside | Lynxes" and animals(tab) == "d4 d3 f5"
+  expect own_cards(tab) == "My hillside | Won as hare"
+  wait(1100ms)
+  follow_hints(tab, 1)
+  expect heading(tab) == "Caught on day 1" and own_cards(tab) == "My hillside | Won as hare"
+}
+
+test "the same hillside is listed once, in its place, with its win and its latest name" {
+  set_time_limit(120s)
+  tab = open_game()
+  play_one_day(tab, "Zenith", "b6")
+  make_moves(tab, ["Sit still"])
+  for (name, hare) in [("Another", "a6"), ("Renamed", "b6")] {
+    choose_hillside(tab, :first_snow)
+    play_one_day(tab, name, hare)
+  }
+
+  expect own_cards(tab) == "Renamed | Won as hare | Another"
+}
+
+test "Play asks before it drops a game, and lists nothing if it's declined" {
+  set_time_limit(120s)
+  tab = open_game()
+  make_moves(tab, ["b5"])
+  play_one_day(tab, "Brief", "b6")
+  tab.click("Keep editing")
+  expect tab.value("Name") == "Brief"
+  tab.click("Cancel")
+  expect heading(tab) == "Morning of day 2" and own_cards(tab) == ""
+  play_one_day(tab, "Brief", "b6")
+  tab.click("Leave")
+  expect heading(tab) == "Morning of day 1" and own_cards(tab) == "Brief"
+}
+
+test "a card gives the favored side, and two players keep their choice of start for the six" {
+  set_time_limit(120s)
+  tab = open_game()
+  play_one_day(tab, "Trap", "d4")
+  choose_hillside(tab, :gully)
+  tab.click("Hare")
+  tab.click(css("#hillside"))
+  tab.click(css(".own strong"))
+  tab.press("s")
+  wait(100ms)
+  expect setup(tab) == "Trap | Lynxes" and heading(tab) == "Morning of day 1"
+  tab.click("Two players")
+  expect read(tab, "details li:last-child").contains("The lynxes start with a way to win")
+  choose_hillside(tab, :gully)
+  expect setup(tab) == "The Gully | Two players | the hare"
+}
+
+test "no tab loses what another lists or wins, and an open dialog follows them" {
+  set_time_limit(120s)
+  (first, second, watching) = (open_game(), open_game(), open_game())
+  watching.click(css("#hillside"))
+  for tab in [first, second] { edit_one_day(tab) }
+  paint(second, "Move the hare", "a6")
+  second.type("Name", "Second")
+  wait(300ms)
+  for tab in [first, second] { tab.click("Play") }
+  make_moves(first, ["Sit still"])
+  expect read(watching, ".own strong") == "Second | My hillside"
+  make_moves(second, ["Sit still"])
+  expect own_cards(first) == "Second | Won as hare | My hillside | Won as hare"
+}
+
+test "if the browser won't store a hillside, the page says so and plays on" {
+  set_time_limit(120s)
+  tab = open_game()
+  tab.set_storage_full(true)
+  play_one_day(tab, "Brief", "b6")
+  expect tab.is_visible("This browser wouldn't store the hillside, but you can play on.")
+  make_moves(tab, ["Sit still"])
+  expect heading(tab) == "The hare lives to see winter" and own_cards(tab) == ""
+}
+
+test "a listing that's damaged, or under another's key, is passed over" {
+  set_time_limit(120s)
+  tab = open_game()
+  play_one_day(tab, "Brief", "b6")
+  tab.store(:local, key_prefix + "copy", tab.stored(:local, key_of(one_day("b6").design)))
+  tab.store(:local, key_of(thaw().design), "nonsense")
+  expect own_cards(tab) == "Brief"
+}
