@@ -5,10 +5,12 @@ import ./hillside { Name, Own }
 import ./picture/scene { Scene, draft_scene }
 import ./rules/design { Brush, Design }
 import ./rules/hill { SnowLine }
+import ./rules/moves { Side }
 import ./rules/solver { Solution, solve }
 import ./rules/square { Square }
 import ./session
 import ./shelf
+import ./surprise
 import ./words
 
 // A quick run of edits is solved once, and doesn't start a worker for each.
@@ -32,7 +34,7 @@ pub live drawn: Design? = @work?.design
 pub live verdict = @work?.verdict()
 pub live name: Name? = Name.of(@typed_name)
 
-pub live can_play = @verdict is not none and @name is not none
+pub live can_play = @verdict is not none and @name is not none and not surprise_me.running
 
 pub live shown: Scene? = if @work is some(work) {
   draft_scene(work, if @is_previewing { @picked_day } else { 0 })
@@ -63,6 +65,7 @@ pub fn open() {
 }
 
 pub fn close() {
+  surprise_me.stop()
   @work = none
   Window.focus("hillside")
 }
@@ -121,7 +124,18 @@ pub fn remove_day() {
   change(before.without_day(@picked_day))
 }
 
+pub action surprise_me(side: Side) {
+  restart if running
+
+  seed = Random.below(Int.max_value())
+  @work = await worker.run(() => surprise.draw(seed, side)) else surprise.draw(seed, side)
+  @picked_day = 0
+  finish_edit()
+}
+
+// An edit calls off a surprise, which would otherwise land on top of it.
 fn change(next: Design) {
+  surprise_me.stop()
   if edit @work is some(work) { work.change(next) }
   @picked_day = min(@picked_day, next.hill.days() - 1)
   finish_edit()

@@ -1,3 +1,4 @@
+.surprises { display: flex; align-items: center; gap: 0.4rem; padding-left: 0.6rem; white-space: nowrap }
 .segmented, .pair { display: flex; margin-top: 0.5rem }
 .segmented span { align-self: center; padding-inline: 0.4rem }
 .pair { gap: 0.4rem }

@@ -5,10 +5,19 @@ import ../hillside { longest_name }
 import ../keys
 import ../rules/design { Animal, Brush, Design, most_days }
 import ../rules/hill { summit }
+import ../rules/moves { Side }
 import ../words
 import ./forecast { Chart, Day }
 
 pub view Editing(drawn: Design) {
+  <div class="surprises" role="group" aria-label="Surprise me">
+    <span aria-hidden="true">"Surprise me"</span>
+    for side in Side.all {
+      <button aria-label="Surprise me for the {side.name}" on.click={editor.surprise_me(side)}>
+        "for the {side.name}"
+      </button>
+    }
+  </div>
   <Ground/>
   <Snow drawn={drawn}/>
   <div class="panel">
@@ -37,7 +46,10 @@ pub view Editing(drawn: Design) {
 view Ground() {
   <section class="panel" aria-label="The ground">
     <div class="verdict" role="status">
-      if editor.verdict is some(verdict) {
+      if editor.surprise_me.running {
+        <h2>"Drawing a hillside…"</h2>
+        <p>"An edit will call it off."</p>
+      } else if editor.verdict is some(verdict) {
         <h2>"The start favors the {verdict.favored.name}"</h2>
         <p>"{verdict.first_morning.count()} on the first morning"</p>
       } else {

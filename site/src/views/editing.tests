@@ -1,7 +1,7 @@
 import test_tabs { css, wait }
 import ../player {
-  animals, heading, label_of, make_moves, open_editor, open_game, paint, read, set_snow_line,
-  square_named, squares_with, verdict,
+  animals, follow_hints, heading, label_of, make_moves, open_editor, open_game, paint, read,
+  set_snow_line, square_named, squares_with, verdict,
 }
 
 with test_tabs
@@ -101,4 +101,39 @@ test "Play waits for a name of 1 to 30 characters" {
     expect tab.is_enabled("Play") == is_fit
     expect tab.is_visible("A name has 1 to 30 characters, not all spaces.") != is_fit
   }
+}
+
+test "five surprises for the lynxes differ, and the last is won by its hints, on day 3 or later" {
+  set_time_limit(10m)
+  tab = open_game()
+  open_editor(tab)
+  var seen = Set<Text>()
+  for _ in 0..5 {
+    tab.click("Surprise me for the lynxes")
+    expect heading(tab) == "Drawing a hillside…" and tab.is_disabled("Play")
+    said = verdict(tab)
+    marked = tab.count(css(".board [aria-label*=refuge]"))
+    expect said == "The start favors the lynxes | {marked} refuges on the first morning"
+    expect 10 <= marked <= 25 and 6 <= tab.count(css(".day")) <= 12
+    seen.add(read(tab, ".height"))
+  }
+
+  expect seen.size == 5
+  tab.click("Play")
+  wait(1100ms)
+  while heading(tab).starts_with("Dusk") { follow_hints(tab, 1) }
+  expect heading(tab).starts_with("Caught on day") and tab.count(css(".morning")) >= 3
+}
+
+test "an edit or Cancel calls off a surprise" {
+  set_time_limit(5m)
+  tab = open_game()
+  open_editor(tab)
+  tab.click("Surprise me for the hare")
+  paint(tab, "Move the hare", "a6")
+  expect verdict(tab).ends_with("18 refuges on the first morning") and animals(tab) == "a6 d3 f5"
+  tab.click("Surprise me for the hare")
+  tab.click("Cancel")
+  wait(300ms)
+  expect heading(tab) == "Morning of day 1"
 }
