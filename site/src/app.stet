@@ -7,6 +7,7 @@ import ./views/board { Board }
 import ./views/editing { Editing }
 import ./views/forecast { Forecast }
 import ./views/help { Help }
+import ./views/links { LinkDialogs }
 import ./views/masthead { Masthead }
 import ./views/review { Review }
 import ./views/starts { OnlyStart, Starts }
@@ -22,13 +23,18 @@ view Page() {
         if editor.drawn is some(drawn) { <Editing drawn={drawn}/> } else { <Playing/> }
       </aside>
     </main>
+    <LinkDialogs/>
     <dialog.ConfirmDialog/>
     <toasts.ToastList/>
   </div>
 }
 
 view Playing() {
-  if session.played_on is :own(_) { <OnlyStart/> } else if session.role == :both { <Starts/> }
+  if session.played_on is :own(own) {
+    <OnlyStart own={own}/>
+  } else if session.role == :both {
+    <Starts/>
+  }
   if session.has_result {
     <Review/>
   } else if session.is_checked {

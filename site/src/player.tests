@@ -1,6 +1,8 @@
 // Steps that the page tests share.
 import test_tabs { BrowserTab, TestColor, css, open_blank_tab, wait }
+import ./hillside { Own }
 import ./levels { Level }
+import ./link
 import ./picture/projection { across, corners_of, downhill, picture_width }
 import ./rules/hill { Hill }
 import ./rules/square { Square, all_squares, at, name_of }
@@ -128,4 +130,11 @@ pub fn own_cards(tab: BrowserTab) -> Text {
   cards = read(tab, ".own :is(strong, .badge)")
   tab.click("Close")
   cards
+}
+
+pub fn address_of(own: Own) -> Text { "/#hillside={link.spell(own).utf8_lossy()}" }
+
+pub fn visit(tab: BrowserTab, address: Str) {
+  tab.visit(address)
+  wait(100ms)
 }

@@ -17,7 +17,7 @@ const thinking_time = 1s
 
 const storage_key = "hare-turns-white-game"
 
-// Storage is read only as the page opens, so no other tab can change this one's game.
+// A game is taken from storage only as the page opens, so no other tab can change this one's game.
 var opened_on = recall() else (Contest.opening(), Lynx.rust)
 
 pub var state = @opened_on.0
@@ -73,8 +73,14 @@ pub action leave_for(next: Hillside, new_role: Role, side: Side) {
   start(next, new_role, side)
 }
 
-pub fn confirm_leaving(decline: Str = "Keep playing") -> Bool {
-  await dialog.confirm("Leave this game?", accept: "Leave", decline: decline)
+pub fn confirm_leaving(detail: Str = "", decline: Str = "Keep playing") -> Bool {
+  await dialog.confirm("Leave this game?", detail: detail, accept: "Leave", decline: decline)
+}
+
+// Another tab may have played since this one opened, and a new game here would replace its game
+// too.
+pub fn has_game_to_lose() -> Bool {
+  @state.is_under_way() or (recall() is some((remembered, _)) and remembered.is_under_way())
 }
 
 pub fn learn(take solved: Solution) { @state.learn(solved) }

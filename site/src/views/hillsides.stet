@@ -10,6 +10,7 @@ import ../picture/scene { Scene }
 import ../progress { Challenge }
 import ../rules/moves { Side }
 import ../rules/square { name_of }
+import ../sharing
 import ../shelf { Listing }
 import ../words
 
@@ -65,6 +66,13 @@ view OwnCard(listing: Listing, on.choose, on.delete) {
       on.choose={on.choose()}
     />
     <div class="row">
+      <button
+        class="ghost small"
+        aria-label="Copy link to {listing.own.name}"
+        on.click={sharing.copy_link(listing.own)}
+      >
+        "Copy link"
+      </button>
       <button class="ghost small" aria-label="Delete {listing.own.name}" on.click={on.delete()}>
         "Delete"
       </button>

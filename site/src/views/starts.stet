@@ -1,6 +1,8 @@
 // Two players' choice between a level's starts, or a word on an own hillside's only one.
+import ../hillside { Own }
 import ../rules/moves { Side }
 import ../session
+import ../sharing
 import ../words
 
 pub view Starts() {
@@ -24,8 +26,9 @@ pub view Starts() {
   </div>
 }
 
-pub view OnlyStart() {
+pub view OnlyStart(own: Own) {
   <div class="starts only">
     <p class="caption">{words.only_start(session.favored)}</p>
+    <button on.click={sharing.copy_link(own)}>"Copy link"</button>
   </div>
 }

@@ -1,0 +1,65 @@
+// Copying an own hillside's link, and opening one.
+import browser
+import router
+import widgets/dialog
+import widgets/toasts
+import ./editor
+import ./hillside { Own }
+import ./link
+import ./session
+import ./shelf
+
+// A link that the browser wouldn't copy.
+pub var uncopied: Text? = none
+pub var has_refused = false
+
+pub action copy_link(own: Own) {
+  skip if running
+
+  address = "{window.origin}/#{link.prefix}{link.spell(own).utf8_lossy()}"
+  if await Clipboard.write(address) {
+    toasts.show("The link is copied.", kind: :success)
+  } else {
+    @uncopied = address
+  }
+}
+
+pub fn dismiss() {
+  @uncopied = none
+  @has_refused = false
+}
+
+// A link that's pasted into an open tab changes the fragment, and doesn't load the page again.
+task open_link {
+  restart on router.fragment()
+
+  fragment = router.fragment()
+  if not link.is_meant(fragment) { return }
+  dismiss()
+  if fragment.strip_prefix(link.prefix) is some(text) and link.read(text) is some(own) {
+    if await may_leave(own) {
+      editor.close()
+      shelf.list(own)
+
+      // The person changes sides if the solution says so.
+      session.start(:own(own), :hare, :hare)
+    }
+  } else {
+    @has_refused = true
+  }
+
+  // Otherwise a reload would open it again.
+  router.replace("/")
+}
+
+fn may_leave(own: Own) -> Bool {
+  detail = "This link opens “{own.name}”."
+  if session.has_game_to_lose() { return await session.confirm_leaving(detail: detail) }
+  not editor.is_open
+    or await dialog.confirm(
+      "Leave the editor?",
+      detail: detail,
+      accept: "Leave",
+      decline: "Keep editing",
+    )
+}
