@@ -87,10 +87,16 @@ p { margin: 0 }
   .masthead .segmented button { flex: 1 }
 }
 
+/* A long name is cut short, and doesn't push the hill down. */
+@media (orientation: landscape) and (min-width: 640px) {
+  .masthead { flex-wrap: nowrap }
+  .masthead .segmented { flex: none }
+}
+
 /* On a phone held sideways, the panels stay beside the hill, and all around it is drawn tighter. */
 @media (orientation: landscape) and (min-width: 640px) and ((max-width: 54rem) or (max-height: 33rem)) {
   .page { --sidebar: min(45vw, 23rem); --gutter: 0.5rem; --picture-height: calc(100svh - 4rem) }
-  .masthead { flex-wrap: nowrap; padding: 0.35rem 0 }
+  .masthead { padding: 0.35rem 0 }
   main { grid-template-columns: minmax(0, 1fr) var(--sidebar); gap: var(--gutter) }
   h1, h2 { font-size: 1.15rem }
   .masthead button, aside, .moves button { font-size: 0.875rem }

@@ -1,7 +1,9 @@
 // What's in sight in windows of different shapes.
 import random
 import test_tabs { BrowserTab, css, wait }
-import ./player { choose_hillside, make_moves, open_game, read }
+import ./hillside { Own }
+import ./own_samples { checkerboard }
+import ./player { address_of, choose_hillside, make_moves, open_editor, open_game, read, visit }
 
 with test_tabs
 
@@ -84,5 +86,23 @@ test "any wide window keeps the whole hill in sight while a day or a map is pick
 
     tab.scroll_by(css(".board"), 0.0, 9999.0)
     expect is_in_sight(tab, size, ".board, .tools") and not tab.overflows_horizontally(css("html"))
+  }
+}
+
+test "any wide window fits an own hillside with the widest name, and its editor" {
+  set_time_limit(10m)
+  tab = open_game(has_touch: each(false, true))
+  visit(tab, address_of(Own { ..checkerboard(), name: "W".repeat(30) }))
+  tab.press("h")
+  check_turn(tab)
+  tab.resize(320, 568)
+  expect not tab.overflows_horizontally(css("html"))
+  open_editor(tab)
+  expect not tab.overflows_horizontally(css("html, aside > *"))
+  for size in wide_windows() {
+    tab.resize(size.0, size.1)
+    tab.scroll_by(css(".board"), 0.0, -9999.0)
+    expect is_in_sight(tab, size, "#masthead, .board, [aria-label='The ground']")
+    expect not tab.overflows_horizontally(css("html, aside > *"))
   }
 }

@@ -4,7 +4,7 @@ import ./hillside { Own }
 import ./levels { Level }
 import ./link
 import ./picture/projection { across, corners_of, downhill, picture_width }
-import ./rules/hill { Hill }
+import ./rules/hill { Hill, Shade }
 import ./rules/square { Square, all_squares, at, name_of }
 
 // Without motion the picture is only painted when it changes, which keeps the tests quick.
@@ -137,4 +137,13 @@ pub fn address_of(own: Own) -> Text { "/#hillside={link.spell(own).utf8_lossy()}
 pub fn visit(tab: BrowserTab, address: Str) {
   tab.visit(address)
   wait(100ms)
+}
+
+// This looks at a corner of the square that no drift, tuft, number or mark reaches.
+pub fn painted_shade(land: Probe, place: Square) -> Shade {
+  match land.color(place, 0.09, 0.34).b {
+    0..=89 => :brown
+    90..=199 => :patchy
+    else => :white
+  }
 }

@@ -38,7 +38,7 @@ task open_link {
   dismiss()
   if fragment.strip_prefix(link.prefix) is some(text) and link.read(text) is some(own) {
     if await may_leave(own) {
-      editor.close()
+      if editor.is_open { editor.close() }
       shelf.list(own)
 
       // The person changes sides if the solution says so.

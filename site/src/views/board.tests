@@ -1,8 +1,13 @@
 import test_tabs { BoundingBox, BrowserTab, css }
 import ../levels { Level }
 import ../picture/projection { across, corners_of, downhill }
-import ../player { choose_hillside, open_game }
+import ../own_samples { checkerboard }
+import ../player {
+  Probe, address_of, choose_hillside, label_of, open_editor, open_game, painted_shade, read,
+  square_named, visit,
+}
 import ../rules/hill { Hill }
+import ../rules/model { ground_of }
 import ../rules/square { at }
 
 with test_tabs
@@ -56,6 +61,56 @@ test "every square without a boulder has its own height on it, legible in any wi
     for (width, height) in [(320, 568), (640, 360), (1920, 1080)] {
       tab.resize(width, height)
       expect legible_heights(tab, slope) == expected
+    }
+  }
+}
+
+test "a checkerboard of 7s and 1s shows each height, and each of 14 days' snow, in game and editor" {
+  set_time_limit(10m)
+  (slope, tab) = (checkerboard().design.hill, open_game(has_touch: true))
+  visit(tab, address_of(checkerboard()))
+  if each(false, true) { open_editor(tab) }
+  for (width, height) in [(1280, 800), (390, 844), (640, 360)] {
+    tab.resize(width, height)
+    expect legible_heights(tab, slope) == slope.plots.map(plot => "{plot.height}")
+    land = Probe(tab, "#land", slope)
+    for day in reverse 0..14 {
+      tab.tap(css(".day:nth-of-type({day + 1})"))
+      expect day == 0 or read(tab, ".banner") == "Forecast for day {day + 1}"
+      if day is 1 | 2 {
+        for place in all_squares {
+          expect painted_shade(land, place) == ground_of(slope, day, place)
+        }
+      }
+    }
+  }
+}
+
+test "a finger on the middle of any square of a checkerboard reaches it, in game and editor" {
+  set_time_limit(10m)
+  (slope, tab) = (checkerboard().design.hill, open_game(has_touch: true))
+  visit(tab, address_of(checkerboard()))
+  tab.click("Two players")
+  is_editing = each(false, true)
+  if is_editing { open_editor(tab) }
+  for (width, height) in [(1280, 800), (390, 844), (640, 360)] {
+    tab.resize(width, height)
+    scale = tab.bounding_box(css(".board")).width / picture_width
+    for place in all_squares {
+      center = center_of(slope, place)
+      tab.finger_down(css(".board"), center.x * scale, center.y * scale)
+      tab.finger_up()
+
+      // The hare goes there if it can. Otherwise the square is left with the focus.
+      name = name_of(place)
+      can_go = if is_editing { not ["d3", "f5"].has(name) } else { ["a6", "c6", "b5"].has(name) }
+      expect if can_go {
+        label_of(tab, name).contains("hare")
+      } else {
+        tab.is_focused(square_named(name))
+      }
+
+      if can_go and not is_editing { tab.press("u") }
     }
   }
 }

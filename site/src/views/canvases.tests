@@ -1,20 +1,11 @@
 import test_tabs { BrowserTab, css, open_tab, wait }
 import ../levels { Level }
-import ../player { Probe, choose_hillside, color_on, heading, make_moves, open_game }
+import ../player { Probe, choose_hillside, color_on, heading, make_moves, open_game, painted_shade }
 import ../rules/hill { Shade }
 import ../rules/model { ground_of }
 import ../rules/square { Square, all_squares, at }
 
 with test_tabs
-
-// This looks at a corner of the square that no drift, tuft, number or mark reaches.
-fn painted_shade(land: Probe, place: Square) -> Shade {
-  match land.color(place, 0.09, 0.34).b {
-    0..=89 => :brown
-    90..=199 => :patchy
-    else => :white
-  }
-}
 
 fn painted_ground(tab: BrowserTab, name: Str) -> Text {
   painted_shade(Probe(tab, "#land", Level.first_snow.hill()), at(name)).name

@@ -1,8 +1,10 @@
 import test_tabs { css, wait }
+import ../own_samples { checkerboard }
 import ../player {
-  animals, follow_hints, heading, label_of, make_moves, open_editor, open_game, paint, read,
-  set_snow_line, square_named, squares_with, verdict,
+  address_of, animals, follow_hints, heading, label_of, make_moves, open_editor, open_game, paint,
+  read, set_snow_line, square_named, squares_with, verdict,
 }
+import ../rules/square { all_squares, name_of }
 
 with test_tabs
 
@@ -136,4 +138,30 @@ test "an edit or Cancel calls off a surprise" {
   tab.click("Cancel")
   wait(300ms)
   expect heading(tab) == "Morning of day 1"
+}
+
+test "a checkerboard of 14 days can be made by touch on a small phone, and a fifteenth can't be added" {
+  set_time_limit(10m)
+  tab = open_game(has_touch: true)
+  tab.resize(640, 360)
+  open_editor(tab)
+  tab.tap("Boulder")
+  for name in ["b3", "d5", "f2"] { tab.tap(square_named(name)) }
+  for place in all_squares {
+    tab.tap(if place % 2 == 0 { "Height 7" } else { "Height 1" })
+    tab.tap(square_named(name_of(place)))
+  }
+
+  for _ in 6..14 { tab.tap("Add a day") }
+  expect tab.is_disabled("Add a day")
+  for day in 1..=14 {
+    tab.tap(css(".day:nth-of-type({day})"))
+    tab.tap("Snow line {day % 2 * 7}")
+  }
+
+  tab.type("Name", "Checkerboard")
+  expect verdict(tab) == "The start favors the hare | 23 refuges on the first morning"
+  tab.tap("Play")
+  tab.tap("Copy link")
+  expect tab.copied() is some(whole) and whole.ends_with(address_of(checkerboard()))
 }

@@ -30,6 +30,7 @@ pub view Masthead() {
         id="hillside"
         aria-label="Hillside: {session.played_on.title()}"
         aria-haspopup="dialog"
+        title={if session.played_on is :own(own) { own.name }}
         on.click={@is_choosing = true}
       >
         <Icon name={icons.mountain_snow}/>
