@@ -207,7 +207,8 @@ pub fn Contest.is_under_way(self) -> Bool { @has_person_moved() and not @record.
 
 // The result that may be shown.
 pub fn Contest.winner(self) -> Side? {
-  claim result == if @is_checked() { @record.winner() } else { none }
+  claim if result is not none { @is_checked() and page_never_slipped(@record, @role) }
+  claim if @is_checked() { result == @record.winner() }
 
   if @is_checked() { @record.winner() } else { none }
 }
@@ -231,7 +232,7 @@ pub fn Contest.persons_side(self) -> Side? {
 pub fn Contest.is_pages_turn(self) -> Bool {
   claim result == (@record.side_to_move() is some(side) and not @role.plays(side))
 
-  @record.side_to_move() is some(side) and not @role.plays(side)
+  not @record.is_over() and not @role.plays(side_at(@record.turn()))
 }
 
 // Makes a person's move. Returns false, and changes nothing, if it isn't theirs to make.

@@ -23,11 +23,7 @@ pub fn spell(own: Own) -> List<u8> {
 pub fn spell_design(drawn: Design) -> List<u8> {
   Position { hare, rust, ash, .. } = drawn.start
   start = [file_of(hare), rank_of(hare), file_of(rust), rank_of(rust), file_of(ash), rank_of(ash)]
-  drawn.hill.plots.map(letter_of)
-    + ['-']
-    + start
-    + ['-']
-    + drawn.hill.forecast.map(line => '0' + u8(line))
+  drawn.hill.plots.map(letter_of) + ['-'] + start + ['-'] + drawn.hill.forecast.map(digit_of)
 }
 
 // This keeps a link that was damaged on its way from opening some other hillside.
@@ -40,6 +36,8 @@ fn check_of(body: [u8]) -> List<u8> {
 fn letter_of(plot: Plot) -> u8 {
   (if plot.has_boulder { 'a' } else { '1' }) + u8(plot.height - 1)
 }
+
+fn digit_of(line: SnowLine) -> u8 { '0' + u8(line) }
 
 fn file_of(place: Square) -> u8 { 'a' + u8(column_of(place)) }
 
@@ -55,7 +53,7 @@ pub fn read(text: [u8]) -> Own? {
   (lines, some(rest)) = text[forecast_at..].cut('-') else return none
   (hex_name, _) = rest.cut('-')
   plots = text[..square_count].filter_map(plot_of)
-  forecast = try Forecast.of(lines.filter_map(digit => SnowLine.of(Int(digit) - '0')))
+  forecast = try Forecast.of(lines.filter_map(line_of))
   if plots.size != square_count { return none }
   start = Position {
     hare: try square_at(text[start_at], text[start_at + 1]),
@@ -76,6 +74,45 @@ fn plot_of(letter: u8) -> Plot? {
   }
 }
 
+fn line_of(digit: u8) -> SnowLine? { SnowLine.of(Int(digit) - '0') }
+
 fn square_at(file: u8, rank: u8) -> Square? {
   Square.of((rows - (Int(rank) - '0')) * columns + Int(file) - 'a')
+}
+
+// A link opens exactly the hillside that was copied, so no two hillsides have the same one.
+pub proof fn opens_what_was_copied(own: Own) {
+  claim read(spell(own)) == own
+
+  text = spell(own)
+  Hill { plots, forecast } = own.design.hill
+  lines = forecast.map(digit_of)
+  hex_name = codec.hex(own.name).bytes
+  check = check_of(spell_design(own.design) + ['-'] + hex_name)
+  prove text[..42] == plots.map(letter_of)
+  prove every plot: Plot { plot_of(letter_of(plot)) == plot }
+  prove text[..42].filter_map(plot_of) == plots
+  prove every place: Square { square_at(file_of(place), rank_of(place)) == place }
+  prove square_at(text[43], text[44]) == own.design.start.hare
+  prove square_at(text[45], text[46]) == own.design.start.rust
+  prove square_at(text[47], text[48]) == own.design.start.ash
+  prove text[50..] == lines + ['-'] + hex_name + ['-'] + check
+  prove not lines.has('-')
+  proof codec.hex_digits_match_bytes(own.name)
+  prove not hex_name.has('-')
+  prove text[50..].cut('-').0 == lines
+  prove text[50..].cut('-').1 is some(rest) and rest == hex_name + ['-'] + check
+  prove text[50..].cut('-').1 is some(rest) and rest.cut('-').0 == hex_name
+  prove lines.filter_map(line_of) == forecast
+  prove codec.from_hex(hex_name) == own.name.bytes
+}
+
+pub proof fn opens_nothing_if_cut_short(own: Own, size: Int) {
+  require 0 <= size < spell(own).size
+  claim read(spell(own)[..size]) is none
+}
+
+// A design's spelling is its key in storage, so no name or win can land on another hillside.
+pub proof fn spells_one_design(first: Design, second: Design) {
+  claim (spell_design(first) == spell_design(second)) == (first == second)
 }

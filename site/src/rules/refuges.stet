@@ -20,6 +20,7 @@ pub fn refuges_on(solution: Solution, day: Int, morning: Position) -> List<Squar
     result.has(place) == is_refuge(solution.hill, day, morning, place)
   }
 
+  claim result.size == all_squares.count(place => is_refuge(solution.hill, day, morning, place))
   claim not result.has(morning.rust) and not result.has(morning.ash)
 
   all_squares.filter(place => {
