@@ -73,11 +73,7 @@ class BuiltSite(SiteTest):
     def test_play_is_the_same_in_a_browser_that_refuses_all_storage(self):
         self.play_both_sides(LOST_GAME[:3])
         usual = self.tab.texts("body")
-        self.tab.call("Page.enable")
-        self.tab.call("Page.addScriptToEvaluateOnNewDocument", source="""
-            Object.defineProperty(window, 'localStorage', {
-                get() { throw new DOMException('Access is denied', 'SecurityError') }
-            })""")
+        self.refuse_storage()
         self.play_both_sides(LOST_GAME[:3])
         self.assertEqual(self.tab.texts("body"), usual)
         self.tab.visit(self.server.url)

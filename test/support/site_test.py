@@ -19,6 +19,13 @@ class SiteTest(unittest.TestCase):
         self.tab = chromium.Tab()
         self.addCleanup(self.tab.close)
 
+    def refuse_storage(self):
+        self.tab.call("Page.enable")
+        self.tab.call("Page.addScriptToEvaluateOnNewDocument", source="""
+            Object.defineProperty(window, 'localStorage', {
+                get() { throw new DOMException('Access is denied', 'SecurityError') }
+            })""")
+
     def play_both_sides(self, moves):
         self.tab.call("Storage.clearDataForOrigin", origin=self.server.url, storageTypes="local_storage")
         self.tab.visit(self.server.url)

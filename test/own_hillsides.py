@@ -1,0 +1,91 @@
+#!/usr/bin/env python3
+"""Makes and shares hillsides on the built site, with a real worker, address bar and clipboard."""
+import sys
+import time
+import zlib
+
+sys.dont_write_bytecode = True
+from support.site_test import HARE_SITS, SiteTest, main
+
+PLAY = "#masthead .primary"
+REFUGE = ".board [aria-label*=refuge]"
+
+
+def link(name, ground, start, forecast):
+    """Follows README.md, and shares no code with the page."""
+    body = f"{ground}-{start}-{forecast}-{name.encode().hex()}"
+    return f"#hillside={body}-{zlib.crc32(body.encode()):08x}"
+
+
+LONGEST_NAME = "🐇" * 30
+LARGEST = link(LONGEST_NAME, "71" * 21, "b6d3f5", "70" * 7)
+
+
+class OwnHillsides(SiteTest):
+    def open_editor(self):
+        self.tab.click("#hillside")
+        self.tab.click("dialog .primary")
+
+    def set_snow_line(self, day, line):
+        self.tab.click(f".day:nth-of-type({day})")
+        self.tab.click(f"[aria-label='Snow line {line}']")
+
+    def test_edits_that_outrun_the_worker_show_only_the_last_verdict(self):
+        self.server.may_send_worker.clear()
+        self.tab.visit(self.server.url)
+        self.open_editor()
+        self.tab.evaluate(f"""window.counts = new Set();
+            new MutationObserver(() => counts.add(document.querySelectorAll({REFUGE!r}).length))
+                .observe(document.body, {{subtree: true, attributes: true}})""")
+        for day, line in [(5, 7), (5, 3), (3, 0)]:
+            self.set_snow_line(day, line)
+            time.sleep(0.4)
+            self.tab.wait_for(f"{PLAY}:disabled")
+        self.server.may_send_worker.set()
+        self.tab.wait_for(f"{PLAY}:enabled")
+        self.assertEqual(self.tab.evaluate("[...counts]"), [0, 11])
+
+    def test_a_surprise_comes_from_a_worker_and_can_be_played(self):
+        self.tab.visit(self.server.url)
+        self.open_editor()
+        self.tab.click("[aria-label='Surprise me for the lynxes']")
+        self.tab.wait_for(f"{PLAY}:enabled")
+        self.assertEqual(self.tab.texts("aside h2"), ["The start favors the lynxes"])
+        self.tab.click(PLAY)
+        self.tab.wait_for(".moves button")
+        self.assertEqual(self.tab.texts("aside h2"), ["Dusk of day 1"])
+
+    def test_the_largest_link_opens_and_is_shown_if_it_cant_be_copied(self):
+        self.tab.visit(self.server.url + LARGEST)
+        self.tab.wait_for(HARE_SITS)
+        self.assertEqual(self.tab.texts("#hillside"), [LONGEST_NAME])
+        self.assertEqual(self.tab.evaluate("location.href"), self.server.url)
+        self.tab.evaluate("""
+            navigator.clipboard.writeText = () => Promise.reject(new DOMException('', 'NotAllowedError'));
+            document.execCommand = () => false""")
+        self.tab.click(".starts button")
+        self.tab.wait_for("textarea")
+        selected = "(field => field.value.slice(field.selectionStart, field.selectionEnd))"
+        self.assertEqual(self.tab.evaluate(f"{selected}(document.activeElement)"), self.server.url + LARGEST)
+
+    def test_a_link_asks_first_whether_its_loaded_or_pasted_and_back_doesnt_open_it_again(self):
+        self.play_both_sides([HARE_SITS])
+        self.tab.visit(self.server.url + "?afresh" + LARGEST)
+        self.tab.click("dialog.confirm button:not(.primary)")
+        self.assertEqual(self.tab.texts("#hillside, aside h2"), ["First Snow", "Dusk of day 1"])
+        self.tab.evaluate(f"location.hash = {LARGEST!r}")
+        self.tab.click("dialog.confirm .primary")
+        self.tab.click(HARE_SITS)
+        self.tab.wait_for(HARE_SITS)
+        for step in ["back", "forward"]:
+            self.tab.evaluate(f"history.{step}(); new Promise(done => setTimeout(done, 300))")
+            self.assertEqual(self.tab.texts("dialog, aside h2"), ["Morning of day 2"])
+
+    def test_a_link_can_be_played_in_a_browser_that_refuses_all_storage(self):
+        self.refuse_storage()
+        self.tab.visit(self.server.url + LARGEST)
+        self.tab.wait_for(HARE_SITS)
+        self.assertIn("wouldn't store the hillside", self.tab.texts(".toast")[0])
+
+
+main()
