@@ -81,12 +81,22 @@ view OwnCard(listing: Listing, on.choose, on.delete) {
 }
 
 view Card(shown: Hillside, blurb: Str, wins: [Side], on.choose) {
+  var was_seen = false
+
+  // There can be hundreds of cards, so each is only painted once it's scrolled to.
+  fn paint_when_seen(canvas: HTMLCanvasElement) {
+    IntersectionObserver(seen => if seen.any(it => it.is_intersecting) { @was_seen = true })
+      .observe(canvas)
+    await until @was_seen
+    paint_thumbnail(canvas, shown)
+  }
+
   <button class="plain hillside" on.click={on.choose()}>
     <canvas
       width="420"
       height="360"
       aria-hidden="true"
-      on.mount={paint_thumbnail(element, shown)}
+      on.mount={await paint_when_seen(element)}
     ></canvas>
     <strong>{shown.title()}</strong>
     <span class="caption">"{words.days(shown.hill())}. {blurb}"</span>

@@ -1,5 +1,8 @@
 import test_tabs { css, wait }
-import ../player { follow_hints, heading, make_moves, open_game, read, squares_with }
+import ../own_samples { one_day }
+import ../player {
+  address_of, visit, follow_hints, heading, make_moves, open_game, read, squares_with,
+}
 
 with test_tabs
 
@@ -46,4 +49,17 @@ test "a loss isn't a win, and nor is a game between two people" {
   make_moves(tab, ["Sit still", "c4", "Sit still", "b5", "Sit still", "b6"])
   tab.click("Hillside: First Snow")
   expect read(tab, ".badge") == ""
+}
+
+test "each card is painted once it's in sight, even if it has a single day" {
+  set_time_limit(120s)
+  tab = open_game()
+  visit(tab, address_of(one_day("b6")))
+  tab.resize(640, 360)
+  tab.click("Hillside: One day")
+  wait(100ms)
+  expect tab.color_at(css(".cards > :first-child canvas"), 50.0, 50.0).a == 255
+  tab.hover(css(".own canvas"))
+  wait(100ms)
+  expect tab.color_at(css(".own canvas"), 100.0, 100.0).b > 200
 }
