@@ -3,7 +3,8 @@
 A hare with a slowly changing coat evades two lynxes, on a hillside where the snow line moves by a
 forecast that both sides can read. Play either side against the page, or play a friend on one
 screen. When a game ends, the page maps the refuges that remained each morning, says which move
-decided it, and lets you replay from there.
+decided it, and lets you replay from there. You can make hillsides of your own too, and share them
+by link.
 
 Run `stet run`, and open the address that it prints. Stet's pages are experimental, and this one has
 only been tried in Chromium.
@@ -43,7 +44,8 @@ buttons are in sight together. The hill stays there while the panels beside it a
 hillside and start. The game stands still meanwhile, and Cancel returns to it.
 
 - Choose a height from 1 to 7, the boulder or an animal, and press a square. A second press takes a
-  boulder away. An edit that would put an animal on a boulder or on another is refused, with the reason.
+  boulder away, and the editor shows the height under one. An edit that would put an animal on a
+  boulder or on another animal is refused, with the reason.
 - The forecast has 1 to 14 days. Pick one to see its snow, to set its line from 0 to 7, or to remove it.
 - A name has 1 to 30 characters, counted as Unicode code points, and isn't all spaces. A copy of one
   of the six starts as "My hillside".
@@ -120,11 +122,13 @@ changes of hillside, whatever was in storage.
 
 | Rule | In site/src |
 |-|-|
-| The game is on the chosen hillside, from the chosen start, which is never the one for the page's side. The solution behind its maps, its hints and the page's moves is for the same ground and forecast. | contest.stet |
+| The game is on the chosen hillside, from the chosen start, which on the six is never the one for the page's side. The solution behind its maps, its hints and the page's moves is for the same ground and forecast. | contest.stet |
+| An own hillside favors nobody until it's solved, and then the side that can force a win from its start. A person who plays the page then has that side. | contest.stet |
 | Each of its positions was reached from that start by legal moves. | rules/game.stet |
 | The text that's saved for a game reads back as the same hillside, players, start, moves, positions and chosen lynx, with no hint. Any text gives all of its moves, or no game. | saved_game.stet |
-| A person can't move for the page. In a game whose hillside has been solved, once the page's side can force a win, the person can't win without taking moves back. | contest.stet |
-| When its solution comes, a game is dropped for First Snow if the page gave up a forced win in it, and is otherwise left as it was. | contest.stet |
+| A person can't move for the page. On any hillside, once the page's side can force a win, the person can't win without taking moves back. | contest.stet |
+| A game takes no move, marks none and has no result until it's checked. In a checked game, the page never gave up a forced win. | contest.stet, picture/scene.stet |
+| When its solution comes, a game is dropped for First Snow if the page gave up a forced win in it, or if moves were made with the person on the wrong side of an own hillside. If none were, the person changes sides. Any other game is left as it was. | contest.stet |
 | A move or an undo never changes the hillside, the players, the start or the solution, and a move leaves the earlier ones as they were. | contest.stet |
 | A hint lists exactly the moves that keep a forced win on the present turn. If there's none, it advises Undo exactly when that side had a forced win on one of its earlier turns. | contest.stet, rules/computer.stet |
 | A press moves the chosen lynx whenever that lynx can leap there. A hint picks the other lynx exactly when only that one has a winning leap. | rules/game.stet, contest.stet |
@@ -133,16 +137,30 @@ changes of hillside, whatever was in storage.
 | A green square in the picture is a refuge, or a winning move, for the hill, day, coat and lynxes that are in the picture with it. A morning's picture marks all of its refuges. | picture/scene.stet |
 | Today's picture has the game's own day and position. After a hint, a square in it is green exactly when the move that a press there asks for keeps a forced win. | picture/scene.stet, rules/game.stet |
 
+These are proved of own hillsides, after any series of edits, in whatever order the solutions come.
+
+| Rule | In site/src |
+|-|-|
+| A press in the editor is refused exactly when it would put an animal with a boulder or another animal. Otherwise it changes just the height, boulder or animal that it names. | rules/design.stet |
+| The editor's verdict and green squares are for the very ground, forecast and start that it holds. It marks all of the first morning's refuges, or nothing if that's unsolved or another day is shown. | draft.stet, picture/scene.stet |
+| A surprise has 6 to 12 days and 10 to 25 refuges, favors the side that was asked for, and has a hare that can outlive day 2 against any play. That one is ever found is only tested. | surprise.stet |
+| The text of a hillside's link reads back as the same hillside and name, and as none if it's cut short. | link.stet |
+| Two hillsides are spelled alike, in a link or a storage key, exactly when they have the same heights, boulders, forecast and start. | link.stet |
+
 ### Where the proofs stop
 
-They end at the `Scene` and the `Morning`s that the views are given. No claim covers the markup, the
-words or the paint, which day, coat and lynx the controls ask for, or when storage is read and
-written. The second table assumes that the maps and starts in levels.stet can be read without a
-panic, and the tests read them all. It assumes the same of writing and reading a saved game.
+They end at the `Scene`, the `Morning`s and the `Verdict` that the views are given. No claim covers the
+markup, the words or the paint, which day, coat and lynx the controls ask for, when storage is read and
+written, or how a link gets to and from the address. The second table assumes that the maps and starts
+in levels.stet can be read without a panic, and the tests read them all. It assumes the same of writing
+and reading a saved game.
 
 ### Checked as the page runs
 
-- A solution that comes from the worker is compared with the game's hill, and dropped if they differ.
+- A solution that comes from the worker is compared with the game's hill, or the editor's, and dropped
+  if they differ.
+- An own hillside is held to its limits whenever one is made, or read from a link or storage.
+- What's read from a link is spelled again, and opens only if that gives the same text, with its check.
 - A previewed day has to be in the forecast, and a replay has to start from a turn that was played.
 
 ### Only tested
@@ -160,13 +178,20 @@ panic, and the tests read them all. It assumes the same of writing and reading a
 - The controls: turns, keys, the focus, touch, previews, Hint, Undo, replays, starts and saved wins.
 - That each change is saved and brought back, with two tabs, and with storage that's full or refused.
   Random games on First Snow show the same hints and replies with reloads as without.
+- The editor's controls by touch and keys, its edits to the forecast, and that Cancel leaves the game.
+- That a surprise's ground runs downhill, and that the page's hare lasts to day 3 on it.
+- Listing, renaming, winning and deleting own hillsides, with three tabs, and with storage that's full
+  or refused. What opening a link asks, and that a declined or damaged one changes nothing.
+- That most of every square is in sight on random ground, and that the six aren't flattened. On a
+  checkerboard of 7s and 1s, each square's height, snow and press are tried in three windows.
 - That every square without a boulder shows its own height, in front of the animals and marks, in
   type of at least 12 pixels.
 - What's in sight, in 19 wide windows from 640 by 360 to 2560 by 1440.
 - That the built site solves First Snow with a real worker, a late one or none, and keeps the chart's
-  colors in high contrast, and that its small maps show each refuge's ground and each boulder. Page
-  tests can't do those, so the scripts in test/ do. They need Python and Chromium, and
-  `stet test --scripts` runs them.
+  colors in high contrast, and that its small maps show each refuge's ground and each boulder. That
+  the editor keeps up with a late worker, and that a link can be loaded, pasted, or shown when the
+  clipboard refuses it. Page tests can't do those, so the scripts in test/ do. They need Python and
+  Chromium, and `stet test --scripts` runs them.
 
 ## The code
 
@@ -176,7 +201,11 @@ that's being played, and stores it as saved_game.stet writes it. staging.stet pi
 picture shows, and picture/scene.stet says what's in it. The solver works back from the last dusk
 through all 222,264 positions of each turn, in a worker.
 
-The page uses Stet's look, icons, dialog and shortcuts. It leaves out extra/undo, since a game
+draft.stet ties a hillside that's being made to its solution, and editor.stet holds it. shelf.stet
+stores the finished ones. link.stet spells a link, and sharing.stet copies and opens one.
+
+The page uses Stet's look, icons, dialog, toasts and shortcuts. It leaves out extra/undo, since a game
 already keeps every position for the maps; extra/data_table, since the forecast is a chart with
 nothing to sort; tabs, since choosing a side or a start begins a game and doesn't switch a panel;
-and toasts, since a refused move is explained beside the turn's buttons, until the next move.
+and `storage.records`, since a plain key for each hillside tells at once whether it was stored. A
+refused move or edit isn't a toast, since it's explained beside the buttons until the next one.

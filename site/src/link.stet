@@ -89,6 +89,8 @@ pub proof fn opens_what_was_copied(own: Own) {
   lines = forecast.map(digit_of)
   hex_name = codec.hex(own.name).bytes
   check = check_of(spell_design(own.design) + ['-'] + hex_name)
+
+  // The ground and the start are in fixed places.
   prove text[..42] == plots.map(letter_of)
   prove every plot: Plot { plot_of(letter_of(plot)) == plot }
   prove text[..42].filter_map(plot_of) == plots
@@ -96,6 +98,8 @@ pub proof fn opens_what_was_copied(own: Own) {
   prove square_at(text[43], text[44]) == own.design.start.hare
   prove square_at(text[45], text[46]) == own.design.start.rust
   prove square_at(text[47], text[48]) == own.design.start.ash
+
+  // The forecast and the name have no dash in them, so each ends at the next one.
   prove text[50..] == lines + ['-'] + hex_name + ['-'] + check
   prove not lines.has('-')
   proof codec.hex_digits_match_bytes(own.name)
