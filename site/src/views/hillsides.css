@@ -22,3 +22,8 @@ canvas { width: 100%; height: auto; border-radius: 8px }
 strong { overflow-wrap: anywhere; white-space: pre-wrap }
 .own { display: grid; grid-template: 1fr auto / minmax(0, 1fr) }
 .own .row { --gap: 0; justify-content: space-between }
+
+/* On a phone, Close keeps its corner. */
+@media (max-width: 30rem) {
+  header .primary { order: 1; flex-basis: 100% }
+}
