@@ -21,8 +21,8 @@ only been tried in Chromium.
 
 Press a marked square to move, and a lynx to choose it. Pick a day in the forecast to see its snow.
 The page lists its keys. There are six hillsides, and each has one start that the hare can win and
-another that the lynxes can. Against the page, you get your own side's start. The browser remembers
-wins against the page, even those that used Hint or Undo.
+another that the lynxes can. The hare is brown in both. Against the page, you get your own side's
+start. The browser remembers wins against the page, even those that used Hint or Undo.
 
 Two players choose their start, which is the hare's each time that Two players is picked. Changing
 it begins a new game, and asks first if one is under way. The choice lasts through Start over and a
@@ -46,24 +46,30 @@ hillside and start. The game stands still meanwhile, and Cancel returns to it.
 - Choose a height from 1 to 7, the boulder or an animal, and press a square. A second press takes a
   boulder away, and the editor shows the height under one. An edit that would put an animal on a
   boulder or on another animal is refused, with the reason.
+- The hare's starting coat is chosen in the row called Coat. Press Brown, Patchy or White, or Tab to
+  one and press Enter or Space. That's an edit, and it leaves the height, boulder or animal chosen.
+  The editor opens on the coat that the present game started in.
 - The forecast has 1 to 14 days. Pick one to see its snow, to set its line from 0 to 7, or to remove it.
 - A name has 1 to 30 characters, counted as Unicode code points, and isn't all spaces. A copy of one
   of the six starts as "My hillside".
 - Each edit ends a preview. The editor then says which side the start favors, and marks and counts
-  the first morning's refuges for a brown hare. Until that's worked out, it marks nothing and Play is off.
-- "Surprise me" draws new ground, 6 to 12 days, and a start for the side that you ask for. It has 10
-  to 25 refuges on day 1, and a hare that plays well isn't caught before day 3. An edit calls off a
-  surprise that's still being drawn.
+  the first morning's refuges for the chosen coat. Until that's worked out, it marks nothing and Play is off.
+- "Surprise me" draws new ground, 6 to 12 days, and a start for the side that you ask for, with a
+  brown hare. It has 10 to 25 refuges on day 1, and a hare that plays well isn't caught before day 3.
+  An edit calls off a surprise that's still being drawn.
 - Where a square would hide the one behind or beside it, the whole picture is drawn flatter.
 
-**Playing.** Play asks first if a game is under way. An own hillside has one start. Against the page
-you get the side that it favors, which is worked out afresh each time, and the other side's button is
-off. Two players stay two players, and their choice of start is kept for the six.
+**Playing.** Play asks first if a game is under way. An own hillside has one start, which is the
+animals' squares and the hare's coat. Against the page you get the side that it favors, which is
+worked out afresh each time, and the other side's button is off. Two players stay two players, and
+their choice of start is kept for the six.
 
 **Keeping.** Play lists the hillside after the six, oldest first.
 
 - The same heights, boulders, forecast and start are the same hillside, listed once, under its latest
-  name. An unchanged copy of one of the six is still your own, with its own card and win.
+  name. Another coat makes another hillside, with its own card, win and link. An unchanged copy of
+  one of the six is still your own, with its own card and win.
+- Its card names the coat and the squares, and pictures day 1's snow with the animals at their start.
 - A win against the page shows on that card alone. Next offers only the twelve.
 - Deleting asks first, and forgets the win too. A game on it goes on, and doesn't list it again.
 - No tab loses what another has listed. If the browser won't store a hillside, the page says so, and
@@ -79,7 +85,7 @@ spelling is refused, as is one that's cut short or breaks a limit above.
 | Part | Form |
 |-|-|
 | GROUND | 42 characters, for a6 to g6 and so on down to g1. A height is `1` to `7`, or `a` to `g` under a boulder. |
-| START | The squares of the hare, Rust and Ash, as in `b6d3f5`. |
+| START | The squares of the hare, Rust and Ash, as in `b6d3f5`. Then `p` if the hare is patchy, `w` if it's white, and nothing if it's brown. |
 | FORECAST | Each day's snow line, as a digit. |
 | NAME | Its UTF-8, in lowercase hex. |
 | CHECK | The CRC-32 (zlib's) of `GROUND-START-FORECAST-NAME`, as 8 lowercase hex digits. |
