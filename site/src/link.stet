@@ -4,7 +4,7 @@ import codec
 import crc
 import ./hillside { Name, Own }
 import ./rules/design { Design }
-import ./rules/hill { Forecast, Height, Hill, Plot, SnowLine }
+import ./rules/hill { Forecast, Height, Hill, Plot, Shade, SnowLine }
 import ./rules/moves { Position }
 import ./rules/square { Square, column_of, columns, row_of, rows, square_count }
 
@@ -21,8 +21,9 @@ pub fn spell(own: Own) -> List<u8> {
 }
 
 pub fn spell_design(drawn: Design) -> List<u8> {
-  Position { hare, rust, ash, .. } = drawn.start
-  start = [file_of(hare), rank_of(hare), file_of(rust), rank_of(rust), file_of(ash), rank_of(ash)]
+  Position { hare, coat, rust, ash } = drawn.start
+  squares = [file_of(hare), rank_of(hare), file_of(rust), rank_of(rust), file_of(ash), rank_of(ash)]
+  start = squares + suffix_of(coat)
   drawn.hill.plots.map(letter_of) + ['-'] + start + ['-'] + drawn.hill.forecast.map(digit_of)
 }
 
@@ -37,6 +38,13 @@ fn letter_of(plot: Plot) -> u8 {
   (if plot.has_boulder { 'a' } else { '1' }) + u8(plot.height - 1)
 }
 
+// Brown has no letter, since links and storage keys were in use before there was any other coat.
+table suffix_of(coat: Shade) -> List<u8> {
+  :brown  => []
+  :patchy => ['p']
+  :white  => ['w']
+}
+
 fn digit_of(line: SnowLine) -> u8 { '0' + u8(line) }
 
 fn file_of(place: Square) -> u8 { 'a' + u8(column_of(place)) }
@@ -48,15 +56,17 @@ fn rank_of(place: Square) -> u8 { '0' + u8(rows - row_of(place)) }
 pub fn read(text: [u8]) -> Own? {
   claim if result is some(own) { spell(own) == text }
 
-  (start_at, forecast_at) = (square_count + 1, square_count + 8)
-  if text.size < forecast_at { return none }
-  (lines, some(rest)) = text[forecast_at..].cut('-') else return none
+  (start_at, coat_at) = (square_count + 1, square_count + 7)
+  if text.size < coat_at { return none }
+  (suffix, some(after_start)) = text[coat_at..].cut('-') else return none
+  (lines, some(rest)) = after_start.cut('-') else return none
   (hex_name, _) = rest.cut('-')
   plots = text[..square_count].filter_map(plot_of)
   forecast = try Forecast.of(lines.filter_map(line_of))
   if plots.size != square_count { return none }
   start = Position {
     hare: try square_at(text[start_at], text[start_at + 1]),
+    coat: try coat_of(suffix),
     rust: try square_at(text[start_at + 2], text[start_at + 3]),
     ash: try square_at(text[start_at + 4], text[start_at + 5]),
   }
@@ -73,6 +83,8 @@ fn plot_of(letter: u8) -> Plot? {
     has_boulder,
   }
 }
+
+fn coat_of(suffix: [u8]) -> Shade? { Shade.all.first_where(coat => suffix_of(coat) == suffix) }
 
 fn line_of(digit: u8) -> SnowLine? { SnowLine.of(Int(digit) - '0') }
 

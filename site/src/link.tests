@@ -9,15 +9,29 @@ test "a link has the form that README.md gives" {
   expect spell(thaw()) == sample.bytes and read(sample) == thaw()
 }
 
+// So were these.
+table sample_in(coat: Shade) -> Text {
+  :brown  => sample
+  :patchy => sample.replace("f5-", "f5p-").replace("cbc8a889", "aa63f22d")
+  :white  => sample.replace("f5-", "f5w-").replace("cbc8a889", "4469eb5d")
+}
+
+test "each coat has its own link" {
+  coat = each(Shade.brown, Shade.patchy, Shade.white)
+  own = Own { ..thaw(), design: thaw().design.with_coat(coat) }
+  expect spell(own) == sample_in(coat).bytes and read(sample_in(coat)) == own
+}
+
 test "a link that's cut short, has lost a character or has a wrong one opens nothing" {
-  for at in 0..sample.size {
-    expect read(sample[..at]) is none and read(sample[..at] + sample[at + 1..]) is none
-    for other in ["1", "6", "b", "B", "-"] {
-      expect sample[at..at + 1] == other or read(sample[..at] + other + sample[at + 1..]) is none
+  text = sample_in(each(Shade.brown, Shade.patchy, Shade.white))
+  for at in 0..text.size {
+    expect read(text[..at]) is none and read(text[..at] + text[at + 1..]) is none
+    for other in ["1", "6", "b", "B", "-", "p", "w"] {
+      expect text[at..at + 1] == other or read(text[..at] + other + text[at + 1..]) is none
     }
   }
 
-  expect read(sample + "0") is none
+  expect read(text + "0") is none
 }
 
 // The sample with one change, and with the check that suits it.
@@ -36,6 +50,8 @@ test "a link that breaks a limit opens nothing, and one at the limit opens" {
     ("b6d3f5", "d3d3f5"), ("b6d3f5", "b6f5f5"), ("b6d3f5", "f5d3f5"),
     ("b6d3f5", "h6d3f5"), ("b6d3f5", "b7d3f5"),
     (name, ""), (name, "2020"), (name, "ff"), (name, codec.hex("x".repeat(31))),
+    // A coat is spelled in some other way.
+    ("b6d3f5", "b6d3f5b"), ("b6d3f5", "b6d3f5W"), ("b6d3f5", "b6d3f5pw"), ("b6d3f5", "wb6d3f5"),
   ] {
     expect read(forged(right, wrong)) is none
   }
@@ -54,6 +70,7 @@ test "any hillside opens from its link, and not from a shorter one" (
   ground: [Plot; 42],
   seed: u32,
   name: Name,
+  coat: Shade,
 ) {
   var dice = random.new(seed), plots = List.filled_by(42, place => ground[place])
   [hare, rust, ash] = dice.sample(all_squares, 3) else panic("there are three squares")
@@ -61,7 +78,7 @@ test "any hillside opens from its link, and not from a shorter one" (
   forecast = List.filled_by(1 + dice.below(14), _ => SnowLine(dice.below(8)))
   own = Own {
     name,
-    design: Design { hill: Hill { plots, forecast }, start: Position { hare, rust, ash } },
+    design: Design { hill: Hill { plots, forecast }, start: Position { hare, coat, rust, ash } },
   }
 
   text = spell(own)

@@ -40,6 +40,16 @@ test "a game may run to the last dusk, and no further" {
   expect decode(sample.replace(rest, rests.repeat(9) + rest)) is none
 }
 
+test "a game on an own hillside comes back in its coat, and only with the molts that suit it" {
+  own = Own { ..thaw(), design: thaw().design.with_coat(:white) }
+  var left = Contest(:own(own), :both, :hare)
+  expect left.play(:molt(:patchy))
+  text = encode(left, :rust)
+  expect decode(text) is some((state, _))
+    and state.record.positions.map(position => position.coat) == [:white, :patchy]
+  expect decode(text.replace("white", "patchy")) is none
+}
+
 test "a game on an own hillside holds the hillside, and is dropped if that breaks a limit" {
   text = encode(Contest(:own(thaw()), :hare, :hare), :rust)
   expect decode(text) is some((state, _)) and state.hillside == :own(thaw())
@@ -49,7 +59,7 @@ test "a game on an own hillside holds the hillside, and is dropped if that break
     (`"height":7`, `"height":8`),
     ("[7,7,5,2,7,0]", "[]"),
     ("[7,7,5,2,7,0]", "[7,7,5,2,7,0,0,0,0,0,0,0,0,0,0]"),
-    ("brown", "white"),
+    ("brown", "gray"),
     // The hare is on a boulder, and on Rust.
     (`"hare":1,`, `"hare":10,`),
     (`"hare":1,`, `"hare":24,`),

@@ -12,6 +12,7 @@ import ./rules/survival { can_survive }
 
 spec fn suits(slope: Hill, start: Position, side: Side) -> Bool {
   6 <= slope.days() <= 12
+    and start.coat == :brown
     and can_survive(slope, 0, start) == (side == :hare)
     and 10 <= all_squares.count(place => is_refuge(slope, 0, start, place)) <= 25
     // A hare that plays well isn't caught before day 3.

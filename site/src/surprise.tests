@@ -10,7 +10,7 @@ test "a surprise suits its side by the second solver, and plays out that way" {
   Design { hill: slope, start } = drawn.design
   refuges = Model(slope).refuges(0, start)
   expect 6 <= slope.days() <= 12 and 10 <= refuges.size <= 25
-  expect refuges.has(start.hare) == (side == :hare)
+  expect start.coat == :brown and refuges.has(start.hare) == (side == :hare)
   solved = drawn.solution else panic("a surprise comes solved")
   var record = Game(slope, start)
   while not record.is_over() {

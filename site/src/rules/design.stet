@@ -1,5 +1,5 @@
 // A hillside that a player makes, and the edits that they make it by.
-import ./hill { Height, Hill, SnowLine }
+import ./hill { Height, Hill, Shade, SnowLine }
 import ./moves { Position }
 import ./square { Square }
 
@@ -10,9 +10,8 @@ pub data Design { hill: Hill, start: Position }
   where hill.forecast.size <= most_days and is_fair_start(hill, start)
 
 fn is_fair_start(slope: Hill, start: Position) -> Bool {
-  Position { hare, coat, rust, ash } = start
-  coat == :brown
-    and slope.is_open(hare)
+  Position { hare, rust, ash, .. } = start
+  slope.is_open(hare)
     and slope.is_open(rust)
     and slope.is_open(ash)
     and hare != rust
@@ -66,6 +65,7 @@ pub fn Design.painted(self, place: Square, brush: Brush) -> Design fails Obstacl
   // It changes what the brush names, and nothing else.
   claim if succeeds {
     result.hill.forecast == @hill.forecast
+      and result.start.coat == @start.coat
       and (every other: Square {
         (was, now) = (@hill.plots[other], result.hill.plots[other])
         now.has_boulder == (was.has_boulder != (other == place and brush == :boulder))
@@ -96,6 +96,13 @@ pub fn Design.painted(self, place: Square, brush: Brush) -> Design fails Obstacl
   }
 
   Design { hill: slope, start }
+}
+
+pub fn Design.with_coat(self, coat: Shade) -> Design {
+  claim result.start.coat == coat and result.hill == @hill
+  claim every animal: Animal { result.square_of(animal) == @square_of(animal) }
+
+  Design { ..self, start: Position { ..@start, coat } }
 }
 
 pub fn Design.with_snow_line(self, day: Int, line: SnowLine) -> Design {

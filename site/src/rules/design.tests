@@ -20,6 +20,14 @@ test "a boulder comes and goes, and the ground under it keeps its own height" {
   expect cleared.hill.height(at("d3")) == 7 and cleared.start == placed("d3", :brown, "c3", "f5")
 }
 
+test "a coat changes nothing else, and lasts through every other edit" {
+  white = sample().with_coat(:white)
+  expect white.hill == sample().hill and white.start == placed("b6", :white, "c3", "f5")
+  moved = white.painted(at("a1"), :animal(:hare)).painted(at("a2"), :boulder)
+  expect moved.with_snow_line(1, 0).with_day_added().without_day(0).start
+    == placed("a1", :white, "c3", "f5")
+}
+
 test "a day is set, added at the end, or taken out" {
   expect sample().with_snow_line(1, 0).hill.forecast == [7, 0, 2]
   expect sample().with_day_added().hill.forecast == [7, 5, 2, 2]
