@@ -12,7 +12,7 @@ pub type Draft { pub readonly design: Design, pub readonly solution: Solution? =
 
 pub fn Draft.new(design: Design) -> Draft { Draft { design } }
 
-// A solution covers every start, so moving an animal doesn't need a new one.
+// A solution covers every start, so another square or coat doesn't need a new one.
 pub fn Draft.change(edit self, next: Design) {
   claim @design == next
 

@@ -4,7 +4,7 @@ import ./draft { Draft }
 import ./hillside { Name, Own }
 import ./picture/scene { Scene, draft_scene }
 import ./rules/design { Brush, Design }
-import ./rules/hill { SnowLine }
+import ./rules/hill { Shade, SnowLine }
 import ./rules/moves { Side }
 import ./rules/solver { Solution, solve }
 import ./rules/square { Square }
@@ -101,6 +101,11 @@ pub fn press(place: Square) {
   }
 
   change(painted)
+}
+
+pub fn choose_coat(coat: Shade) {
+  before = @drawn else return
+  change(before.with_coat(coat))
 }
 
 pub fn toggle_day(day: Int) {

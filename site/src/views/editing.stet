@@ -4,7 +4,7 @@ import ../editor
 import ../hillside { longest_name }
 import ../keys
 import ../rules/design { Animal, Brush, Design, most_days }
-import ../rules/hill { summit }
+import ../rules/hill { Shade, summit }
 import ../rules/moves { Side }
 import ../words
 import ./forecast { Chart, Day }
@@ -18,7 +18,7 @@ pub view Editing(drawn: Design) {
       </button>
     }
   </div>
-  <Ground/>
+  <Ground coat={drawn.start.coat}/>
   <Snow drawn={drawn}/>
   <div class="panel">
     <label>
@@ -43,7 +43,7 @@ pub view Editing(drawn: Design) {
   </details>
 }
 
-view Ground() {
+view Ground(coat: Shade) {
   <section class="panel" aria-label="The ground">
     <div class="verdict" role="status">
       if editor.surprise_me.running {
@@ -57,6 +57,7 @@ view Ground() {
         <p>"You can go on editing."</p>
       }
     </div>
+    <Coats chosen={coat}/>
     <div class="segmented" role="group" aria-label="Heights">
       <span class="caption" aria-hidden="true">"Height"</span>
       for height in 1..=summit {
@@ -77,6 +78,23 @@ view Ground() {
       if editor.notice.is_empty() { {words.brush_prompt(editor.brush)} } else { {editor.notice} }
     </p>
   </section>
+}
+
+view Coats(chosen: Shade) {
+  <div class="segmented coats" role="group" aria-label="The hare's starting coat">
+    <span class="caption" aria-hidden="true">"Coat"</span>
+    for coat in Shade.all {
+      <button aria-pressed={coat == chosen} on.click={editor.choose_coat(coat)}>
+        <i class="swatch {coat.name}"></i>{title_of(coat)}
+      </button>
+    }
+  </div>
+}
+
+table title_of(coat: Shade) -> Str {
+  :brown  => "Brown"
+  :patchy => "Patchy"
+  :white  => "White"
 }
 
 view BrushButton(brush: Brush, children: view(), ...button) {
