@@ -1,9 +1,14 @@
 // Choosing the coat that the hare starts in, and playing from it.
 import test_tabs { BrowserTab, css, wait }
+import ./levels { Level }
+import ./own_samples { one_day }
 import ./player {
-  animals, color_on, heading, label_of, make_moves, open_editor, open_game, paint, play_draft, read,
-  reload, set_snow_line, setup, squares_with, verdict,
+  Probe, address_of, edit_one_day, own_cards, painted_shade, square_named, visit, animals, color_on,
+  heading, label_of, make_moves, open_editor, open_game, paint, play_draft, read, reload,
+  set_snow_line, setup, squares_with, verdict,
 }
+import ./rules/model { ground_of }
+import ./rules/square { at }
 
 with test_tabs
 
@@ -73,6 +78,85 @@ test "two players begin in the chosen coat, and the maps, a reload and a replay 
   expect read(tab, ".banner") == "Morning of day 1: 11 refuges for a white hare"
   tab.click("Replay from day 1")
   expect heading(tab) == "Morning of day 1" and squares_with(tab, "white hare") == "b6"
+}
+
+// First Snow's ground is on the card.
+fn picture_on(tab: BrowserTab, card: Str) -> Probe {
+  tab.hover(css("{card} canvas"))
+  wait(100ms)
+  Probe(tab, "{card} canvas", Level.first_snow.hill())
+}
+
+test "a coat can give the person the lynxes, and its card names it and pictures the start" {
+  set_time_limit(120s)
+  tab = open_game()
+  edit_one_day(tab)
+  set_snow_line(tab, 1, 7)
+  paint(tab, "Move the hare", "d4")
+  tab.click("White")
+  expect verdict(tab) == "The start favors the lynxes | 27 refuges on the first morning"
+  tab.click("Play")
+  wait(1100ms)
+  expect setup(tab) == "My hillside | Lynxes"
+  tab.click(square_named(animals(tab).first_bytes(2)))
+  expect heading(tab) == "Caught on day 1"
+  tab.click(css("#hillside"))
+  expect read(tab, ".own .caption")
+    == "1 day. The hare starts white on d4, Rust on d3 and Ash on f5."
+  card = picture_on(tab, ".own")
+  expect painted_shade(card, at("c4")) == :brown and card.color(at("d4"), 0.5, 0.4).b > 220
+  (rust, ash) = (card.color(at("d3"), 0.5, 0.38), card.color(at("f5"), 0.5, 0.38))
+  expect rust.r > 200 and rust.b < 90 and ash.r < ash.b
+}
+
+test "an own card has day 1's snow, and one of the six keeps day 5's, with no animals" {
+  set_time_limit(120s)
+  tab = open_game()
+  open_editor(tab)
+  play_draft(tab)
+  tab.click(css("#hillside"))
+  expect read(tab, ".own .caption")
+    == "6 days. The hare starts brown on b6, Rust on d3 and Ash on f5."
+  slope = Level.first_snow.hill()
+  for (card, day, has_animals) in [(".own", 0, true), (".cards > :first-child", 4, false)] {
+    picture = picture_on(tab, card)
+    for name in ["a6", "g6", "a5", "a4", "g4", "a2"] {
+      expect painted_shade(picture, at(name)) == ground_of(slope, day, at(name))
+    }
+
+    on_d3 = picture.color(at("d3"), 0.5, 0.38)
+    expect (on_d3.r > 200 and on_d3.b < 90) == has_animals
+    frame = picture.color(at("b6"), 0.04, 0.6)
+    expect (frame.b > frame.r + 100) == has_animals
+  }
+}
+
+test "each coat has its own card, win and link, and deleting one leaves the others" {
+  set_time_limit(5m)
+  tab = open_game()
+  visit(tab, address_of(one_day("b6")))
+  make_moves(tab, ["Sit still"])
+  for coat in ["Patchy", "White"] {
+    open_editor(tab)
+    tab.click(coat)
+    tab.type("Name", coat)
+    play_draft(tab)
+  }
+
+  expect own_cards(tab) == "One day | Won as hare | Patchy | White"
+  make_moves(tab, ["Sit still"])
+  tab.click("Copy link")
+  copied = tab.copied() else panic("nothing was copied")
+  tab.click(css("#hillside"))
+  tab.click("Delete One day")
+  tab.click(css("dialog.confirm button", text: "Delete"))
+  tab.click(css(".own strong", text: "Patchy"))
+  expect squares_with(tab, "patchy hare") == "b6"
+  expect own_cards(tab) == "Patchy | White | Won as hare"
+
+  friend = open_game(browser: "phone")
+  visit(friend, "/#{copied.cut('#').1 else ""}")
+  expect read(friend, ".cover") == "Hidden: white coat on white ground"
 }
 
 // Solving starts 200 ms after the forecast is changed, and a test's worker takes 10.

@@ -19,3 +19,6 @@ pub fn draw_mark(pen: Pen, mark: Mark) {
   stroke_shape(pen, "#1b1420b0", 7.5, "{frame}{sign_of(mark)}")
   stroke_shape(pen, mark.color, 4.5, "{frame}{sign_of(mark)}")
 }
+
+// This leaves the ground as it is, and stands out on any of it.
+pub fn draw_frame(pen: Pen) { stroke_shape(pen, "#2f8cff", 10.0, frame) }

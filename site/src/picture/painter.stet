@@ -7,7 +7,7 @@ import ../rules/square { Square, all_squares }
 import ./air { draw_flying_fur, draw_leaves, draw_snowfall }
 import ./animals { draw_alarm, draw_hare, draw_lynx, fur_color }
 import ./backdrop { draw_backdrop }
-import ./marks { draw_mark }
+import ./marks { draw_frame, draw_mark }
 import ./motion { Bound, Life, Weather }
 import ./paint { Pen, fill_oval }
 import ./projection { Point, picture_height, picture_width }
@@ -28,6 +28,21 @@ pub fn paint_land(pen: Pen, shown: Scene, weather: Weather) {
 
 pub fn paint_animals(pen: Pen, shown: Scene, life: Life) {
   prepare(pen)
+  draw_animals(pen, shown, life)
+}
+
+// A picture that never moves needs only one canvas. It's small, so the animals' squares are framed,
+// or a hare that matches its ground would be lost.
+pub fn paint_still(pen: Pen, shown: Scene) {
+  paint_land(pen, shown, Weather.of(shown))
+  for place in [shown.position.hare, shown.position.rust, shown.position.ash] {
+    on_square(pen, shown.hill, place, () => draw_frame(pen))
+  }
+
+  draw_animals(pen, shown, Life(shown))
+}
+
+fn draw_animals(pen: Pen, shown: Scene, life: Life) {
   animals: List<(Lynx?, Bound)> = [(none, life.hare), (:rust, life.rust), (:ash, life.ash)]
   for (animal, bound) in animals.sorted_by(entry => entry.1.shadow().y.to_int_clamped(0, 999)) {
     if animal is some(lynx) {

@@ -5,7 +5,7 @@ import widgets/dialog
 import ../hillside { Hillside, Own }
 import ../levels { Level }
 import ../picture/motion { Weather }
-import ../picture/painter { paint_land }
+import ../picture/painter { paint_land, paint_still }
 import ../picture/scene { Scene }
 import ../progress { Challenge }
 import ../rules/moves { Side }
@@ -61,7 +61,7 @@ view OwnCard(listing: Listing, on.choose, on.delete) {
   <div class="own">
     <Card
       shown={:own(listing.own)}
-      blurb="The hare starts on {name_of(@start.hare)}, Rust on {name_of(@start.rust)} and Ash on {name_of(@start.ash)}."
+      blurb="The hare starts {@start.coat.name} on {name_of(@start.hare)}, Rust on {name_of(@start.rust)} and Ash on {name_of(@start.ash)}."
       wins={Side.all.filter(side => listing.won_as == side)}
       on.choose={on.choose()}
     />
@@ -109,7 +109,8 @@ view Card(shown: Hillside, blurb: Str, wins: [Side], on.choose) {
 fn paint_thumbnail(canvas: HTMLCanvasElement, subject: Hillside) {
   pen = canvas.get_context("2d") else return
   slope = subject.hill()
-  is_dusk = subject is :level(level) and Int(level) % 2 == 1
+  :level(level) = subject else return paint_still(pen, Scene(slope, 0, subject.start(:hare)))
+  is_dusk = Int(level) % 2 == 1
   shown = Scene(slope, min(4, slope.days() - 1), subject.start(:hare), is_dusk: is_dusk)
   paint_land(pen, shown, Weather.of(shown))
 }
