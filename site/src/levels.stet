@@ -39,6 +39,12 @@ pub table start_of(level: Level, favored: Side) -> Position {
   :long_autumn   | :lynxes => start("d3", "b2", "g3")
 }
 
+claim every level: Level {
+  every side: Side {
+    if start_of(level, side) returns position { position.coat == :brown }
+  }
+}
+
 fn start(hare: Str, rust: Str, ash: Str) -> Position {
   Position { hare: at(hare), rust: at(rust), ash: at(ash) }
 }

@@ -56,6 +56,9 @@ fn rank_of(place: Square) -> u8 { '0' + u8(rows - row_of(place)) }
 pub fn read(text: [u8]) -> Own? {
   claim if result is some(own) { spell(own) == text }
 
+  // An older link has a dash straight after its squares, and never opens in another coat.
+  claim if result is some(own) { (own.design.start.coat == :brown) == (text[49] == '-') }
+
   (start_at, coat_at) = (square_count + 1, square_count + 7)
   if text.size < coat_at { return none }
   (suffix, some(after_start)) = text[coat_at..].cut('-') else return none
@@ -98,11 +101,12 @@ pub proof fn opens_what_was_copied(own: Own) {
 
   text = spell(own)
   Hill { plots, forecast } = own.design.hill
+  suffix = suffix_of(own.design.start.coat)
   lines = forecast.map(digit_of)
   hex_name = codec.hex(own.name).bytes
   check = check_of(spell_design(own.design) + ['-'] + hex_name)
 
-  // The ground and the start are in fixed places.
+  // The ground and the squares are in fixed places.
   prove text[..42] == plots.map(letter_of)
   prove every plot: Plot { plot_of(letter_of(plot)) == plot }
   prove text[..42].filter_map(plot_of) == plots
@@ -111,14 +115,19 @@ pub proof fn opens_what_was_copied(own: Own) {
   prove square_at(text[45], text[46]) == own.design.start.rust
   prove square_at(text[47], text[48]) == own.design.start.ash
 
-  // The forecast and the name have no dash in them, so each ends at the next one.
-  prove text[50..] == lines + ['-'] + hex_name + ['-'] + check
+  // The coat, the forecast and the name have no dash in them, so each ends at the next one.
+  forecast_at = 50 + suffix.size
+  prove text[forecast_at..] == lines + ['-'] + hex_name + ['-'] + check
+  prove text[49..] == suffix + ['-'] + text[forecast_at..]
+  prove text[49..].cut('-').0 == suffix
+  prove text[49..].cut('-').1 is some(rest) and rest == text[forecast_at..]
+  prove coat_of(suffix) == own.design.start.coat
   prove not lines.has('-')
   proof codec.hex_digits_match_bytes(own.name)
   prove not hex_name.has('-')
-  prove text[50..].cut('-').0 == lines
-  prove text[50..].cut('-').1 is some(rest) and rest == hex_name + ['-'] + check
-  prove text[50..].cut('-').1 is some(rest) and rest.cut('-').0 == hex_name
+  prove text[forecast_at..].cut('-').0 == lines
+  prove text[forecast_at..].cut('-').1 is some(rest) and rest == hex_name + ['-'] + check
+  prove text[forecast_at..].cut('-').1 is some(rest) and rest.cut('-').0 == hex_name
   prove lines.filter_map(line_of) == forecast
   prove codec.from_hex(hex_name) == own.name.bytes
 }

@@ -107,6 +107,7 @@ pub fn Design.with_coat(self, coat: Shade) -> Design {
 
 pub fn Design.with_snow_line(self, day: Int, line: SnowLine) -> Design {
   require 0 <= day < @hill.days()
+  claim result.start == @start
 
   var forecast = @hill.forecast
   forecast[day] = line
@@ -116,6 +117,7 @@ pub fn Design.with_snow_line(self, day: Int, line: SnowLine) -> Design {
 // The new day comes last, and has the snow of the day before it.
 pub fn Design.with_day_added(self) -> Design {
   require @hill.days() < most_days
+  claim result.start == @start
 
   forecast = @hill.forecast + [@hill.forecast[@hill.days() - 1]]
   Design { ..self, hill: Hill { ..@hill, forecast } }
@@ -123,6 +125,7 @@ pub fn Design.with_day_added(self) -> Design {
 
 pub fn Design.without_day(self, day: Int) -> Design {
   require 0 <= day < @hill.days() and @hill.days() > 1
+  claim result.start == @start
 
   forecast = @hill.forecast[..day] + @hill.forecast[day + 1..]
   Design { ..self, hill: Hill { ..@hill, forecast } }
