@@ -19,6 +19,7 @@ def link(name, ground, start, forecast):
 
 LONGEST_NAME = "🐇" * 30
 LARGEST = link(LONGEST_NAME, "71" * 21, "b6d3f5", "70" * 7)
+LARGEST_IN_WHITE = link(LONGEST_NAME, "71" * 21, "b6d3f5w", "07" * 7)
 
 
 class OwnHillsides(SiteTest):
@@ -30,13 +31,17 @@ class OwnHillsides(SiteTest):
         self.tab.click(f".day:nth-of-type({day})")
         self.tab.click(f"[aria-label='Snow line {line}']")
 
-    def test_edits_that_outrun_the_worker_show_only_the_last_verdict(self):
+    def edit_with_the_worker_held_up(self):
+        """The page's `counts` gathers each number of refuges that's marked from here on."""
         self.server.may_send_worker.clear()
         self.tab.visit(self.server.url)
         self.open_editor()
         self.tab.evaluate(f"""window.counts = new Set();
             new MutationObserver(() => counts.add(document.querySelectorAll({REFUGE!r}).length))
                 .observe(document.body, {{subtree: true, attributes: true}})""")
+
+    def test_edits_that_outrun_the_worker_show_only_the_last_verdict(self):
+        self.edit_with_the_worker_held_up()
         for day, line in [(5, 7), (5, 3), (3, 0)]:
             self.set_snow_line(day, line)
             time.sleep(0.4)
@@ -44,6 +49,24 @@ class OwnHillsides(SiteTest):
         self.server.may_send_worker.set()
         self.tab.wait_for(f"{PLAY}:enabled")
         self.assertEqual(self.tab.evaluate("[...counts]"), [0, 11])
+
+    def test_coats_that_outrun_the_worker_show_only_the_last_ones_refuges(self):
+        self.edit_with_the_worker_held_up()
+        self.set_snow_line(3, 0)
+        for coat in ["patchy", "white"]:
+            self.tab.click(f".coats button:has(.{coat})")
+            time.sleep(0.4)
+            self.tab.wait_for(f"{PLAY}:disabled")
+        self.server.may_send_worker.set()
+        self.tab.wait_for(f"{PLAY}:enabled")
+        self.assertEqual(self.tab.evaluate("[...counts]"), [0, 14])
+
+    def test_the_largest_link_opens_in_its_coat_and_the_editor_does_too(self):
+        self.tab.visit(self.server.url + LARGEST_IN_WHITE)
+        self.tab.wait_for(HARE_SITS)
+        self.assertEqual(self.tab.texts(".cover"), ["Hidden: white coat on white ground"])
+        self.open_editor()
+        self.assertEqual(self.tab.texts(".coats [aria-pressed=true]"), ["White"])
 
     def test_a_surprise_comes_from_a_worker_and_can_be_played(self):
         self.tab.visit(self.server.url)
