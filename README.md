@@ -47,13 +47,14 @@ hillside and start. The game stands still meanwhile, and Cancel returns to it.
   boulder away, and the editor shows the height under one. An edit that would put an animal on a
   boulder or on another animal is refused, with the reason.
 - The hare's starting coat is chosen in the row called Coat. Press Brown, Patchy or White, or Tab to
-  one and press Enter or Space. That's an edit, and it leaves the height, boulder or animal chosen.
+  one and press Enter or Space. That's an edit like any other, and needs no press on the hill.
   The editor opens on the coat that the present game started in.
 - The forecast has 1 to 14 days. Pick one to see its snow, to set its line from 0 to 7, or to remove it.
 - A name has 1 to 30 characters, counted as Unicode code points, and isn't all spaces. A copy of one
   of the six starts as "My hillside".
 - Each edit ends a preview. The editor then says which side the start favors, and marks and counts
-  the first morning's refuges for the chosen coat. Until that's worked out, it marks nothing and Play is off.
+  the first morning's refuges for the chosen coat. Until that's worked out, it marks nothing and Play
+  is off.
 - "Surprise me" draws new ground, 6 to 12 days, and a start for the side that you ask for, with a
   brown hare. It has 10 to 25 refuges on day 1, and a hare that plays well isn't caught before day 3.
   An edit calls off a surprise that's still being drawn.
@@ -69,7 +70,8 @@ their choice of start is kept for the six.
 - The same heights, boulders, forecast and start are the same hillside, listed once, under its latest
   name. Another coat makes another hillside, with its own card, win and link. An unchanged copy of
   one of the six is still your own, with its own card and win.
-- Its card names the coat and the squares, and pictures day 1's snow with the animals at their start.
+- Its card names the coat and the squares, and pictures day 1's snow, with each animal in a frame
+  on its square.
 - A win against the page shows on that card alone. Next offers only the twelve.
 - Deleting asks first, and forgets the win too. A game on it goes on, and doesn't list it again.
 - No tab loses what another has listed. If the browser won't store a hillside, the page says so, and
@@ -128,7 +130,7 @@ changes of hillside, whatever was in storage.
 
 | Rule | In site/src |
 |-|-|
-| The game is on the chosen hillside, from the chosen start, which on the six is never the one for the page's side. The solution behind its maps, its hints and the page's moves is for the same ground and forecast. | contest.stet |
+| The game is on the chosen hillside, from the chosen start and in its coat. On the six, that's never the start for the page's side, and the hare is brown. The solution behind its maps, its hints and the page's moves is for the same ground and forecast. | contest.stet, levels.stet |
 | An own hillside favors nobody until it's solved, and then the side that can force a win from its start. A person who plays the page then has that side. | contest.stet |
 | Each of its positions was reached from that start by legal moves. | rules/game.stet |
 | The text that's saved for a game reads back as the same hillside, players, start, moves, positions and chosen lynx, with no hint. Any text gives all of its moves, or no game. | saved_game.stet |
@@ -148,10 +150,11 @@ These are proved of own hillsides, after any series of edits, in whatever order 
 | Rule | In site/src |
 |-|-|
 | A press in the editor is refused exactly when it would put an animal with a boulder or another animal. Otherwise it changes just the height, boulder or animal that it names. | rules/design.stet |
-| The editor's verdict and green squares are for the very ground, forecast and start that it holds. It marks all of the first morning's refuges, or nothing if that's unsolved or another day is shown. | draft.stet, picture/scene.stet |
-| A surprise has 6 to 12 days and 10 to 25 refuges, favors the side that was asked for, and has a hare that can outlive day 2 against any play. That one is ever found is only tested. | surprise.stet |
-| The text of a hillside's link reads back as the same hillside and name, and as none if it's cut short. | link.stet |
-| Two hillsides are spelled alike, in a link or a storage key, exactly when they have the same heights, boulders, forecast and start. | link.stet |
+| Choosing a coat changes just the coat, and no press or edit to the forecast changes it. | rules/design.stet |
+| The editor's verdict and green squares are for the very ground, forecast, squares and coat that it holds. It marks all of the first morning's refuges, or nothing if that's unsolved or another day is shown. | draft.stet, picture/scene.stet |
+| A surprise has 6 to 12 days and 10 to 25 refuges, favors the side that was asked for, and has a brown hare that can outlive day 2 against any play. That one is ever found is only tested. | surprise.stet |
+| The text of a hillside's link reads back as the same hillside and name, and as none if it's cut short. One with no letter for a coat never opens in any but brown. | link.stet |
+| Two hillsides are spelled alike, in a link or a storage key, exactly when they have the same heights, boulders, forecast, squares and coat. | link.stet |
 
 ### Where the proofs stop
 
@@ -185,6 +188,9 @@ and reading a saved game.
 - That each change is saved and brought back, with two tabs, and with storage that's full or refused.
   Random games on First Snow show the same hints and replies with reloads as without.
 - The editor's controls by touch and keys, its edits to the forecast, and that Cancel leaves the game.
+- That the editor opens on the game's first coat, and that each coat can be chosen in three windows.
+  An own card's words and picture.
+- That a game, a card, a win and a link from before there was a choice of coat open as they did.
 - That a surprise's ground runs downhill, and that the page's hare lasts to day 3 on it.
 - Listing, renaming, winning and deleting own hillsides, with three tabs, and with storage that's full
   or refused. What opening a link asks, and that a declined or damaged one changes nothing.
