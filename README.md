@@ -110,59 +110,70 @@ spelling is refused, as is one that's cut short or breaks a limit above.
 
 ### Proved
 
-`stet prove` proves these for every hillside, forecast and position on the 7 by 6 grid.
+`stet prove` proves these for every hillside, forecast and position on the 7 by 6 grid. They're about
+what the page works out, and [showing it is only tested](#where-the-proofs-stop).
+
+A side has a *forced win* if it can win whatever the other does, and a start *favors* that side. The
+page *solves* a hillside, which takes a moment, to learn who has a forced win in every position.
+
+**The game**
 
 | Rule | In site/src/rules |
 |-|-|
-| The legal moves are exactly the hops, molts, leaps and rests above, and each changes only the square or the coat that it names. | rulebook.stet |
+| The legal moves are exactly those in "How to play", and each changes only the square or the coat that it names. | rulebook.stet |
 | The hare is caught only on ground that differs from its coat. | game.stet |
 | A coat changes by at most one shade a turn, and a molt takes the hare's whole turn. | game.stet |
 | Each day's ground is exactly what the forecast says, and no move changes the forecast. | hill.stet, game.stet |
 | The lynxes win exactly when the hare is caught, and the hare exactly when it outlives the last dusk. A day is two turns. Every legal move is offered until the game ends, and no other. | game.stet |
-| A square without a boulder is listed as a refuge if, and only if, a hare that woke there could survive to the end against any play. That's for one morning, one coat and where the lynxes stand. | refuges.stet, solver.stet |
+| A square is a *refuge* exactly when it has no boulder, and a hare that woke there could survive to the end against any play. That depends on the morning, the coat and where the lynxes stand. | refuges.stet, solver.stet, survival.stet |
 | The page's move is legal, and never gives up a forced win. Its hare, starting in a refuge, is never caught. | computer.stet |
 | A hare's move counts as "caught at dusk" exactly when a lynx could then land on it. | game.stet |
 
-survival.stet defines "survive against any play", and the solver's table is proved against it.
-
-These are proved of the game that the page holds, after any series of moves, hints, undos, reloads and
-changes of hillside, whatever was in storage.
+**Playing,** after any moves, hints, undos, reloads and changes of hillside, whatever was in storage
 
 | Rule | In site/src |
 |-|-|
-| The game is on the chosen hillside, from the chosen start and in its coat. On the six, that's never the start for the page's side, and the hare is brown. The solution behind its maps, its hints and the page's moves is for the same ground and forecast. | contest.stet, levels.stet |
-| An own hillside favors nobody until it's solved, and then the side that can force a win from its start. A person who plays the page then has that side. | contest.stet |
-| Each of its positions was reached from that start by legal moves. | rules/game.stet |
-| The text that's saved for a game reads back as the same hillside, players, start, moves, positions and chosen lynx, with no hint. Any text gives all of its moves, or no game. | saved_game.stet |
-| A person can't move for the page. On any hillside, once the page's side can force a win, the person can't win without taking moves back. | contest.stet |
-| A game takes no move, marks none and has no result until it's checked. In a checked game, the page never gave up a forced win. | contest.stet, picture/scene.stet |
-| When its solution comes, a game is dropped for First Snow if the page gave up a forced win in it, or if moves were made with the person on the wrong side of an own hillside. If none were, the person changes sides. Any other game is left as it was. | contest.stet |
-| A move or an undo never changes the hillside, the players, the start or the solution, and a move leaves the earlier ones as they were. | contest.stet |
-| A hint lists exactly the moves that keep a forced win on the present turn. If there's none, it advises Undo exactly when that side had a forced win on one of its earlier turns. | contest.stet, rules/computer.stet |
+| A game begins from the chosen hillside's start, in that start's coat, and goes on only by legal moves. | contest.stet, rules/game.stet |
+| On the six, the hare starts brown, and you never get the start that's meant for the page's side. That each start really favors its side is only tested. | contest.stet, levels.stet |
+| An own hillside favors nobody until it's solved, and then the side with a forced win. Against the page, you get that side. | contest.stet |
+| Hints, maps and the page's moves are worked out for the game's own ground and forecast. | contest.stet |
+| You can't move for the page. Once it has a forced win, you can't win without taking moves back. | contest.stet |
+| A move or an undo never changes the hillside, the players or the start. A move leaves the earlier ones as they were. | contest.stet |
+| A hint lists exactly the moves that keep a forced win. If there's none, it advises Undo exactly when your side had a forced win on one of its earlier turns. | contest.stet, rules/computer.stet |
 | A press moves the chosen lynx whenever that lynx can leap there. A hint picks the other lynx exactly when only that one has a winning leap. | rules/game.stet, contest.stet |
-| There are no maps until the game is over and solved. Then each day that was played has one, with that morning's animals, the coat that was asked for, and exactly their refuges, each listed once. | contest.stet, rules/refuges.stet |
-| The deciding move is the last one that changed who would win. | contest.stet |
-| A green square in the picture is a refuge, or a winning move, for the hill, day, coat and lynxes that are in the picture with it. A morning's picture marks all of its refuges. | picture/scene.stet |
-| Today's picture has the game's own day and position. After a hint, a square in it is green exactly when the move that a press there asks for keeps a forced win. | picture/scene.stet, rules/game.stet |
+| Today's picture has the game's own day and animals. After a hint, a square is green exactly when pressing it keeps a forced win. | picture/scene.stet, rules/game.stet |
+| There are no maps until the game is over and solved. Then each day that was played has one, with that morning's animals, the coat that you asked for, and exactly their refuges, each counted once. | contest.stet, rules/refuges.stet |
+| A green square is a refuge, or a winning move, for the hill, day, coat and lynxes in the same picture. A morning's picture marks all of its refuges. | picture/scene.stet |
+| The deciding move is the last one that changed who had a forced win. | contest.stet |
+| A saved game reads back with the same hillside, players, start, moves and chosen lynx, and no hint. It comes back with all of its moves, or not at all. | saved_game.stet |
+| A game against the page takes no move, marks none and has no result until it's known that the page gave up no forced win in it, and, on an own hillside, that you have the favored side. | contest.stet, picture/scene.stet |
+| A game that fails that check is dropped for First Snow. If nobody has moved yet, you only change sides. A game that passes is left as it was. | contest.stet |
 
-These are proved of own hillsides, after any series of edits, in whatever order the solutions come.
+**Making and sharing hillsides,** after any edits, however late the solving ends
 
 | Rule | In site/src |
 |-|-|
-| A press in the editor is refused exactly when it would put an animal with a boulder or another animal. Otherwise it changes just the height, boulder or animal that it names. | rules/design.stet |
-| Choosing a coat changes just the coat, and no press or edit to the forecast changes it. | rules/design.stet |
-| The editor's verdict and green squares are for the very ground, forecast, squares and coat that it holds. It marks all of the first morning's refuges, or nothing if that's unsolved or another day is shown. | draft.stet, picture/scene.stet |
-| A surprise has 6 to 12 days and 10 to 25 refuges, favors the side that was asked for, and has a brown hare that can outlive day 2 against any play. That one is ever found is only tested. | surprise.stet |
-| The text of a hillside's link reads back as the same hillside and name, and as none if it's cut short. One with no letter for a coat never opens in any but brown. | link.stet |
-| Two hillsides are spelled alike, in a link or a storage key, exactly when they have the same heights, boulders, forecast, squares and coat. | link.stet |
+| A press in the editor is refused exactly when an animal would share a square with a boulder or another animal. Otherwise it changes just the height, boulder or animal that you chose. | rules/design.stet |
+| Choosing a coat changes just the coat. No press on the hill or edit to the forecast changes it. | rules/design.stet |
+| The editor's favored side and refuges are for the ground, forecast, squares and coat that it holds now. It marks all of day 1's refuges, or none while it's solving or showing another day. | draft.stet, picture/scene.stet |
+| A surprise has 6 to 12 days, a brown hare and 10 to 25 refuges on day 1, and favors the side that you asked for. That one is ever found is only tested. | surprise.stet |
+| A link reads back as the same hillside and name, and is refused if it's cut short. One with no letter for a coat can only open with a brown hare. | link.stet |
+| Two hillsides count as the same one in your list exactly when they have the same heights, boulders, forecast, squares and coat, whatever their names. | link.stet |
 
 ### Where the proofs stop
 
-They end at the `Scene`, the `Morning`s and the `Verdict` that the views are given. No claim covers the
-markup, the words or the paint, which day, coat and lynx the controls ask for, when storage is read and
-written, or how a link gets to and from the address. The second table assumes that the maps and starts
-in levels.stet can be read without a panic, and the tests read them all. It assumes the same of writing
-and reading a saved game.
+These are tested, and not proved.
+
+- **The screen:** its words, buttons and paint. With motion on, the painted snow and animals, and the
+  hare's coat, take up to two seconds to catch up with the marks.
+- **The controls:** which square, day, coat or lynx a press or a key asks for, and how far Undo goes.
+- **The browser:** storing and fetching games, hillsides and wins, and getting a link to and from the
+  address.
+- **Looking up a hillside's ground and start** for a new game. The claims use the same lookup as the
+  game does, in hillside.stet, so they wouldn't notice a slip in it.
+- **That a hare that plays well isn't caught before day 3 on a surprise.** It has a claim, but that
+  trusts the surprise's own code to cut the forecast to two days.
+- **That nothing crashes** while one of the six is loaded, or a saved game is written or read.
 
 ### Checked as the page runs
 
@@ -179,8 +190,7 @@ and reading a saved game.
   the maps, the squares' labels and the banner are compared with it for every morning in every coat,
   and the canvas for every morning in one coat.
 - That the painted snow is the forecast's, on every square and day of each hillside. With motion on,
-  it's read back through False Spring's snowfall and thaw. The snow and the animals then take up to
-  two seconds to catch up with the marks.
+  it's read back through False Spring's snowfall and thaw.
 - That the forecast chart and the words show what the rules worked out, mostly on First Snow.
 - That each of the twelve starts can be won by its side.
 - That the page's hare puts off a certain capture, and its lynxes hasten one.
