@@ -55,3 +55,55 @@ Each of these was seen. They look deliberate or are known, but could hurt a play
    brown. The ticket asks that every refuge is for "the coat that's shown with it".
 6. **A win on a spring thaw says "The hare lives to see winter".** That was with a white hare and the
    forecast 0, 3, 5, 7.
+
+## 2027-01-08, of 1c4c597
+
+This looked where the review above didn't, and found one more small bug. The code hasn't changed
+since that review, so its bug and its six questions are still open.
+
+### What was tried
+
+All of it was in Chromium, on the built site. A link and a surprise were also tried under `stet run`.
+
+- 60 random games for two players, 39 on the six and 21 on own hillsides, each then replayed from a
+  random day to a second ending. In 44 of the 120 endings, the forced win had changed sides more than
+  once. The hare's marks, "caught at dusk", the pounces, the hint's advice and which lynx it names on
+  1,442 turns, each deciding move, and 3,396 small maps, in every coat, all agreed with a solver that
+  was written apart from the page's.
+- 2,927 random presses, keys, resizes, links and reloads, with no error and no missing panel.
+- Copy link, pasted back from the real clipboard, on a secure page and on a plain HTTP one.
+- Links with a query, with index.html, with good and bad percent escapes, and with a trailing dot.
+- Going offline, a worker's script that's garbled or cut short, 30 surprises in a row, and leaving the
+  page and coming Back while it thinks or solves.
+- Double taps, a swipe across the forecast, quick repeats of Undo, Add a day and Remove day, keys
+  after a card is deleted, and a name from an input method or with half an emoji.
+- Windows down to 320 by 200, larger default type, and a restart of the browser's graphics process.
+- Long lists. The hillside dialog opens in under a second with 300 cards, and in 14 with 2,500.
+
+### Bugs
+
+**1. The hill goes blank when the browser's graphics restart, and stays blank.** Browsers do that
+after a driver's reset, or to free memory. Nothing is lost, and a move or a preview brings it back.
+
+- Input: start Chromium with its canvases on the GPU. Without one, that's `--enable-gpu --use-gl=angle
+  --use-angle=swiftshader --ignore-gpu-blocklist --enable-unsafe-swiftshader
+  --enable-gpu-rasterization`. Open First Snow, send the DevTools command `Browser.crashGpuProcess`,
+  and touch nothing.
+- Right answer: the hill is painted again, since the browser gives the canvas back with
+  `contextrestored`. The page says "Hop to a marked square", and README.md gives the paint two seconds
+  to catch up.
+- What it did: eight seconds later there was no ground, snow, boulder or mark, only the animals, the
+  leaves and the heights on the dark page. With reduced motion the animals were gone too, and still
+  were after 30 seconds.
+
+### For the owner to decide
+
+Both were seen. Neither loses anything.
+
+1. **Small windows only fit at the browser's usual type size.** README.md says that the hill and the
+   turn's buttons are in sight together from 640 by 360 up. On First Snow in that window, with a
+   default font of 24 pixels, the buttons end 39 pixels below it, the hillside's name is squeezed to
+   nothing, and the page scrolls sideways by 78. It also scrolls sideways there at 20 pixels, and in
+   390 by 844 at 24.
+2. **The letter keys need a Latin layout.** With a Russian one, the S key sends "ы", and the hare
+   doesn't sit still.
