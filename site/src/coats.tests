@@ -3,16 +3,14 @@ import test_tabs { BrowserTab, css, wait }
 import ./levels { Level }
 import ./own_samples { one_day }
 import ./player {
-  Probe, address_of, edit_one_day, own_cards, painted_shade, square_named, visit, animals, color_on,
-  heading, label_of, make_moves, open_editor, open_game, paint, play_draft, read, reload,
-  set_snow_line, setup, squares_with, verdict,
+  Probe, address_of, edit_one_day, own_cards, painted_shade, square_named, visit, animals,
+  chosen_coat, color_on, heading, label_of, make_moves, open_editor, open_game, paint, play_draft,
+  read, reload, set_snow_line, setup, squares_with, verdict,
 }
 import ./rules/model { ground_of }
 import ./rules/square { at }
 
 with test_tabs
-
-fn chosen_coat(tab: BrowserTab) -> Text { read(tab, ".coats [aria-pressed=true]") }
 
 test "the verdict, the refuges and the painted hare follow the coat, and Cancel drops it" {
   set_time_limit(120s)

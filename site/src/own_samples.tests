@@ -28,3 +28,7 @@ pub fn checkerboard() -> Own {
     design: Design { hill: slope, start: placed("b6", :brown, "d3", "f5") },
   }
 }
+
+// "AAA" is First Snow with a white hare.
+pub const aaa_address =
+  "/#hillside=6677766556f65544554443c3333322222b21111111-b6d3f5w-775230-414141-93174bb6"

@@ -90,6 +90,8 @@ pub fn paint(tab: BrowserTab, brush: Str, name: Str) {
   tab.click(square_named(name))
 }
 
+pub fn chosen_coat(tab: BrowserTab) -> Text { read(tab, ".coats [aria-pressed=true]") }
+
 // Days count from 1, as they do on the screen.
 pub fn set_snow_line(tab: BrowserTab, day: Int, line: Int) {
   tab.click(css(".day:nth-of-type({day})"))
