@@ -1,9 +1,10 @@
 // What's asked before work in the editor is dropped.
+import random { Rng }
 import test_tabs { BrowserTab, css, wait }
 import ./own_samples { aaa_address }
 import ./player {
-  chosen_coat, heading, make_moves, open_editor, open_game, read, reload, set_snow_line, setup,
-  squares_with, verdict, visit,
+  animals, paint, chosen_coat, heading, make_moves, open_editor, open_game, read, reload,
+  set_snow_line, setup, squares_with, verdict, visit,
 }
 
 with test_tabs
@@ -84,4 +85,85 @@ test "a link that would end a game and the editor asks once, about both" {
   wait(100ms)
   expect tab.count(css("dialog")) == 0 and tab.browser_messages().is_empty()
   expect setup(tab) == "AAA | Hare" and heading(tab) == "Morning of day 1"
+}
+
+// The ground, animals, coat and forecast that the editor shows.
+fn design_in(tab: BrowserTab) -> List<Text> {
+  days = List.filled_by(tab.count(css(".day")), day => {
+    tab.name_of(css(".day:nth-of-type({day + 1})"))
+  })
+
+  [read(tab, ".height"), squares_with(tab, "boulder"), animals(tab), chosen_coat(tab)] + days
+}
+
+// There are few values to choose from, so that one edit often undoes another or changes nothing.
+fn edit_at_random(tab: BrowserTab, edit dice: Rng) {
+  is_heads = dice.below(2) == 0
+  match dice.below(8) {
+    0 => paint(tab, if is_heads { "Height 6" } else { "Height 1" }, "a6")
+    1 => paint(tab, "Boulder", "g1")
+    2 => paint(tab, "Move Rust", if is_heads { "d3" } else { "e3" })
+    3 => tab.click(if is_heads { "Brown" } else { "White" })
+    4 => set_snow_line(tab, 1, if is_heads { 7 } else { 0 })
+    5 => tab.click(css(if is_heads { ".pair :first-child" } else { ".pair :last-child" }))
+    6 => tab.type("Name", if is_heads { "My hillside" } else { "" })
+    else => tab.click(css(".day:last-child"))
+  }
+}
+
+type Threat = surprise | link | reload | cancel
+
+test "after any edits, work is dropped only by Cancel or after a warning, and nothing else asks" {
+  set_time_limit(10m)
+  var dice = random.new(each(1, 2)), has_game = false
+  tab = open_game()
+  for _ in 0..8 {
+    if not has_game and dice.below(2) == 0 {
+      make_moves(tab, ["Sit still"])
+      has_game = true
+    }
+
+    open_editor(tab)
+    opened_on = (design_in(tab), tab.value("Name"))
+    var unedited = opened_on.0
+    while tab.is_visible("Make a hillside") {
+      for _ in 0..dice.below(3) { edit_at_random(tab, edit dice) }
+      held = (design_in(tab), tab.value("Name"))
+      threat = Threat.all[dice.below(Threat.all.size)]
+      var expected = ""
+      match threat {
+        :surprise => {
+          tab.click("Surprise me for the hare")
+          if held.0 != unedited { expected = asks_to_replace }
+        }
+        :link => {
+          visit(tab, aaa_address)
+          expected = if has_game { asks_to_leave_both } else { "Leave the editor?" }
+          expect read(tab, "dialog.confirm p").ends_with("work in the editor would be lost.")
+        }
+        :reload => expect asks_at_reload(tab) == (held != opened_on)
+        :cancel => tab.click("Cancel")
+      }
+
+      expect question(tab) == expected
+      is_declined = expected != "" and dice.below(3) > 0
+      if is_declined {
+        tab.click("Keep editing")
+      } else if expected != "" {
+        tab.click(css("dialog.confirm .primary"))
+      }
+
+      wait(100ms)
+      expect question(tab) == ""
+      if is_declined {
+        expect (design_in(tab), tab.value("Name")) == held
+      } else if threat == :surprise {
+        unedited = design_in(tab)
+        expect unedited != held.0 and tab.value("Name") == held.1
+      } else {
+        expect not tab.is_visible("Make a hillside")
+        if threat == :link { has_game = false }
+      }
+    }
+  }
 }
