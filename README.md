@@ -58,6 +58,11 @@ hillside and start. The game stands still meanwhile, and Cancel returns to it.
 - "Surprise me" draws new ground, 6 to 12 days, and a start for the side that you ask for, with a
   brown hare. It has 10 to 25 refuges on day 1, and a hare that plays well isn't caught before day 3.
   An edit calls off a surprise that's still being drawn.
+- Edits are dropped only by Cancel, which leaves at once, or after a question that warns of it.
+  "Surprise me" asks if the ground, animals, coat or forecast differ from the last surprise, or from
+  what the editor opened on if there's been none. It doesn't ask again while a surprise is being drawn.
+- While the editor holds anything but what it opened on, even a surprise or only a new name, the
+  browser asks before a reload or before the tab is closed. It asks at no other time.
 - Where a square would hide the one behind or beside it, the whole picture is drawn flatter.
 
 **Playing.** Play asks first if a game is under way. An own hillside has one start, which is the
@@ -79,7 +84,8 @@ their choice of start is kept for the six.
 
 **Sharing.** "Copy link" shows the link if the browser won't copy it. Opening a link lists its
 hillside, and begins a game against the page. It asks first if the remembered game or this tab's is
-under way, or the editor is open. The link then leaves the address, so a reload doesn't open it again.
+under way, or the editor is open. If it would end both, one question names both. The link then leaves
+the address, so a reload doesn't open it again.
 
 A link is the page's address and then `#hillside=GROUND-START-FORECAST-NAME-CHECK`. Any other
 spelling is refused, as is one that's cut short or breaks a limit above.
@@ -198,6 +204,8 @@ These are tested, and not proved.
 - That each change is saved and brought back, with two tabs, and with storage that's full or refused.
   Random games on First Snow show the same hints and replies with reloads as without.
 - The editor's controls by touch and keys, its edits to the forecast, and that Cancel leaves the game.
+- When "Surprise me", a link and a reload ask about work in the editor, after random edits, and that
+  declining keeps it.
 - That the editor opens on the game's first coat, and that each coat can be chosen in three windows.
   An own card's words and picture.
 - That a game, a card, a win and a link from before there was a choice of coat open as they did.

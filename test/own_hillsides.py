@@ -61,6 +61,28 @@ class OwnHillsides(SiteTest):
         self.tab.wait_for(f"{PLAY}:enabled")
         self.assertEqual(self.tab.evaluate("[...counts]"), [0, 14])
 
+    def test_edits_outlast_a_reload_or_a_close_that_is_declined(self):
+        self.tab.visit(self.server.url)
+        self.open_editor()
+        self.tab.click(".coats button:has(.white)")
+        self.tab.wait_for(f"{PLAY}:enabled")
+        for asked, command in enumerate(["Page.reload", "Page.close"], start=1):
+            self.tab.call(command)
+            time.sleep(1)
+            self.assertEqual(self.tab.texts(".coats [aria-pressed=true]"), ["White"])
+            self.assertEqual(len(self.tab.labels(REFUGE)), 11)
+            self.assertEqual(self.tab.times_asked_to_stay, asked)
+
+    def test_back_asks_nothing_if_it_keeps_the_page_and_its_edits(self):
+        self.tab.visit(self.server.url + "?afresh")
+        self.tab.evaluate(f"location.hash = {LARGEST!r}")
+        self.tab.wait_for(".starts")
+        self.open_editor()
+        self.tab.click(".coats button:has(.white)")
+        self.tab.evaluate("history.back(); new Promise(done => setTimeout(done, 300))")
+        self.assertEqual(self.tab.texts(".coats [aria-pressed=true]"), ["White"])
+        self.assertEqual(self.tab.times_asked_to_stay, 0)
+
     def test_the_largest_link_opens_in_its_coat_and_the_editor_does_too(self):
         self.tab.visit(self.server.url + LARGEST_IN_WHITE)
         self.tab.wait_for(HARE_SITS)

@@ -181,6 +181,7 @@ test "a surprise has a brown hare, whichever coat was chosen" {
   open_editor(tab)
   tab.click("White")
   tab.click("Surprise me for the hare")
+  tab.click("Replace")
   said = verdict(tab)
   marked = tab.count(css(".board [aria-label*=refuge]"))
   expect said == "The start favors the hare | {marked} refuges on the first morning"
@@ -198,6 +199,7 @@ test "a coat ends a preview and a refusal, and calls off a surprise, but leaves 
   expect read(tab, ".banner") == "Favors the hare, with 17 refuges on day 1"
   expect read(tab, ".prompt") == "Press a square to move Rust there."
   tab.click("Surprise me for the lynxes")
+  tab.click("Replace")
   tab.click("White")
   expect verdict(tab) == "The start favors the hare | 11 refuges on the first morning"
   expect chosen_coat(tab) == "White" and animals(tab) == "b6 d3 f5"

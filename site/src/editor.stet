@@ -1,5 +1,7 @@
 // The hillside that's being made.
+import browser
 import worker
+import widgets/dialog
 import ./draft { Draft }
 import ./hillside { Name, Own }
 import ./picture/scene { Scene, draft_scene }
@@ -19,6 +21,9 @@ const editing_pause = 200ms
 // This is none while the editor is closed.
 var work: Draft? = none
 
+// The design and the name that the editor last opened on.
+var opened_on: (Design, Text)? = none
+
 pub var typed_name = ""
 pub var brush = Brush.animal(:hare)
 
@@ -33,8 +38,10 @@ pub live is_open = @work is not none
 pub live drawn: Design? = @work?.design
 pub live verdict = @work?.verdict()
 pub live name: Name? = Name.of(@typed_name)
+live has_changes = @drawn is some(drawn) and @opened_on != (drawn, @typed_name)
 
-pub live can_play = @verdict is not none and @name is not none and not surprise_me.running
+pub live is_drawing_surprise = draw_surprise.running
+pub live can_play = @verdict is not none and @name is not none and not @is_drawing_surprise
 
 pub live shown: Scene? = if @work is some(work) {
   draft_scene(work, if @is_previewing { @picked_day } else { 0 })
@@ -52,20 +59,31 @@ task solve_draft {
   learn(solved)
 }
 
+// `router.ask_before_leaving` would also ask at a Back that stays on the page, and loses nothing.
+task guard_changes {
+  run while @has_changes
+
+  window.on_beforeunload(event => event.prevent_default())
+  await until not @has_changes
+}
+
 fn learn(take solved: Solution) {
   if edit @work is some(work) { work.learn(solved) }
 }
 
 pub fn open() {
-  @work = Draft(Design { hill: session.record.hill, start: session.record.positions[0] })
+  copied = Design { hill: session.record.hill, start: session.record.positions[0] }
+  @work = Draft(copied)
   if session.state.solution is some(solved) { learn(solved) }
   @typed_name = if session.played_on is :own(own) { own.name } else { "My hillside" }
+  @opened_on = (copied, @typed_name)
   @picked_day = 0
   finish_edit()
 }
 
 pub fn close() {
   surprise_me.stop()
+  draw_surprise.stop()
   @work = none
   Window.focus("hillside")
 }
@@ -130,6 +148,24 @@ pub fn remove_day() {
 }
 
 pub action surprise_me(side: Side) {
+  skip if running
+
+  // An edit calls off a surprise, so while one is being drawn, any edits were given up for it.
+  would_lose_edits = @work is some(work) and work.has_edits() and not @is_drawing_surprise
+  if would_lose_edits and not await confirm_replacing() { return }
+  draw_surprise(side)
+}
+
+fn confirm_replacing() -> Bool {
+  await dialog.confirm(
+    "Replace your edits?",
+    detail: "Your changes to the ground, animals, coat and forecast would be lost.",
+    accept: "Replace",
+    decline: "Keep editing",
+  )
+}
+
+action draw_surprise(side: Side) {
   restart if running
 
   seed = Random.below(Int.max_value())
@@ -140,7 +176,7 @@ pub action surprise_me(side: Side) {
 
 // An edit calls off a surprise, which would otherwise land on top of it.
 fn change(next: Design) {
-  surprise_me.stop()
+  draw_surprise.stop()
   if edit @work is some(work) { work.change(next) }
   @picked_day = min(@picked_day, next.hill.days() - 1)
   finish_edit()

@@ -52,14 +52,24 @@ task open_link {
   router.replace("/")
 }
 
+// However much a link would end, it asks one question.
 fn may_leave(own: Own) -> Bool {
-  detail = "This link opens “{own.name}”."
-  if session.has_game_to_lose() { return await session.confirm_leaving(detail: detail) }
-  not editor.is_open
-    or await dialog.confirm(
-      "Leave the editor?",
-      detail: detail,
-      accept: "Leave",
-      decline: "Keep editing",
-    )
+  opens = "This link opens “{own.name}”."
+  has_game = session.has_game_to_lose()
+  if not editor.is_open {
+    return not has_game or await session.confirm_leaving(detail: opens)
+  }
+
+  (title, at_stake) = if has_game {
+    ("Leave this game and the editor?", "The game and your work in the editor")
+  } else {
+    ("Leave the editor?", "Your work in the editor")
+  }
+
+  await dialog.confirm(
+    title,
+    detail: "{opens} {at_stake} would be lost.",
+    accept: "Leave",
+    decline: "Keep editing",
+  )
 }

@@ -167,3 +167,18 @@ test "after any edits, work is dropped only by Cancel or after a warning, and no
     }
   }
 }
+
+test "a yes holds while its surprise is being drawn, and no longer once an edit calls that off" {
+  set_time_limit(5m)
+  tab = open_game()
+  open_editor(tab)
+  tab.click("White")
+  for button in ["Surprise me for the hare", "Replace", "Surprise me for the lynxes"] {
+    tab.click(button)
+  }
+
+  expect question(tab) == "" and heading(tab) == "Drawing a hillside…"
+  tab.click("White")
+  tab.click("Surprise me for the hare")
+  expect question(tab) == asks_to_replace
+}

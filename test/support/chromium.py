@@ -61,10 +61,12 @@ class Tab:
             ["sh", "-c", 'exec "$@" 3<&0 4>&1 >/dev/null 2>&1', "sh", PROGRAM, *flags],
             stdin=subprocess.PIPE, stdout=subprocess.PIPE)
         self.last_id = 0
+        self.times_asked_to_stay = 0
         self.session = {}
         target = self.call("Target.createTarget", url="about:blank")
         self.session = self.call("Target.attachToTarget", flatten=True, **target)
         self.call("Emulation.setFocusEmulationEnabled", enabled=True)
+        self.call("Page.enable")
 
     def close(self):
         # Chromium ends when its pipe is closed.
@@ -72,14 +74,21 @@ class Tab:
         self.profile.cleanup()
 
     def call(self, method, **params):
+        sent = self.send(method, **params)
+        while (reply := self.receive()).get("id") != sent:
+            # If the browser asks before the page is left, this stays.
+            if reply.get("method") == "Page.javascriptDialogOpening":
+                self.times_asked_to_stay += 1
+                self.send("Page.handleJavaScriptDialog", accept=False)
+        assert "result" in reply, reply
+        return reply["result"]
+
+    def send(self, method, **params):
         self.last_id += 1
         request = {"id": self.last_id, "method": method, "params": params, **self.session}
         self.process.stdin.write(json.dumps(request).encode() + b"\0")
         self.process.stdin.flush()
-        while (reply := self.receive()).get("id") != self.last_id:
-            pass
-        assert "result" in reply, reply
-        return reply["result"]
+        return self.last_id
 
     def receive(self):
         message = bytearray()
@@ -89,7 +98,8 @@ class Tab:
         return json.loads(message)
 
     def evaluate(self, code):
-        reply = self.call("Runtime.evaluate", expression=code, returnByValue=True, awaitPromise=True)
+        reply = self.call(
+            "Runtime.evaluate", expression=code, returnByValue=True, awaitPromise=True, userGesture=True)
         assert "exceptionDetails" not in reply, reply
         return reply["result"].get("value")
 

@@ -20,7 +20,6 @@ class SiteTest(unittest.TestCase):
         self.addCleanup(self.tab.close)
 
     def refuse_storage(self):
-        self.tab.call("Page.enable")
         self.tab.call("Page.addScriptToEvaluateOnNewDocument", source="""
             Object.defineProperty(window, 'localStorage', {
                 get() { throw new DOMException('Access is denied', 'SecurityError') }

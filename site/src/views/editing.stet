@@ -46,7 +46,7 @@ pub view Editing(drawn: Design) {
 view Ground(coat: Shade) {
   <section class="panel" aria-label="The ground">
     <div class="verdict" role="status">
-      if editor.surprise_me.running {
+      if editor.is_drawing_surprise {
         <h2>"Drawing a hillside…"</h2>
         <p>"An edit will call it off."</p>
       } else if editor.verdict is some(verdict) {

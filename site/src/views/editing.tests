@@ -135,6 +135,7 @@ test "an edit or Cancel calls off a surprise" {
   paint(tab, "Move the hare", "a6")
   expect verdict(tab).ends_with("18 refuges on the first morning") and animals(tab) == "a6 d3 f5"
   tab.click("Surprise me for the hare")
+  tab.click("Replace")
   tab.click("Cancel")
   wait(300ms)
   expect heading(tab) == "Morning of day 1"
