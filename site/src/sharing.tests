@@ -1,8 +1,8 @@
 import test_tabs { BrowserTab, css, wait }
-import ./own_samples { one_day, thaw }
+import ./own_samples { aaa_address, one_day, thaw }
 import ./player {
-  address_of, animals, heading, make_moves, open_editor, open_game, own_cards, play_draft, reload,
-  set_snow_line, setup, squares_with, visit,
+  address_of, animals, chosen_coat, heading, make_moves, open_editor, open_game, own_cards,
+  play_draft, read, reload, set_snow_line, setup, squares_with, visit,
 }
 
 with test_tabs
@@ -91,4 +91,28 @@ test "a link asks about a game that another tab has since begun, and about an op
   idle.click("Keep playing")
   reload(busy)
   expect heading(busy) == "Morning of day 2" and own_cards(busy) == ""
+}
+
+test "a link that's pasted over any question calls that off, and asks its own" {
+  set_time_limit(5m)
+  tab = open_game()
+  visit(tab, address_of(thaw()))
+  make_moves(tab, ["c6"])
+  questions: List<(List<Text>, Text)> = [
+    (["Start over"], "Leave this game?"),
+    (["Hillside: {thaw().name}", "Delete {thaw().name}"], "Leave this game?"),
+    (["Make a hillside", "White", "Play"], "Leave this game and the editor?"),
+    (["Surprise me for the hare"], "Leave this game and the editor?"),
+  ]
+  for (buttons, asked) in questions {
+    for button in buttons { tab.click(button) }
+    expect tab.count(css("dialog.confirm")) == 1
+    visit(tab, aaa_address)
+    expect read(tab, "dialog.confirm h2") == asked
+    expect read(tab, "dialog.confirm p").starts_with("This link opens “AAA”.")
+    tab.press("escape")
+    expect tab.count(css("dialog.confirm")) == 0
+  }
+
+  expect chosen_coat(tab) == "White"
 }
