@@ -54,12 +54,13 @@ task open_link {
 
 // However much a link would end, it asks one question.
 fn may_leave(own: Own) -> Bool {
-  opens = "This link opens “{own.name}”."
   has_game = session.has_game_to_lose()
-  if not editor.is_open {
-    return not has_game or await session.confirm_leaving(detail: opens)
-  }
+  if not has_game and not editor.is_open { return true }
 
+  // A new address declines any question that's showing, and would take this one with it.
+  await sleep(1ms)
+  opens = "This link opens “{own.name}”."
+  if not editor.is_open { return await session.confirm_leaving(detail: opens) }
   (title, at_stake) = if has_game {
     ("Leave this game and the editor?", "The game and your work in the editor")
   } else {
