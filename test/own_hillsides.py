@@ -23,10 +23,6 @@ LARGEST_IN_WHITE = link(LONGEST_NAME, "71" * 21, "b6d3f5w", "07" * 7)
 
 
 class OwnHillsides(SiteTest):
-    def open_editor(self):
-        self.tab.click("#hillside")
-        self.tab.click("dialog .primary")
-
     def set_snow_line(self, day, line):
         self.tab.click(f".day:nth-of-type({day})")
         self.tab.click(f"[aria-label='Snow line {line}']")

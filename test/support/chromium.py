@@ -51,10 +51,10 @@ class Handler(http.server.SimpleHTTPRequestHandler):
 class Tab:
     """Speaks the DevTools protocol, which Chromium reads from file 3 and answers on file 4."""
 
-    def __init__(self):
+    def __init__(self, extra_flags=()):
         self.profile = tempfile.TemporaryDirectory(ignore_cleanup_errors=True)
         flags = ["--headless", "--remote-debugging-pipe", "--disable-background-networking",
-                 "--window-size=1280,800", f"--user-data-dir={self.profile.name}"]
+                 "--window-size=1280,800", f"--user-data-dir={self.profile.name}", *extra_flags]
         if os.geteuid() == 0:
             flags.append("--no-sandbox")  # Chromium has none for root, as in Stet's page tests.
         self.process = subprocess.Popen(
@@ -113,10 +113,17 @@ class Tab:
         feature = {"name": "forced-colors", "value": "active" if is_on else "none"}
         self.call("Emulation.setEmulatedMedia", features=[feature])
 
+    def reduce_motion(self):
+        feature = {"name": "prefers-reduced-motion", "value": "reduce"}
+        self.call("Emulation.setEmulatedMedia", features=[feature])
+
     def wait_for(self, selector):
+        self.wait_until(f"document.querySelector({selector!r}) != null")
+
+    def wait_until(self, condition):
         deadline = time.monotonic() + 60
-        while not self.evaluate(f"document.querySelector({selector!r}) != null"):
-            assert time.monotonic() < deadline, f"nothing matches {selector}"
+        while not self.evaluate(condition):
+            assert time.monotonic() < deadline, f"it never came true that {condition}"
             time.sleep(0.05)
 
     def click(self, selector):

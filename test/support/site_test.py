@@ -13,10 +13,12 @@ LOST_GAME = [HARE_SITS, C4, HARE_SITS, B5, HARE_SITS, B6]
 
 
 class SiteTest(unittest.TestCase):
+    browser_flags = []
+
     def setUp(self):
         self.server = chromium.Server()
         self.addCleanup(self.server.close)
-        self.tab = chromium.Tab()
+        self.tab = chromium.Tab(self.browser_flags)
         self.addCleanup(self.tab.close)
 
     def refuse_storage(self):
@@ -24,6 +26,10 @@ class SiteTest(unittest.TestCase):
             Object.defineProperty(window, 'localStorage', {
                 get() { throw new DOMException('Access is denied', 'SecurityError') }
             })""")
+
+    def open_editor(self):
+        self.tab.click("#hillside")
+        self.tab.click("dialog .primary")
 
     def play_both_sides(self, moves):
         self.tab.call("Storage.clearDataForOrigin", origin=self.server.url, storageTypes="local_storage")
