@@ -11,6 +11,9 @@ B6, B5, C4 = "#square-1", "#square-8", "#square-16"
 # This is `lost_game` of review.tests.
 LOST_GAME = [HARE_SITS, C4, HARE_SITS, B5, HARE_SITS, B6]
 
+# "AAA" is First Snow with a white hare.
+AAA = "#hillside=6677766556f65544554443c3333322222b21111111-b6d3f5w-775230-414141-93174bb6"
+
 
 class SiteTest(unittest.TestCase):
     browser_flags = []
