@@ -38,6 +38,8 @@ animal that's to move. No other shortcut repeats while it's held.
 In a window that's wider than it's tall, from 640 by 360 up, the whole hill, the turn's heading and its
 buttons are in sight together. The hill stays there while the panels beside it are scrolled.
 
+If the browser's graphics restart, every picture comes back by itself.
+
 ## Your own hillsides
 
 **Making.** "Make a hillside", in the hillside dialog, opens an editor on a copy of the present
@@ -220,7 +222,8 @@ These are tested, and not proved.
 - That the built site solves First Snow with a real worker, a late one or none, and keeps the chart's
   colors in high contrast, and that its small maps show each refuge's ground and each boulder. That
   the editor keeps up with a late worker, and that a link can be loaded, pasted, or shown when the
-  clipboard refuses it. Page tests can't do those, so the scripts in test/ do. They need Python and
+  clipboard refuses it. That the hill and the cards are as they were two seconds after the browser's
+  graphics restart. Page tests can't do those, so the scripts in test/ do. They need Python and
   Chromium, and `stet test --scripts` runs them.
 
 ## The code

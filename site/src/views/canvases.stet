@@ -1,6 +1,7 @@
 // Keeps the two canvases painted.
 import browser
 import ../picture/motion { Life, Weather, settling_time }
+import ../picture/paint { Pen }
 import ../picture/painter { paint_air, paint_animals, paint_land }
 import ../picture/projection { picture_height, picture_width }
 import ../staging
@@ -18,6 +19,17 @@ pub view Canvases() {
 // How many of the screen's own pixels the picture is wide.
 var pixel_width = 840
 
+// When its graphics restart, the browser gives each canvas back blank.
+var times_wiped = 0
+
+// A canvas that has settled is painted again when any of these changes.
+live paint_inputs = (staging.shown, @pixel_width, @times_wiped)
+
+fn pen_for(canvas: HTMLCanvasElement) -> Pen? {
+  canvas.on_contextrestored(_ => @times_wiped += 1)
+  canvas.get_context("2d")
+}
+
 fn measure(canvas: HTMLCanvasElement) {
   @pixel_width = (F64(canvas.client_width) * window.device_pixel_ratio).to_int_clamped(280, 2100)
 }
@@ -33,34 +45,33 @@ fn pixel_height() -> Int {
 }
 
 fn animate_land(canvas: HTMLCanvasElement) {
-  pen = canvas.get_context("2d") else return
+  pen = pen_for(canvas) else return
   measure(canvas)
   ResizeObserver(_ => measure(canvas)).observe(canvas)
   var weather = Weather.of(staging.shown), timer = FrameTimer {}
   loop {
     seconds = await timer.next()
-    (shown, width) = (staging.shown, @pixel_width)
+    (shown, painted) = (staging.shown, @paint_inputs)
     weather.follow(shown, seconds)
     fit(canvas)
     paint_land(pen, shown, weather)
-    if weather == Weather.of(shown) { await until staging.shown != shown or @pixel_width != width }
+    if weather == Weather.of(shown) { await until @paint_inputs != painted }
   }
 }
 
 fn animate_life(canvas: HTMLCanvasElement) {
-  pen = canvas.get_context("2d") else return
+  pen = pen_for(canvas) else return
   var life = Life(staging.shown), timer = FrameTimer {}
   loop {
     seconds = await timer.next()
-    (shown, width) = (staging.shown, @pixel_width)
+    (shown, painted) = (staging.shown, @paint_inputs)
     life.follow(shown, seconds)
+
+    // Otherwise the hare would take a breath each time that a still picture is painted.
+    if prefers_stillness() { life.clock = 0.0 }
     fit(canvas)
     paint_animals(pen, shown, life)
-    if prefers_stillness() {
-      await until staging.shown != shown or @pixel_width != width
-    } else {
-      paint_air(pen, life)
-    }
+    if prefers_stillness() { await until @paint_inputs != painted } else { paint_air(pen, life) }
   }
 }
 

@@ -82,13 +82,18 @@ view OwnCard(listing: Listing, on.choose, on.delete) {
 
 view Card(shown: Hillside, blurb: Str, wins: [Side], on.choose) {
   var was_seen = false
+  var is_blank = true
 
   // There can be hundreds of cards, so each is only painted once it's scrolled to.
   fn paint_when_seen(canvas: HTMLCanvasElement) {
     IntersectionObserver(seen => if seen.any(it => it.is_intersecting) { @was_seen = true })
       .observe(canvas)
-    await until @was_seen
-    paint_thumbnail(canvas, shown)
+    canvas.on_contextrestored(_ => @is_blank = true)
+    loop {
+      await until @was_seen and @is_blank
+      paint_thumbnail(canvas, shown)
+      @is_blank = false
+    }
   }
 
   <button class="plain hillside" on.click={on.choose()}>
@@ -107,7 +112,8 @@ view Card(shown: Hillside, blurb: Str, wins: [Side], on.choose) {
 }
 
 fn paint_thumbnail(canvas: HTMLCanvasElement, subject: Hillside) {
-  pen = canvas.get_context("2d") else return
+  // This keeps the cards off the GPU, so that its restart doesn't leave hundreds to paint again.
+  pen = canvas.get_context("2d", will_read_frequently: true) else return
   slope = subject.hill()
   :level(level) = subject else return paint_still(pen, Scene(slope, 0, subject.start(:hare)))
   is_dusk = Int(level) % 2 == 1
