@@ -1,7 +1,7 @@
 import test_tabs { css, wait }
-import ../own_samples { one_day }
+import ../own_samples { aaa_address, one_day }
 import ../player {
-  address_of, visit, follow_hints, heading, make_moves, open_game, read, squares_with,
+  address_of, visit, follow_hints, heading, make_moves, open_game, read, setup, squares_with,
 }
 
 with test_tabs
@@ -62,4 +62,23 @@ test "each card is painted once it's in sight, even if it has a single day" {
   tab.hover(css(".own canvas"))
   wait(100ms)
   expect tab.color_at(css(".own canvas"), 100.0, 100.0).b > 200
+}
+
+test "the dialog stays open, and gains a card, when a link is pasted" {
+  set_time_limit(120s)
+  tab = open_game()
+  tab.click("Hillside: First Snow")
+  visit(tab, aaa_address)
+  expect setup(tab) == "AAA | Hare" and tab.count(css(".hillside")) == 7
+  expect read(tab, ".cards > :last-child strong") == "AAA"
+}
+
+test "the open dialog shows a win that comes behind it" {
+  set_time_limit(120s)
+  tab = open_game()
+  visit(tab, "/#hillside=6677766556f65544554443c3333322222b21111111-b6d3f5-7-4f6e65-8ba53bd7")
+  for button in ["Sit still", "Hillside: One"] { tab.click(button) }
+  expect read(tab, ".own :is(strong, .badge)") == "One"
+  wait(1100ms)
+  expect read(tab, ".own :is(strong, .badge)") == "One | Won as hare"
 }
