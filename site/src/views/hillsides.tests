@@ -1,4 +1,6 @@
-import test_tabs { css, wait }
+import random { Rng }
+import test_tabs { BrowserTab, css, wait }
+import ../hillside { Own }
 import ../own_samples { aaa_address, one_day }
 import ../player {
   address_of, visit, follow_hints, heading, make_moves, open_game, read, setup, squares_with,
@@ -81,4 +83,48 @@ test "the open dialog shows a win that comes behind it" {
   expect read(tab, ".own :is(strong, .badge)") == "One"
   wait(1100ms)
   expect read(tab, ".own :is(strong, .badge)") == "One | Won as hare"
+}
+
+const names_and_wins = ".hillside :is(strong, .badge)"
+
+// Few hillsides and names are drawn, so that a link often renames one or brings back a deleted one.
+test "whatever any tab lists, renames, wins or deletes, an open dialog is like a fresh one" {
+  set_time_limit(10m)
+  tabs = [open_game(), open_game()]
+  var dice = random.new(1), seen = Set<Text>()
+  follow_hints(tabs[0], 5)
+  tabs[0].click("Hint")
+  tabs[0].click(css(".moves .winning"))
+  for tab in tabs { tab.click(css("#hillside")) }
+  for _ in 0..24 {
+    wait(1100ms)
+    shown = tabs.map(tab => read(tab, names_and_wins))
+    for tab in tabs {
+      tab.click("Close")
+      tab.click(css("#hillside"))
+    }
+
+    expect shown == tabs.map(tab => read(tab, names_and_wins))
+    seen.add(shown[0])
+    change_at_random(tabs[dice.below(2)], edit dice)
+  }
+
+  expect seen.size >= 12 and seen.keys().all(cards => cards.starts_with("First Snow | Won as hare"))
+}
+
+fn change_at_random(tab: BrowserTab, edit dice: Rng) {
+  if dice.below(4) == 0 and tab.count(css(".own")) > 0 {
+    tab.click(css(".own:last-child [aria-label^=Delete]"))
+    tab.click(css("dialog.confirm button", text: "Delete"))
+  } else if dice.below(2) == 0
+      and heading(tab) == "Morning of day 1"
+      and setup(tab) != "First Snow | Hare" {
+    // The page's reply ends the game once the dialog is open again.
+    tab.click("Close")
+    tab.click("Sit still")
+    tab.click(css("#hillside"))
+  } else {
+    drawn = one_day(if dice.below(2) == 0 { "a6" } else { "b6" })
+    visit(tab, address_of(Own { ..drawn, name: if dice.below(2) == 0 { "Up" } else { "Down" } }))
+  }
 }
