@@ -81,6 +81,8 @@ their choice of start is kept for the six.
   on its square.
 - A win against the page shows on that card alone. Next offers only the twelve.
 - Deleting asks first, and forgets the win too. A game on it goes on, and doesn't list it again.
+- An open hillside dialog stays open when a link is pasted, and shows the same hillsides, names and wins
+  as a fresh one, whichever tab changes them.
 - No tab loses what another has listed. If the browser won't store a hillside, the page says so, and
   the game begins all the same.
 
@@ -213,7 +215,7 @@ These are tested, and not proved.
 - That a game, a card, a win and a link from before there was a choice of coat open as they did.
 - That a surprise's ground runs downhill, and that the page's hare lasts to day 3 on it.
 - Listing, renaming, winning and deleting own hillsides, with three tabs, and with storage that's full
-  or refused. What opening a link asks, and that a declined or damaged one changes nothing.
+  or refused. That an open dialog follows them. What opening a link asks, and that a declined or damaged one changes nothing.
 - That most of every square is in sight on random ground, and that the six aren't flattened. On a
   checkerboard of 7s and 1s, each square's height, snow and press are tried in three windows.
 - That every square without a boulder shows its own height, in front of the animals and marks, in

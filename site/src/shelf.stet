@@ -12,6 +12,9 @@ pub const key_prefix = "hare-turns-white-hillside/"
 pub data Listing { own: Own, listed_at: Moment, won_as: Side? = none }
 Listing is Json { is_saved = true }
 
+// The browser tells a tab only of other tabs' writes, so this counts its own.
+pub var own_writes = 0
+
 // The oldest comes first. One that can't be read is passed over, and left in storage.
 pub fn listings() -> List<Listing> {
   keys = Storage.keys(:local).filter(key => key.starts_with(key_prefix))
@@ -33,13 +36,18 @@ pub fn add_win(won_on: Design, side: Side) {
   store(Listing { ..listing, won_as: side }, "This browser wouldn't store your win.")
 }
 
-pub fn delete(unwanted: Design) { _ = Storage.set(:local, key_of(unwanted), none) }
+pub fn delete(unwanted: Design) { _ = write(unwanted, none) }
 
 fn store(listing: Listing, apology: Str) {
   if stored_at(key_of(listing.own.design)) == listing { return }
-  if not Storage.set(:local, key_of(listing.own.design), json.encode(listing)) {
+  if not write(listing.own.design, json.encode(listing)) {
     toasts.show(apology, kind: :warning, duration: 0s)
   }
+}
+
+fn write(drawn: Design, text: Text?) -> Bool {
+  @own_writes += 1
+  Storage.set(:local, key_of(drawn), text)
 }
 
 fn stored_at(key: Str) -> Listing? {

@@ -18,6 +18,14 @@ pub view Hillsides(on.choose: Hillside, on.make, on.close) {
   var listings = shelf.listings()
   live other_tabs = storage.watch(shelf.key_prefix, on.outside_change: refresh())
 
+  task follow_this_tab {
+    loop {
+      seen = shelf.own_writes
+      await until shelf.own_writes != seen
+      refresh()
+    }
+  }
+
   fn refresh() { @listings = shelf.listings() }
 
   action delete(own: Own) {
@@ -25,7 +33,6 @@ pub view Hillsides(on.choose: Hillside, on.make, on.close) {
 
     if await dialog.confirm("Delete “{own.name}”?", accept: "Delete", is_destructive: true) {
       shelf.delete(own.design)
-      refresh()
     }
   }
 

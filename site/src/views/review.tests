@@ -1,5 +1,7 @@
 import test_tabs { BrowserTab, css, wait }
-import ../player { color_on, follow_hints, heading, make_moves, open_game, read, squares_with }
+import ../player {
+  color_on, follow_hints, heading, make_moves, open_game, read, squares_with, setup, visit,
+}
 import ../rules/square { all_squares, name_of }
 
 with test_tabs
@@ -102,4 +104,14 @@ test "lynxes that only wait are told when they let the hare go" {
   make_moves(tab, ["Lie in wait"])
   expect read(tab, ".verdict")
     == "At dusk on day 6 the lynxes could have forced a catch, and let it go."
+}
+
+test "a win on a spring thaw isn't called winter" {
+  set_time_limit(120s)
+  tab = open_game()
+  visit(tab, "/#hillside=6677766556f65544554443c3333322222b21111111-b6d3f5w-0357-54686177-fd700e48")
+  expect setup(tab) == "Thaw | Hare"
+  follow_hints(tab, 4)
+  expect read(tab, ".morning:first-child small") == "35 refuges"
+  expect heading(tab) == "The hare outlives the last dusk"
 }
