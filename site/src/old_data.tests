@@ -36,7 +36,7 @@ fn open_with_old_data() -> BrowserTab {
 test "an old game, card and win come back with a brown hare, and playing it again adds no card" {
   set_time_limit(120s)
   tab = open_with_old_data()
-  expect heading(tab) == "The hare lives to see winter" and setup(tab) == "One day | Hare"
+  expect heading(tab) == "The hare outlives the last dusk" and setup(tab) == "One day | Hare"
   expect read(tab, ".morning small") == "27 refuges" and squares_with(tab, "brown hare") == "b6"
   expect own_cards(tab) == "One day | Won as hare"
   open_editor(tab)

@@ -52,7 +52,7 @@ test "a win is on its own card alone, and a game outlasts its deleted hillside" 
   expect tab.is_visible("Day 1: white everywhere") and tab.is_disabled("Remove day 1")
   tab.click("Play")
   make_moves(tab, ["Sit still"])
-  expect heading(tab) == "The hare lives to see winter"
+  expect heading(tab) == "The hare outlives the last dusk"
   expect read(tab, ".next") == "Next: First Snow, as the hare"
   expect own_cards(tab) == "My hillside | Won as hare"
   expect tab.stored(:local, "hare-turns-white") is none
@@ -138,7 +138,7 @@ test "if the browser won't store a hillside, the page says so and plays on" {
   play_one_day(tab, "Brief", "b6")
   expect tab.is_visible("This browser wouldn't store the hillside, but you can play on.")
   make_moves(tab, ["Sit still"])
-  expect heading(tab) == "The hare lives to see winter" and own_cards(tab) == ""
+  expect heading(tab) == "The hare outlives the last dusk" and own_cards(tab) == ""
 }
 
 test "a listing that's damaged, or under another's key, is passed over" {

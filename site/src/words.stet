@@ -8,7 +8,7 @@ import ./rules/square { Square, name_of }
 
 pub fn heading(record: Game) -> Text {
   match record.winner() {
-    some(:hare) => "The hare lives to see winter"
+    some(:hare) => "The hare outlives the last dusk"
     some(:lynxes) => "Caught on day {record.day() + 1}"
     none => time_of_day(record)
   }

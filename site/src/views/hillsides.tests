@@ -17,7 +17,7 @@ test "another hillside brings its own ground, forecast and solution" {
   expect tab.is_disabled("Hint")
   wait(100ms)
   follow_hints(tab, 7)
-  expect heading(tab) == "The hare lives to see winter"
+  expect heading(tab) == "The hare outlives the last dusk"
 }
 
 test "a late day that's picked on a long hillside doesn't outlast it" {

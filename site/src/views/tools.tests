@@ -30,7 +30,7 @@ test "a hare that follows the hints lives" {
   set_time_limit(120s)
   tab = open_game()
   follow_hints(tab, 6)
-  expect heading(tab) == "The hare lives to see winter"
+  expect heading(tab) == "The hare outlives the last dusk"
 }
 
 test "lynxes that follow the hints catch the hare" {
