@@ -117,6 +117,11 @@ class Tab:
         feature = {"name": "prefers-reduced-motion", "value": "reduce"}
         self.call("Emulation.setEmulatedMedia", features=[feature])
 
+    def set_window(self, width, height, type_size):
+        """The type's size is the default that a person chooses in the browser's settings."""
+        self.call("Page.setFontSizes", fontSizes={"standard": type_size})
+        self.call("Emulation.setDeviceMetricsOverride", width=width, height=height, deviceScaleFactor=1, mobile=False)
+
     def wait_for(self, selector):
         self.wait_until(f"document.querySelector({selector!r}) != null")
 
