@@ -2,10 +2,11 @@
 """Looks for faults in the built site's layout, with the browser's default type from 16 to 24 pixels."""
 import itertools
 import pathlib
+import random
 import sys
 
 sys.dont_write_bytecode = True
-from support.site_test import SiteTest, main
+from support.site_test import HARE_SITS, LYNXES_WAIT, SiteTest, link, main
 
 FIND_FAULTS = (pathlib.Path(__file__).parent / "support/layout_faults.js").read_text()
 HINT = ".tools button:nth-child(2)"
@@ -16,8 +17,21 @@ SMALL_WINDOWS = [
     (*size, type_size) for size, type_size in itertools.product([(640, 360), (844, 390), (390, 844)], [20, 24])
 ]
 
+# It has the widest name and the longest forecast, and its top row is drawn as high as any can be.
+WIDEST = link("W" * 30, "".join(height * 7 for height in "765432"), "b6d3f5p", "6" * 14)
+
+
+def drawn_windows(dice):
+    """The two that are tightest, and then any of the wide ones or the phone, with any size of type."""
+    yield from [(640, 360, 24), (390, 844, 24), (390, 844, dice.randint(16, 23)), (640, 360, dice.randint(16, 23))]
+    for widest in [800, 1000, 1400, 2560]:
+        width = dice.randint(640, widest)
+        yield width, dice.choice([360, dice.randint(360, width - 1)]), dice.randint(16, 24)
+
 
 class LargerType(SiteTest):
+    maxDiff = None
+
     def setUp(self):
         super().setUp()
         self.tab.reduce_motion()
@@ -46,6 +60,71 @@ class LargerType(SiteTest):
         self.check("the editor", SMALL_WINDOWS)
         self.win_on_thaw()
         self.check("a result", SMALL_WINDOWS)
+
+    def fullest_screens(self):
+        """Goes through each kind of screen with the most that it can hold, and yields its name."""
+        tab = self.tab
+        self.win_on_thaw()
+        yield "a win"
+        tab.evaluate(f"location.hash = {WIDEST!r}")
+        tab.click(HINT)
+        yield "a turn on an own hillside"
+        self.refuse_clipboard()
+        tab.click(".starts button")
+        tab.wait_for("textarea")
+        yield "a link that wasn't copied"
+        tab.click("dialog button")
+        tab.click("#masthead .segmented button:last-child")
+        for _ in range(14):
+            tab.click(HARE_SITS)
+            tab.click(LYNXES_WAIT)
+        tab.click(".morning:last-child")
+        yield "fourteen maps"
+        tab.click("#hillside")
+        yield "the cards"
+        tab.click(".own:last-child [aria-label^=Delete]")
+        yield "the question before deleting"
+        tab.click("dialog.confirm button")
+        tab.click("dialog .primary")
+        tab.click(".day:last-child")
+        tab.click("[aria-label='Snow line 0']")
+        tab.wait_for("#masthead .primary:enabled")
+        tab.evaluate("document.querySelector('details').open = true")
+        yield "the editor"
+        tab.evaluate(f"location.hash = {WIDEST!r}")
+        tab.wait_for("dialog")
+        yield "a link's question"
+        tab.click("dialog.confirm button")
+        tab.click("#masthead button")
+        tab.click("#hillside")
+        tab.click(".hillside:nth-child(6)")
+        tab.click(".moves button:last-child")
+        tab.click(LYNXES_WAIT)
+        tab.click(HINT)
+        tab.evaluate("document.querySelectorAll('details')[1].open = true")
+        yield "a hare's three hinted buttons, and the keys"
+        tab.click("#masthead .segmented button:nth-child(2)")
+        tab.click("dialog.confirm .primary")
+        tab.click(HINT)
+        yield "the lynxes' hinted buttons"
+
+    def test_the_fullest_screens_fit_any_window_and_type(self):
+        dice = random.Random(1)
+        for screen in self.fullest_screens():
+            for has_touch in [True, False]:
+                # A touch screen gets larger controls.
+                self.tab.call("Emulation.setTouchEmulationEnabled", enabled=has_touch)
+                self.check(screen, drawn_windows(dice))
+
+    def test_every_word_grows_with_the_type(self):
+        self.win_on_thaw()
+        for size in [(640, 360), (390, 844)]:
+            grown = []
+            for type_size in [16, 20, 24]:
+                self.tab.set_window(*size, type_size)
+                grown.append(self.tab.evaluate("""[...document.querySelectorAll('h1, h2, h3, p, b, small, button')]
+                    .map(element => parseFloat(getComputedStyle(element).fontSize))"""))
+            self.assertEqual([sizes for sizes in zip(*grown) if not sizes[0] < sizes[1] < sizes[2]], [])
 
 
 main()

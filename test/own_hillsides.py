@@ -2,20 +2,12 @@
 """Makes and shares hillsides on the built site, with a real worker, address bar and clipboard."""
 import sys
 import time
-import zlib
 
 sys.dont_write_bytecode = True
-from support.site_test import HARE_SITS, SiteTest, main
+from support.site_test import HARE_SITS, SiteTest, link, main
 
 PLAY = "#masthead .primary"
 REFUGE = ".board [aria-label*=refuge]"
-
-
-def link(name, ground, start, forecast):
-    """Follows README.md, and shares no code with the page."""
-    body = f"{ground}-{start}-{forecast}-{name.encode().hex()}"
-    return f"#hillside={body}-{zlib.crc32(body.encode()):08x}"
-
 
 LONGEST_NAME = "🐇" * 30
 LARGEST = link(LONGEST_NAME, "71" * 21, "b6d3f5", "70" * 7)
@@ -101,9 +93,7 @@ class OwnHillsides(SiteTest):
         self.tab.wait_for(HARE_SITS)
         self.assertEqual(self.tab.texts("#hillside"), [LONGEST_NAME])
         self.assertEqual(self.tab.evaluate("location.href"), self.server.url)
-        self.tab.evaluate("""
-            navigator.clipboard.writeText = () => Promise.reject(new DOMException('', 'NotAllowedError'));
-            document.execCommand = () => false""")
+        self.refuse_clipboard()
         self.tab.click(".starts button")
         self.tab.wait_for("textarea")
         selected = "(field => field.value.slice(field.selectionStart, field.selectionEnd))"

@@ -1,6 +1,7 @@
 """What the scripts that play the built site share."""
 import os
 import unittest
+import zlib
 
 from . import chromium
 
@@ -13,6 +14,12 @@ LOST_GAME = [HARE_SITS, C4, HARE_SITS, B5, HARE_SITS, B6]
 
 # "AAA" is First Snow with a white hare.
 AAA = "#hillside=6677766556f65544554443c3333322222b21111111-b6d3f5w-775230-414141-93174bb6"
+
+
+def link(name, ground, start, forecast):
+    """Follows README.md, and shares no code with the page."""
+    body = f"{ground}-{start}-{forecast}-{name.encode().hex()}"
+    return f"#hillside={body}-{zlib.crc32(body.encode()):08x}"
 
 
 class SiteTest(unittest.TestCase):
@@ -29,6 +36,11 @@ class SiteTest(unittest.TestCase):
             Object.defineProperty(window, 'localStorage', {
                 get() { throw new DOMException('Access is denied', 'SecurityError') }
             })""")
+
+    def refuse_clipboard(self):
+        self.tab.evaluate("""
+            navigator.clipboard.writeText = () => Promise.reject(new DOMException('', 'NotAllowedError'));
+            document.execCommand = () => false""")
 
     def open_editor(self):
         self.tab.click("#hillside")
