@@ -37,6 +37,13 @@ animal that's to move. No other shortcut repeats while it's held.
 
 In a window that's wider than it's tall, from 640 by 360 up, the whole hill, the turn's heading and its
 buttons are in sight together. The hill stays there while the panels beside it are scrolled.
+That's with the browser's usual type of 16 pixels. The words grow with its default type, and the least
+window grows in step, to 800 by 450 at 20 pixels and 960 by 540 at 24. In a smaller one, you may have
+to scroll down to the turn's buttons.
+
+With type from 16 to 24 pixels, in those wide windows from 640 by 360 up and at 390 by 844, nothing
+scrolls sideways, no words or buttons overlap, and the start of the hillside's name shows. Where the
+panels are too narrow for the type, a forecast of ten days or more is drawn a week to a row.
 
 If the browser's graphics restart, every picture comes back by itself.
 
@@ -220,7 +227,8 @@ These are tested, and not proved.
   checkerboard of 7s and 1s, each square's height, snow and press are tried in three windows.
 - That every square without a boulder shows its own height, in front of the animals and marks, in
   type of at least 12 pixels.
-- What's in sight, in 19 wide windows from 640 by 360 to 2560 by 1440.
+- What's in sight, in 19 wide windows from 640 by 360 to 2560 by 1440. With type from 16 to 24
+  pixels, a script measures each word and control of the fullest screens, in windows drawn at random.
 - That the built site solves First Snow with a real worker, a late one or none, and keeps the chart's
   colors in high contrast, and that its small maps show each refuge's ground and each boulder. That
   the editor keeps up with a late worker, and that a link can be loaded, pasted, or shown when the

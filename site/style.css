@@ -51,11 +51,16 @@ main {
   gap: var(--gutter);
 }
 
-aside { display: grid; grid-template-columns: minmax(0, 1fr); gap: 0.6rem }
+/*
+ * With the usual type, the panels are at least 18rem wide. Larger type can leave them less, and each
+ * view then wraps its rows.
+ */
+aside { container-type: inline-size; display: grid; grid-template-columns: minmax(0, 1fr); gap: 0.6rem }
 h2, h3 { font-family: var(--font-heading) }
 h2 { margin: 0; font-size: 1.4rem; font-weight: 500 }
 h3 { margin: 0; font-size: 1.15rem; font-weight: 500 }
 p { margin: 0 }
+dialog :is(h2, p) { overflow-wrap: anywhere }
 .caption { font-size: 0.82rem; color: var(--muted-foreground) }
 .panel { padding: 0.75rem 1rem; border-radius: 14px; background: var(--panel) }
 
@@ -84,7 +89,7 @@ p { margin: 0 }
   h1 { font-size: clamp(1.1rem, 5.2vw, 1.6rem) }
   .masthead > button { padding-inline: 0.45rem; font-size: 0.8rem }
   .masthead .segmented { flex-basis: 100% }
-  .masthead .segmented button { flex: 1 }
+  .masthead .segmented button { flex: 1; padding-inline: 0.35rem }
 }
 
 /* A long name is cut short, and doesn't push the hill down. */
@@ -102,4 +107,16 @@ p { margin: 0 }
   .masthead button, aside, .moves button { font-size: 0.875rem }
   .panel { padding: 0.5rem 0.6rem }
   aside :is(button, input, summary) { scroll-margin-block: var(--gutter) }
+}
+
+/* With larger type, the title may take two lines and an icon goes, to leave room for the name. */
+@media (orientation: landscape) and (640px <= width < 40rem) {
+  h1 { flex: 1 0 6em; line-height: 1 }
+  .masthead > button, .masthead .segmented button { padding-inline: 0.35rem }
+  #hillside > :first-child { display: none }
+}
+
+@container (width < 18rem) {
+  .panel { padding-inline: 0.5rem }
+  aside .segmented { flex-wrap: wrap }
 }

@@ -60,6 +60,7 @@ class LargerType(SiteTest):
         self.check("the editor", SMALL_WINDOWS)
         self.win_on_thaw()
         self.check("a result", SMALL_WINDOWS)
+        self.check_that_words_grow()
 
     def fullest_screens(self):
         """Goes through each kind of screen with the most that it can hold, and yields its name."""
@@ -115,9 +116,16 @@ class LargerType(SiteTest):
                 # A touch screen gets larger controls.
                 self.tab.call("Emulation.setTouchEmulationEnabled", enabled=has_touch)
                 self.check(screen, drawn_windows(dice))
+                self.check_that_the_turn_is_in_sight()
 
-    def test_every_word_grows_with_the_type(self):
-        self.win_on_thaw()
+    def check_that_the_turn_is_in_sight(self):
+        """These are the least windows that README.md gives."""
+        for window in [(800, 450, 20), (960, 540, 24)]:
+            self.tab.set_window(*window)
+            self.assertTrue(self.tab.evaluate("""[...document.querySelectorAll('.board, .moves button')]
+                .every(element => element.getBoundingClientRect().bottom + scrollY <= innerHeight)"""), window)
+
+    def check_that_words_grow(self):
         for size in [(640, 360), (390, 844)]:
             grown = []
             for type_size in [16, 20, 24]:

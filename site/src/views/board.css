@@ -21,6 +21,11 @@
   font-size: clamp(0.8rem, 3cqw, 1.05rem);
 }
 
+/* Larger type takes two lines on a small hill, and they have to end above its top row. */
+@container (width < 19rem) {
+  .banner { top: 2px; margin-right: 2%; padding: 2px 0.4em; border-radius: 0.5em; line-height: 1 }
+}
+
 .height {
   position: absolute;
   padding: 0 0.18em;

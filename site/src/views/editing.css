@@ -16,5 +16,10 @@ button { flex: 1 1 auto; min-width: 0; padding-inline: 0.2rem; font-size: inheri
   .segmented, .prompt { margin-top: 0.25rem }
 }
 
+@container (width < 18rem) {
+  .surprises, .pair { flex-wrap: wrap; padding-left: 0 }
+  .surprises span, .segmented span { flex-basis: 100%; min-height: 0 }
+}
+
 details { margin: 0; border: 0; font-size: 0.82rem }
 summary { margin: 0; padding: 0; min-height: 0; font-size: 0.9rem }

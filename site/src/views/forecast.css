@@ -19,3 +19,11 @@ b { font-size: 0.78rem; font-weight: 500; line-height: 1.4rem; text-align: cente
   border-radius: 50%;
   background: #ffd84a;
 }
+
+/* Where two digits wouldn't fit under a day, the second week has a row and an axis of its own. */
+.second { display: none }
+
+@container (width < 18rem) {
+  .chart:has(.day:nth-of-type(10)) { display: grid; grid-template-columns: auto repeat(7, 1fr); row-gap: 0.5rem }
+  .chart:has(.day:nth-of-type(10)) .second { display: grid; grid-area: 2 / 1 }
+}

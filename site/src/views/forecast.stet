@@ -32,12 +32,14 @@ pub view Forecast() {
 // Its children are the days.
 pub view Chart(hare_height: Height, children: view()) {
   <div class="chart">
-    <div class="axis" aria-hidden="true">
-      for height in reverse 1..=summit {
-        <span class.current={height == hare_height}>"{height}"</span>
-      }
-      <b>"Day"</b>
-    </div>
+    for week in 1..=2 {
+      <div class="axis" class.second={week == 2} aria-hidden="true">
+        for height in reverse 1..=summit {
+          <span class.current={height == hare_height}>"{height}"</span>
+        }
+        <b>"Day"</b>
+      </div>
+    }
     children()
   </div>
 }

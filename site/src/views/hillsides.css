@@ -1,7 +1,7 @@
 .hillsides { width: min(48rem, 100vw - 1rem); max-width: none }
 header { display: flex; flex-flow: row wrap; align-items: center; gap: 0.4rem }
 h2 { margin-inline-end: auto }
-.cards { display: grid; grid-template-columns: repeat(auto-fill, minmax(min(13rem, 45%), 1fr)); gap: 0.4rem }
+.cards { display: grid; grid-template-columns: repeat(auto-fill, minmax(clamp(7rem, 45%, 13rem), 1fr)); gap: 0.4rem }
 
 .hillside {
   display: flex;
@@ -25,5 +25,6 @@ strong { overflow-wrap: anywhere; white-space: pre-wrap }
 
 /* On a phone, Close keeps its corner. */
 @media (max-width: 30rem) {
+  h2 { flex-basis: 0 }
   header .primary { order: 1; flex-basis: 100% }
 }

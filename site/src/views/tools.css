@@ -1,1 +1,1 @@
-.tools { display: flex; justify-content: space-evenly }
+.tools { display: flex; flex-wrap: wrap; justify-content: space-evenly }

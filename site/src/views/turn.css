@@ -15,3 +15,7 @@ button[aria-pressed="true"] { box-shadow: inset 0 0 0 2px #7cc4ff }
 .winning small, .hinted { color: var(--safe) }
 .deadly { box-shadow: inset 0 0 0 1px var(--deadly) }
 .deadly small { color: var(--deadly) }
+
+@container (width < 18rem) {
+  .moves { flex-wrap: wrap }
+}
