@@ -33,7 +33,8 @@ one lynx at a time, so each lynx's button says whether it has a green one. A hin
 chosen lynx, unless only the other will do.
 
 A move, by either side, ends a preview. Each turn, the arrow keys and their highlight start from the
-animal that's to move. No other shortcut repeats while it's held.
+animal that's to move. No other shortcut repeats while it's held. The letter keys need a Latin
+keyboard layout.
 
 In a window that's wider than it's tall, from 640 by 360 up, the whole hill, the turn's heading and its
 buttons are in sight together. The hill stays there while the panels beside it are scrolled.
