@@ -64,6 +64,20 @@ test "the browser asks before a reload only while the editor holds a change" {
   expect not asks_at_reload(tab) and setup(tab) == "My hillside | Hare"
 }
 
+test "a name alone, or a surprise alone, is asked about at a reload but not by Surprise me" {
+  set_time_limit(5m)
+  tab = open_game()
+  open_editor(tab)
+  tab.type("Name", "Mine")
+  expect asks_at_reload(tab)
+  open_editor(tab)
+  tab.type("Name", "Mine")
+  tab.click("Surprise me for the hare")
+  expect question(tab) == "" and verdict(tab).starts_with("The start favors the hare")
+  tab.type("Name", "My hillside")
+  expect asks_at_reload(tab)
+}
+
 test "a link that would end a game and the editor asks once, about both" {
   set_time_limit(120s)
   tab = open_game()
