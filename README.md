@@ -37,10 +37,10 @@ animal that's to move. No other shortcut repeats while it's held. The letter key
 keyboard layout.
 
 In a window that's wider than it's tall, from 640 by 360 up, the whole hill, the turn's heading and its
-buttons are in sight together. The hill stays there while the panels beside it are scrolled.
-That's with the browser's usual type of 16 pixels. The words grow with its default type, and the least
-window grows in step, to 800 by 450 at 20 pixels and 960 by 540 at 24. In a smaller one, you may have
-to scroll down to the turn's buttons.
+buttons are in sight together, at the browser's usual type of 16 pixels. The hill stays there while the
+panels beside it are scrolled. The words grow with the browser's default type, and that takes a larger
+window: 800 by 450 at 20 pixels, and 960 by 540 at 24. In a smaller one, or on a phone held upright,
+you may have to scroll down to the turn's buttons.
 
 With type from 16 to 24 pixels, in those wide windows from 640 by 360 up and at 390 by 844, nothing
 scrolls sideways, no words or buttons overlap, and the start of the hillside's name shows. Where the
@@ -96,8 +96,8 @@ their choice of start is kept for the six.
 
 **Sharing.** "Copy link" shows the link if the browser won't copy it. Opening a link lists its
 hillside, and begins a game against the page. It asks first if the remembered game or this tab's is
-under way, or the editor is open. If it would end both, one question names both. The link then leaves
-the address, so a reload doesn't open it again.
+under way, or the editor is open. If it would end both a game and the editor, one question names both.
+The link then leaves the address, so a reload doesn't open it again.
 
 A link is the page's address and then `#hillside=GROUND-START-FORECAST-NAME-CHECK`. Any other
 spelling is refused, as is one that's cut short or breaks a limit above.
@@ -223,7 +223,8 @@ These are tested, and not proved.
 - That a game, a card, a win and a link from before there was a choice of coat open as they did.
 - That a surprise's ground runs downhill, and that the page's hare lasts to day 3 on it.
 - Listing, renaming, winning and deleting own hillsides, with three tabs, and with storage that's full
-  or refused. That an open dialog follows them. What opening a link asks, and that a declined or damaged one changes nothing.
+  or refused. That an open dialog follows them. What opening a link asks, even over another question,
+  and that a declined or damaged one changes nothing.
 - That most of every square is in sight on random ground, and that the six aren't flattened. On a
   checkerboard of 7s and 1s, each square's height, snow and press are tried in three windows.
 - That every square without a boulder shows its own height, in front of the animals and marks, in
