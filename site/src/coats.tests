@@ -3,9 +3,10 @@ import test_tabs { BrowserTab, css, wait }
 import ./levels { Level }
 import ./own_samples { one_day }
 import ./player {
-  Probe, address_of, edit_one_day, own_cards, painted_shade, square_named, visit, animals,
-  chosen_coat, color_on, heading, label_of, make_moves, open_editor, open_game, paint, play_draft,
-  read, reload, set_snow_line, setup, squares_with, verdict,
+  Probe, address_of, animals, answer, chosen_coat, color_on, copied_address, edit_one_day, heading,
+  label_of, make_moves, open_editor, open_game, open_hillsides, own_cards, paint, painted_shade,
+  play_draft, read, reload, set_snow_line, setup, square_named, squares_with, verdict, visit,
+  wait_for_reply,
 }
 import ./rules/model { ground_of }
 import ./rules/square { at }
@@ -94,11 +95,11 @@ test "a coat can give the person the lynxes, and its card names it and pictures 
   tab.click("White")
   expect verdict(tab) == "The start favors the lynxes | 27 refuges on the first morning"
   tab.click("Play")
-  wait(1100ms)
+  wait_for_reply()
   expect setup(tab) == "My hillside | Lynxes"
   tab.click(square_named(animals(tab).first_bytes(2)))
   expect heading(tab) == "Caught on day 1"
-  tab.click(css("#hillside"))
+  open_hillsides(tab)
   expect read(tab, ".own .caption")
     == "1 day. The hare starts white on d4, Rust on d3 and Ash on f5."
   card = picture_on(tab, ".own")
@@ -112,7 +113,7 @@ test "an own card has day 1's snow, and one of the six keeps day 5's, with no an
   tab = open_game()
   open_editor(tab)
   play_draft(tab)
-  tab.click(css("#hillside"))
+  open_hillsides(tab)
   expect read(tab, ".own .caption")
     == "6 days. The hare starts brown on b6, Rust on d3 and Ash on f5."
   slope = Level.first_snow.hill()
@@ -144,16 +145,16 @@ test "each coat has its own card, win and link, and deleting one leaves the othe
   expect own_cards(tab) == "One day | Won as hare | Patchy | White"
   make_moves(tab, ["Sit still"])
   tab.click("Copy link")
-  copied = tab.copied() else panic("nothing was copied")
-  tab.click(css("#hillside"))
+  copied = copied_address(tab)
+  open_hillsides(tab)
   tab.click("Delete One day")
-  tab.click(css("dialog.confirm button", text: "Delete"))
+  answer(tab, "Delete")
   tab.click(css(".own strong", text: "Patchy"))
   expect squares_with(tab, "patchy hare") == "b6"
   expect own_cards(tab) == "Patchy | White | Won as hare"
 
   friend = open_game(browser: "phone")
-  visit(friend, "/#{copied.cut('#').1 else ""}")
+  visit(friend, copied)
   expect read(friend, ".cover") == "Hidden: white coat on white ground"
 }
 

@@ -1,6 +1,9 @@
 import random
 import test_tabs { BrowserTab, css, wait }
-import ./player { heading, make_moves, open_game, read, square_named, squares_with }
+import ./player {
+  first_dusk, heading, make_moves, open_game, read, square_named, squares_with, two_players,
+  wait_for_reply,
+}
 import ./rules/square { at }
 
 with test_tabs
@@ -56,15 +59,10 @@ table button_for(shortcut: Shortcut) -> Str? {
 type Stage = hares_turn | lynxes_turn | pages_turn | ended
 
 fn game_at(stage: Stage) -> BrowserTab {
-  tab = open_game()
+  tab = if stage == :lynxes_turn { first_dusk() } else { open_game() }
   match stage {
-    :hares_turn => tab.click("Hint")
+    :hares_turn | :lynxes_turn => tab.click("Hint")
     :pages_turn => tab.click("Lynxes")
-    :lynxes_turn => {
-      tab.click("Lynxes")
-      wait(1100ms)
-      tab.click("Hint")
-    }
     :ended => make_moves(tab, ["Sit still", "Sit still", "Sit still"])
   }
 
@@ -102,9 +100,7 @@ fn focused_square(tab: BrowserTab) -> Square? {
 test "a key that's held acts once, unless it's an arrow" {
   set_time_limit(120s)
   shortcut = Shortcut.all[each(0..Shortcut.all.size)]
-  tab = open_game()
-  tab.click("Two players")
-  make_moves(tab, ["Sit still", "Lie in wait", "Sit still"])
+  tab = two_players(["Sit still", "Lie in wait", "Sit still"])
   tab.key_down(shortcut.keys)
   before = (tab.screen(), focused_square(tab))
   tab.key_repeat(shortcut.keys)
@@ -114,9 +110,7 @@ test "a key that's held acts once, unless it's an arrow" {
 
 test "the highlight goes to the lynx that's chosen, so Enter doesn't choose the first again" {
   set_time_limit(120s)
-  tab = open_game()
-  tab.click("Lynxes")
-  wait(1100ms)
+  tab = first_dusk()
   tab.focus(square_named("c2"))
   for key in ["l", "enter"] { tab.press(key) }
   expect squares_with(tab, "chosen") == "g5" and focused_square(tab) == at("g5")
@@ -130,7 +124,7 @@ test "after any keys, an arrow goes to the neighbor of the square that's highlig
   var dice = random.new(1)
   for _ in 0..40 {
     tab.press(["enter", "enter", "s", "p", "l", "h", "u"][dice.below(7)])
-    if dice.below(2) == 0 { wait(1100ms) }
+    if dice.below(2) == 0 { wait_for_reply() }
     from = focused_square(tab) else panic("no key takes the focus off the hill")
     (arrow, stride, is_at_edge) = [
       ("up", -7, from < 7),
@@ -147,7 +141,7 @@ test "a new turn doesn't take the focus from a control beside the hill" {
   set_time_limit(120s)
   tab = open_game()
   tab.press_in("Day 6: white everywhere", "s")
-  wait(1100ms)
+  wait_for_reply()
   expect heading(tab) == "Morning of day 2" and tab.is_focused("Day 6: white everywhere")
 }
 

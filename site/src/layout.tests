@@ -1,9 +1,11 @@
 // What's in sight in windows of different shapes.
 import random
-import test_tabs { BrowserTab, css, wait }
+import test_tabs { BrowserTab, css }
 import ./hillside { Own }
 import ./own_samples { checkerboard }
-import ./player { address_of, choose_hillside, make_moves, open_editor, open_game, read, visit }
+import ./player {
+  address_of, choose_hillside, make_moves, open_editor, open_game, read, visit, wait_for_reply,
+}
 
 with test_tabs
 
@@ -64,7 +66,7 @@ test "any wide window shows the whole hill and the turn, even with the longest w
   check_turn(tab)
   tab.click("Lynxes")
   tab.click("Leave")
-  wait(1100ms)
+  wait_for_reply()
   tab.press("h")
   expect tab.count(css(".moves .hinted")) == 2
   check_turn(tab)

@@ -1,8 +1,9 @@
 // What players have from before a coat could be chosen. The page of that time wrote these texts, so
 // they mustn't be brought up to date.
-import test_tabs { BrowserTab, css }
+import test_tabs { BrowserTab }
 import ./player {
-  heading, open_editor, open_game, own_cards, play_draft, read, reload, setup, squares_with, visit,
+  copied_address, heading, open_editor, open_game, own_cards, play_draft, read, reload, setup,
+  squares_with, visit,
 }
 
 with test_tabs
@@ -51,5 +52,5 @@ test "an old link opens its old card's hillside, and is still the link that's co
   expect read(tab, "aside h2, .cover") == "Morning of day 1 | Exposed: brown coat on white ground"
   expect own_cards(tab) == "One day | Won as hare"
   tab.click("Copy link")
-  expect tab.copied() is some(whole) and whole.ends_with(old_address)
+  expect copied_address(tab) == old_address
 }

@@ -17,8 +17,36 @@ pub fn open_game(has_touch: Bool = false, browser: Str = "tab") -> BrowserTab {
   tab
 }
 
+pub fn two_players(moves: [Str]) -> BrowserTab {
+  tab = open_game()
+  tab.click("Two players")
+  make_moves(tab, moves)
+  tab
+}
+
+// The hare sits on b6 while Rust goes by c4 to b5, and pounces in the snow of day 3.
+pub const lost_moves = ["Sit still", "c4", "Sit still", "b5", "Sit still", "b6"]
+
+pub fn lost_game() -> BrowserTab { two_players(lost_moves) }
+
+// The person has the lynxes on First Snow, and the page's hare has made its first move.
+pub fn first_dusk() -> BrowserTab {
+  tab = open_game()
+  tab.click("Lynxes")
+  wait_for_reply()
+  tab
+}
+
+// The page takes a second over its move.
+pub fn wait_for_reply() { wait(1100ms) }
+
+// This is the button's label, which has to name the hillside that the button shows.
+pub fn hillside_button(tab: BrowserTab) -> Text { "Hillside: {read(tab, "#hillside")}" }
+
+pub fn open_hillsides(tab: BrowserTab) { tab.click(hillside_button(tab)) }
+
 pub fn choose_hillside(tab: BrowserTab, level: Level) {
-  tab.click(css("#masthead > button"))
+  open_hillsides(tab)
   tab.click(css(".hillside strong", text: level.title))
   wait(100ms)
 }
@@ -38,13 +66,22 @@ pub fn squares_with(tab: BrowserTab, words: Str) -> Text {
 pub fn make_moves(tab: BrowserTab, moves: [Str]) {
   for move in moves {
     tab.click(if move.size == 2 { square_named(move) } else { css(".moves span", text: move) })
-    wait(1100ms)
+    wait_for_reply()
   }
 }
 
 pub fn read(tab: BrowserTab, selector: Str) -> Text { tab.texts(css(selector)).join(" | ") }
 
 pub fn heading(tab: BrowserTab) -> Text { read(tab, "aside h2") }
+
+// This is empty if the page isn't asking anything.
+pub fn question(tab: BrowserTab) -> Text { read(tab, "dialog.confirm h2") }
+
+pub fn question_detail(tab: BrowserTab) -> Text { read(tab, "dialog.confirm p") }
+
+pub fn answer(tab: BrowserTab, button: Str) {
+  tab.click(css("dialog.confirm button", text: button))
+}
 
 // A canvas's color on a square of the first hillside, at fractions of the way across and down it.
 pub fn color_on(tab: BrowserTab, canvas: Str, name: Str, right: F64, down: F64) -> TestColor {
@@ -80,7 +117,7 @@ pub fn animals(tab: BrowserTab) -> Text {
 }
 
 pub fn open_editor(tab: BrowserTab) {
-  tab.click(css("#hillside"))
+  open_hillsides(tab)
   tab.click("Make a hillside")
 }
 
@@ -127,7 +164,7 @@ pub fn reload(tab: BrowserTab) {
 
 // The name and the wins on each card that comes after the six.
 pub fn own_cards(tab: BrowserTab) -> Text {
-  tab.click(css("#hillside"))
+  open_hillsides(tab)
   expect tab.count(css(".hillside")) == 6 + tab.count(css(".own"))
   cards = read(tab, ".own :is(strong, .badge)")
   tab.click("Close")
@@ -135,6 +172,14 @@ pub fn own_cards(tab: BrowserTab) -> Text {
 }
 
 pub fn address_of(own: Own) -> Text { "/#hillside={link.spell(own).utf8_lossy()}" }
+
+// The link on the clipboard, in the form that `visit` takes.
+pub fn copied_address(tab: BrowserTab) -> Text {
+  whole = tab.copied() else panic("nothing was copied")
+  (page, fragment) = whole.cut('#')
+  expect page.starts_with("http") and page.ends_with("/")
+  "/#{fragment else ""}"
+}
 
 pub fn visit(tab: BrowserTab, address: Str) {
   tab.visit(address)

@@ -4,8 +4,8 @@ import test_tabs { BrowserTab, css, wait }
 import ./contest { Contest, Role }
 import ./own_samples { one_day }
 import ./player {
-  animals, choose_hillside, heading, make_moves, open_game, read, reload, setup, square_named,
-  squares_with,
+  animals, choose_hillside, first_dusk, heading, lost_game, lost_moves, make_moves, open_game,
+  open_hillsides, read, reload, setup, square_named, squares_with, two_players, wait_for_reply,
 }
 import ./rules/square { all_squares }
 import ./saved_game
@@ -14,16 +14,9 @@ with test_tabs
 
 const game_key = "hare-turns-white-game"
 
-fn two_players(moves: [Str]) -> BrowserTab {
-  tab = open_game()
-  tab.click("Two players")
-  make_moves(tab, moves)
-  tab
-}
-
 test "a reload brings back the game, and Undo reaches as far back as it did" {
   set_time_limit(120s)
-  tab = two_players(["Sit still", "c4", "Sit still"])
+  tab = two_players(lost_moves[..3])
   reload(tab)
   expect heading(tab) == "Dusk of day 2" and setup(tab) == "First Snow | Two players | the hare"
   expect animals(tab) == "b6 c4 f5" and squares_with(tab, "brown hare") == "b6"
@@ -34,7 +27,7 @@ test "a reload brings back the game, and Undo reaches as far back as it did" {
 
 test "a finished game comes back with its verdict and maps, and a replay is remembered" {
   set_time_limit(120s)
-  tab = two_players(["Sit still", "c4", "Sit still", "b5", "Sit still", "b6"])
+  tab = lost_game()
   reload(tab)
   expect heading(tab) == "Caught on day 3" and read(tab, ".verdict").contains("a refuge on day 2")
   expect read(tab, ".morning small") == "18 refuges | 17 refuges | 19 refuges"
@@ -76,7 +69,7 @@ test "a saved game that's forbidden, nonsense or missing leaves First Snow and t
     reload(tab)
     expect setup(tab) == "First Snow | Hare" and heading(tab) == "Morning of day 1"
     expect squares_with(tab, "brown hare") == "b6"
-    tab.click("Hillside: First Snow")
+    open_hillsides(tab)
     expect read(tab, ".hillside:first-child .badge") == "Won as hare"
   }
 }
@@ -167,9 +160,7 @@ test "two players' start is remembered" {
 
 test "a hint and a preview are forgotten, and asking again gives the same hint" {
   set_time_limit(120s)
-  tab = open_game()
-  tab.click("Lynxes")
-  wait(1100ms)
+  tab = first_dusk()
   make_moves(tab, ["Ash", "g4"])
   plain = tab.screen()
   tab.click("Hint")
@@ -223,7 +214,7 @@ test "a random game that's reloaded after every change looks like one that never
   role = each("Hare", "Lynxes", "Two players")
   (steady, reloaded) = (open_game(), open_game(browser: "phone"))
   for tab in [steady, reloaded] { tab.click(role) }
-  wait(1100ms)
+  wait_for_reply()
   offered = ":is([aria-label*=reach], [aria-label*=caught], [aria-label*=win])"
   var dice = random.new(1)
   for _ in 0..14 {
@@ -241,7 +232,7 @@ test "a random game that's reloaded after every change looks like one that never
     }
 
     // The reload comes either before the page's reply or after it.
-    if dice.below(2) == 0 { wait(1100ms) }
+    if dice.below(2) == 0 { wait_for_reply() }
     reloaded.reload()
     wait(5s)
     expect seen_with_hint(reloaded) == seen_with_hint(steady)

@@ -1,5 +1,7 @@
 import test_tabs { wait }
-import ./player { heading, make_moves, open_game, read, square_named, squares_with }
+import ./player {
+  heading, make_moves, open_game, read, square_named, squares_with, two_players, wait_for_reply,
+}
 
 with test_tabs
 
@@ -8,7 +10,7 @@ test "against a person's lynxes the page moves first, and then the chosen lynx l
   tab = open_game()
   tab.click("Lynxes")
   expect heading(tab) == "Morning of day 1" and squares_with(tab, "in reach") == ""
-  wait(1100ms)
+  wait_for_reply()
   expect heading(tab) == "Dusk of day 1" and squares_with(tab, "chosen") == "c2"
   expect squares_with(tab, "in reach") == "a2 b1 b2 c1 c3 c4 d1 d2 d3 e2"
   make_moves(tab, ["g6"])
@@ -20,9 +22,7 @@ test "against a person's lynxes the page moves first, and then the chosen lynx l
 
 test "two people take turns, and a pounce only lands once the ground has changed" {
   set_time_limit(120s)
-  tab = open_game()
-  tab.click("Two players")
-  make_moves(tab, ["b5", "c4", "Sit still", "b5"])
+  tab = two_players(["b5", "c4", "Sit still", "b5"])
   expect read(tab, ".prompt") == "The hare matches its ground, so no lynx can find it today."
   expect squares_with(tab, "pounce") == ""
 
@@ -35,9 +35,7 @@ test "two people take turns, and a pounce only lands once the ground has changed
 
 test "when both lynxes could pounce, the chosen one does" {
   set_time_limit(120s)
-  tab = open_game()
-  tab.click("Two players")
-  make_moves(tab, ["c6", "c4", "Sit still", "Ash", "e6", "Sit still", "c6"])
+  tab = two_players(["c6", "c4", "Sit still", "Ash", "e6", "Sit still", "c6"])
   expect squares_with(tab, "Ash") == "c6" and squares_with(tab, "Rust") == "c4"
 }
 

@@ -1,19 +1,14 @@
 import test_tabs { BrowserTab, css, wait }
 import ./own_samples { aaa_address, one_day, thaw }
 import ./player {
-  address_of, animals, chosen_coat, heading, make_moves, open_editor, open_game, own_cards,
-  play_draft, read, reload, set_snow_line, setup, squares_with, visit,
+  address_of, animals, chosen_coat, copied_address, heading, hillside_button, make_moves,
+  open_editor, open_game, open_hillsides, own_cards, play_draft, question, question_detail, reload,
+  set_snow_line, setup, squares_with, two_players, visit,
 }
 
 with test_tabs
 
 const refusal = "This link is cut short or doesn't hold a valid hillside, so it wasn't opened."
-
-fn copied_address(tab: BrowserTab) -> Text {
-  whole = tab.copied() else panic("nothing was copied")
-  expect whole.starts_with("http")
-  "/#{whole.cut('#').1 else ""}"
-}
 
 fn all_stored(tab: BrowserTab) -> List<(Text, Text?)> {
   tab.stored_keys(:local).map(key => (key, tab.stored(:local, key)))
@@ -53,9 +48,7 @@ test "a link asks first, opens the hillside that was copied, and isn't opened ag
 
 test "a link that's cut short is refused, and changes nothing" {
   set_time_limit(5m)
-  tab = open_game()
-  tab.click("Two players")
-  make_moves(tab, ["b5"])
+  tab = two_players(["b5"])
   (screen, stored, address) = (tab.screen(), all_stored(tab), address_of(thaw()))
   for size in [address.size - 1, address.size - 9, 60, "/#hillside=".size, "/#h".size] {
     visit(tab, address[..size])
@@ -74,7 +67,7 @@ test "a link begins as the favored side, against the page, and a card has the sa
   expect setup(tab) == "One day" and squares_with(tab, "in reach") == ""
   reload(tab)
   expect setup(tab) == "One day | Lynxes" and heading(tab) == "Morning of day 1"
-  tab.click(css("#hillside"))
+  open_hillsides(tab)
   tab.click("Copy link to One day")
   expect copied_address(tab) == address_of(one_day("d4"))
 }
@@ -98,9 +91,10 @@ test "a link that's pasted over any question calls that off, and asks its own" {
   tab = open_game()
   visit(tab, address_of(thaw()))
   make_moves(tab, ["c6"])
+  expect setup(tab) == "{thaw().name} | Hare"
   questions: List<(List<Text>, Text)> = [
     (["Start over"], "Leave this game?"),
-    (["Hillside: {thaw().name}", "Delete {thaw().name}"], "Leave this game?"),
+    ([hillside_button(tab), "Delete {thaw().name}"], "Leave this game?"),
     (["Make a hillside", "White", "Play"], "Leave this game and the editor?"),
     (["Surprise me for the hare"], "Leave this game and the editor?"),
   ]
@@ -108,8 +102,8 @@ test "a link that's pasted over any question calls that off, and asks its own" {
     for button in buttons { tab.click(button) }
     expect tab.count(css("dialog.confirm")) == 1
     visit(tab, aaa_address)
-    expect read(tab, "dialog.confirm h2") == asked
-    expect read(tab, "dialog.confirm p").starts_with("This link opens “AAA”.")
+    expect question(tab) == asked
+    expect question_detail(tab).starts_with("This link opens “AAA”.")
     tab.press("escape")
     expect tab.count(css("dialog.confirm")) == 0
   }

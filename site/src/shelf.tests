@@ -2,8 +2,9 @@
 import test_tabs { BrowserTab, css, wait }
 import ./own_samples { one_day, thaw }
 import ./player {
-  animals, choose_hillside, edit_one_day, follow_hints, heading, make_moves, open_editor, open_game,
-  own_cards, paint, play_draft, read, reload, set_snow_line, setup, squares_with, verdict,
+  animals, answer, choose_hillside, edit_one_day, follow_hints, heading, lost_moves, make_moves,
+  open_editor, open_game, open_hillsides, own_cards, paint, play_draft, read, reload, set_snow_line,
+  setup, squares_with, verdict, wait_for_reply,
 }
 
 with test_tabs
@@ -15,10 +16,10 @@ fn play_one_day(tab: BrowserTab, name: Str, hare: Str) {
   play_draft(tab)
 }
 
-fn delete_last(tab: BrowserTab, answer: Str) {
-  tab.click(css("#hillside"))
+fn delete_last(tab: BrowserTab, button: Str) {
+  open_hillsides(tab)
   tab.click(css(".own:last-child [aria-label^=Delete]"))
-  tab.click(css("dialog.confirm button", text: answer))
+  answer(tab, button)
   tab.click("Close")
 }
 
@@ -36,7 +37,7 @@ test "an own hillside has hints, two players, maps, a replay and a reload, as th
     and read(tab, ".moves .winning span") == "Molt patchy"
   tab.click("Two players")
   expect tab.count(css("[aria-label='The start']")) == 0
-  make_moves(tab, ["Sit still", "c4", "Sit still", "b5", "Sit still", "b6"])
+  make_moves(tab, lost_moves)
   reload(tab)
   expect heading(tab) == "Caught on day 3"
   expect read(tab, ".morning small") == "5 refuges | 3 refuges | 10 refuges"
@@ -67,7 +68,7 @@ test "a win is on its own card alone, and a game outlasts its deleted hillside" 
   reload(tab)
   expect setup(tab) == "My hillside | Lynxes" and animals(tab) == "d4 d3 f5"
   expect own_cards(tab) == "My hillside | Won as hare"
-  wait(1100ms)
+  wait_for_reply()
   follow_hints(tab, 1)
   expect heading(tab) == "Caught on day 1" and own_cards(tab) == "My hillside | Won as hare"
 }
@@ -105,7 +106,7 @@ test "a card gives the favored side, and two players keep their choice of start 
   play_one_day(tab, "Trap", "d4")
   choose_hillside(tab, :gully)
   tab.click("Hare")
-  tab.click(css("#hillside"))
+  open_hillsides(tab)
   tab.click(css(".own strong"))
   tab.press("s")
   wait(100ms)
@@ -119,7 +120,7 @@ test "a card gives the favored side, and two players keep their choice of start 
 test "no tab loses what another lists or wins, and an open dialog follows them" {
   set_time_limit(120s)
   (first, second, watching) = (open_game(), open_game(), open_game())
-  watching.click(css("#hillside"))
+  open_hillsides(watching)
   for tab in [first, second] { edit_one_day(tab) }
   paint(second, "Move the hare", "a6")
   second.type("Name", "Second")

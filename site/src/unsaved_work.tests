@@ -3,16 +3,14 @@ import random { Rng }
 import test_tabs { BrowserTab, css, wait }
 import ./own_samples { aaa_address }
 import ./player {
-  animals, paint, chosen_coat, heading, make_moves, open_editor, open_game, read, reload,
-  set_snow_line, setup, squares_with, verdict, visit,
+  animals, chosen_coat, heading, make_moves, open_editor, open_game, paint, question,
+  question_detail, read, reload, set_snow_line, setup, squares_with, verdict, visit,
 }
 
 with test_tabs
 
 const asks_to_replace = "Replace your edits?"
 const asks_to_leave_both = "Leave this game and the editor?"
-
-fn question(tab: BrowserTab) -> Text { read(tab, "dialog.confirm h2") }
 
 // A test's tab agrees to go, so test/own_hillsides.py tries staying.
 fn asks_at_reload(tab: BrowserTab) -> Bool {
@@ -86,7 +84,7 @@ test "a link that would end a game and the editor asks once, about both" {
   tab.click("White")
   visit(tab, aaa_address)
   expect question(tab) == asks_to_leave_both
-  expect read(tab, "dialog.confirm p")
+  expect question_detail(tab)
     == "This link opens “AAA”. The game and your work in the editor would be lost."
   tab.click("Keep editing")
   expect chosen_coat(tab) == "White" and verdict(tab).ends_with("| 11 refuges on the first morning")
@@ -153,7 +151,7 @@ test "after any edits, work is dropped only by Cancel or after a warning, and no
         :link => {
           visit(tab, aaa_address)
           expected = if has_game { asks_to_leave_both } else { "Leave the editor?" }
-          expect read(tab, "dialog.confirm p").ends_with("work in the editor would be lost.")
+          expect question_detail(tab).ends_with("work in the editor would be lost.")
         }
         :reload => expect asks_at_reload(tab) == (held != opened_on)
         :cancel => tab.click("Cancel")

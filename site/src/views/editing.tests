@@ -1,8 +1,8 @@
 import test_tabs { css, wait }
 import ../own_samples { checkerboard }
 import ../player {
-  address_of, animals, follow_hints, heading, label_of, make_moves, open_editor, open_game, paint,
-  read, set_snow_line, square_named, squares_with, verdict,
+  address_of, animals, copied_address, follow_hints, heading, label_of, make_moves, open_editor,
+  open_game, paint, read, set_snow_line, square_named, squares_with, verdict, wait_for_reply,
 }
 import ../rules/square { all_squares, name_of }
 
@@ -85,7 +85,7 @@ test "the keys edit the hillside, and neither they nor the page touch the game m
   wait(5s)
   tab.press_in("Cancel", "enter")
   expect tab.screen() == before
-  wait(1100ms)
+  wait_for_reply()
   expect heading(tab) == "Morning of day 3"
 }
 
@@ -122,7 +122,7 @@ test "five surprises for the lynxes differ, and the last is won by its hints, on
 
   expect seen.size == 5
   tab.click("Play")
-  wait(1100ms)
+  wait_for_reply()
   while heading(tab).starts_with("Dusk") { follow_hints(tab, 1) }
   expect heading(tab).starts_with("Caught on day") and tab.count(css(".morning")) >= 3
 }
@@ -164,5 +164,5 @@ test "a checkerboard of 14 days can be made by touch on a small phone, and a fif
   expect verdict(tab) == "The start favors the hare | 23 refuges on the first morning"
   tab.tap("Play")
   tab.tap("Copy link")
-  expect tab.copied() is some(whole) and whole.ends_with(address_of(checkerboard()))
+  expect copied_address(tab) == address_of(checkerboard())
 }

@@ -1,5 +1,7 @@
 import test_tabs { BrowserTab, becomes_true, css, wait }
-import ../player { heading, label_of, make_moves, open_game, read, squares_with }
+import ../player {
+  heading, label_of, lost_moves, make_moves, open_game, read, squares_with, wait_for_reply,
+}
 
 with test_tabs
 
@@ -59,7 +61,7 @@ test "a move by key is seen, though the pointer was left on the forecast" {
   tab = open_game()
   tab.hover("Day 4: snow line at height 2")
   tab.press("s")
-  wait(1100ms)
+  wait_for_reply()
   expect heading(tab) == "Morning of day 2"
   expect read(tab, ".banner") == "" and squares_with(tab, "white") == ""
 }
@@ -81,7 +83,7 @@ fn hill_after(steps: [Text], pointer: Str) -> (Text, Text) {
   // A browser that's been used would bring back its last game.
   tab = open_game(browser: pointer)
   tab.click("Two players")
-  make_moves(tab, ["Sit still", "c4", "Sit still", "b5", "Sit still"])
+  make_moves(tab, lost_moves[..5])
   for index, step in steps {
     if index == steps.size - 1 { tab.hover(css(pointer)) }
     if step.size == 1 { tab.press(step) } else { tab.press_in(css(step), "enter") }

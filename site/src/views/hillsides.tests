@@ -3,7 +3,8 @@ import test_tabs { BrowserTab, css, wait }
 import ../hillside { Own }
 import ../own_samples { aaa_address, one_day }
 import ../player {
-  address_of, visit, follow_hints, heading, make_moves, open_game, read, setup, squares_with,
+  address_of, answer, follow_hints, heading, lost_moves, make_moves, open_game, open_hillsides,
+  read, setup, squares_with, visit, wait_for_reply,
 }
 
 with test_tabs
@@ -11,7 +12,7 @@ with test_tabs
 test "another hillside brings its own ground, forecast and solution" {
   set_time_limit(120s)
   tab = open_game()
-  tab.click("Hillside: First Snow")
+  open_hillsides(tab)
   tab.click(css(".hillside strong", text: "The Gully"))
   expect tab.count(css(".day")) == 7 and squares_with(tab, "boulder") == "b4 e5 f2"
   expect tab.is_disabled("Hint")
@@ -23,10 +24,11 @@ test "another hillside brings its own ground, forecast and solution" {
 test "a late day that's picked on a long hillside doesn't outlast it" {
   set_time_limit(120s)
   tab = open_game()
-  tab.click("Hillside: First Snow")
+  open_hillsides(tab)
   tab.click(css(".hillside strong", text: "The Long Autumn"))
   tab.click("Day 12: white everywhere")
-  tab.click("Hillside: The Long Autumn")
+  expect setup(tab) == "The Long Autumn | Hare"
+  open_hillsides(tab)
   tab.click(css(".hillside strong", text: "First Snow"))
   expect read(tab, ".banner") == "" and squares_with(tab, "in reach") == "a6 b5 c6"
 }
@@ -38,7 +40,8 @@ test "a win leads to the next challenge, and is remembered after a reload" {
   tab.click("Next: First Snow, as the lynxes")
   expect squares_with(tab, "lynx") == "c2 g5"
   tab.reload()
-  tab.click("Hillside: First Snow")
+  expect setup(tab) == "First Snow | Lynxes"
+  open_hillsides(tab)
   expect read(tab, ".badge") == "Won as hare"
   expect read(tab, ".hillside:first-child .badge") == "Won as hare"
 }
@@ -48,8 +51,8 @@ test "a loss isn't a win, and nor is a game between two people" {
   tab = open_game()
   make_moves(tab, ["Sit still", "Sit still", "Sit still"])
   tab.click("Two players")
-  make_moves(tab, ["Sit still", "c4", "Sit still", "b5", "Sit still", "b6"])
-  tab.click("Hillside: First Snow")
+  make_moves(tab, lost_moves)
+  open_hillsides(tab)
   expect read(tab, ".badge") == ""
 }
 
@@ -58,7 +61,8 @@ test "each card is painted once it's in sight, even if it has a single day" {
   tab = open_game()
   visit(tab, address_of(one_day("b6")))
   tab.resize(640, 360)
-  tab.click("Hillside: One day")
+  expect setup(tab) == "One day | Hare"
+  open_hillsides(tab)
   wait(100ms)
   expect tab.color_at(css(".cards > :first-child canvas"), 50.0, 50.0).a == 255
   tab.hover(css(".own canvas"))
@@ -69,7 +73,7 @@ test "each card is painted once it's in sight, even if it has a single day" {
 test "the dialog stays open, and gains a card, when a link is pasted" {
   set_time_limit(120s)
   tab = open_game()
-  tab.click("Hillside: First Snow")
+  open_hillsides(tab)
   visit(tab, aaa_address)
   expect setup(tab) == "AAA | Hare" and tab.count(css(".hillside")) == 7
   expect read(tab, ".cards > :last-child strong") == "AAA"
@@ -79,9 +83,11 @@ test "the open dialog shows a win that comes behind it" {
   set_time_limit(120s)
   tab = open_game()
   visit(tab, "/#hillside=6677766556f65544554443c3333322222b21111111-b6d3f5-7-4f6e65-8ba53bd7")
-  for button in ["Sit still", "Hillside: One"] { tab.click(button) }
+  tab.click("Sit still")
+  expect setup(tab) == "One | Hare"
+  open_hillsides(tab)
   expect read(tab, ".own :is(strong, .badge)") == "One"
-  wait(1100ms)
+  wait_for_reply()
   expect read(tab, ".own :is(strong, .badge)") == "One | Won as hare"
 }
 
@@ -95,13 +101,13 @@ test "whatever any tab lists, renames, wins or deletes, an open dialog is like a
   follow_hints(tabs[0], 5)
   tabs[0].click("Hint")
   tabs[0].click(css(".moves .winning"))
-  for tab in tabs { tab.click(css("#hillside")) }
+  for tab in tabs { open_hillsides(tab) }
   for _ in 0..36 {
-    wait(1100ms)
+    wait_for_reply()
     shown = tabs.map(tab => read(tab, names_and_wins))
     for tab in tabs {
       tab.click("Close")
-      tab.click(css("#hillside"))
+      open_hillsides(tab)
     }
 
     expect shown == tabs.map(tab => read(tab, names_and_wins))
@@ -117,14 +123,14 @@ test "whatever any tab lists, renames, wins or deletes, an open dialog is like a
 fn change_at_random(tab: BrowserTab, edit dice: Rng) {
   if dice.below(4) == 0 and tab.count(css(".own")) > 0 {
     tab.click(css(".own:last-child [aria-label^=Delete]"))
-    tab.click(css("dialog.confirm button", text: "Delete"))
+    answer(tab, "Delete")
   } else if dice.below(2) == 0
       and heading(tab) == "Morning of day 1"
       and setup(tab) != "First Snow | Hare" {
     // The page's reply ends the game once the dialog is open again.
     tab.click("Close")
     tab.click("Sit still")
-    tab.click(css("#hillside"))
+    open_hillsides(tab)
   } else {
     drawn = one_day(if dice.below(2) == 0 { "a6" } else { "b6" })
     visit(tab, address_of(Own { ..drawn, name: if dice.below(2) == 0 { "Up" } else { "Down" } }))

@@ -1,18 +1,11 @@
 import test_tabs { BrowserTab, css, wait }
 import ../player {
-  color_on, follow_hints, heading, make_moves, open_game, read, squares_with, setup, visit,
+  color_on, first_dusk, follow_hints, heading, lost_game, make_moves, open_game, read, setup,
+  squares_with, visit,
 }
 import ../rules/square { all_squares, name_of }
 
 with test_tabs
-
-// The hare sits on b6 while Rust goes by c4 to b5, and pounces in the snow of day 3.
-fn lost_game() -> BrowserTab {
-  tab = open_game()
-  tab.click("Two players")
-  make_moves(tab, ["Sit still", "c4", "Sit still", "b5", "Sit still", "b6"])
-  tab
-}
 
 // The refuges here were worked out by a separate solver, which shares no code with the page.
 test "each morning's refuges are counted, and drawn on its map and on the hill" {
@@ -97,9 +90,7 @@ test "a hare that never slips is in a refuge every morning" {
 
 test "lynxes that only wait are told when they let the hare go" {
   set_time_limit(120s)
-  tab = open_game()
-  tab.click("Lynxes")
-  wait(1100ms)
+  tab = first_dusk()
   follow_hints(tab, 5)
   make_moves(tab, ["Lie in wait"])
   expect read(tab, ".verdict")

@@ -1,6 +1,7 @@
 import test_tabs { BrowserTab, css }
 import ../player {
-  animals, choose_hillside, follow_hints, heading, make_moves, open_game, read, squares_with,
+  animals, choose_hillside, follow_hints, heading, make_moves, open_game, open_hillsides, read,
+  squares_with,
 }
 
 with test_tabs
@@ -73,6 +74,6 @@ test "a friend's lynxes can win from their start, and earn no saved win" {
   }
 
   expect read(tab, ".verdict") == "The lynxes never let the hare wake in a refuge."
-  tab.click("Hillside: First Snow")
+  open_hillsides(tab)
   expect read(tab, ".badge") == ""
 }

@@ -1,5 +1,7 @@
-import test_tabs { BrowserTab, css, wait }
-import ../player { follow_hints, heading, make_moves, open_game, read, square_named, squares_with }
+import test_tabs { css, wait }
+import ../player {
+  first_dusk, follow_hints, heading, make_moves, open_game, read, square_named, squares_with,
+}
 
 with test_tabs
 
@@ -18,9 +20,7 @@ test "Undo takes back a move and the answer to it, even one that hasn't come yet
 
 test "the lynxes can't undo the hare's first move" {
   set_time_limit(120s)
-  tab = open_game()
-  tab.click("Lynxes")
-  wait(1100ms)
+  tab = first_dusk()
   make_moves(tab, ["Lie in wait"])
   tab.click("Undo")
   expect heading(tab) == "Dusk of day 1" and tab.is_disabled("Undo")
@@ -35,9 +35,7 @@ test "a hare that follows the hints lives" {
 
 test "lynxes that follow the hints catch the hare" {
   set_time_limit(120s)
-  tab = open_game()
-  tab.click("Lynxes")
-  wait(1100ms)
+  tab = first_dusk()
   follow_hints(tab, 6)
   expect heading(tab) == "Caught on day 6"
   expect read(tab, ".verdict") == "The lynxes never let the hare wake in a refuge."
@@ -67,13 +65,6 @@ test "a hint says when the game is already lost, and Start over clears it" {
 
 // On the first dusk of First Snow, the lynxes can still win after any of Rust's leaps.
 const rusts_leaps = "a2 b1 b2 c1 c3 c4 d1 d2 d3 e2"
-
-fn first_dusk() -> BrowserTab {
-  tab = open_game()
-  tab.click("Lynxes")
-  wait(1100ms)
-  tab
-}
 
 test "a hint ends the preview of a day that was pressed, so that its squares are seen" {
   set_time_limit(120s)
