@@ -194,3 +194,28 @@ pub fn painted_shade(land: Probe, place: Square) -> Shade {
     else => :white
   }
 }
+
+// Whether that day's small map has this kind of shape on these squares, and on no others.
+pub fn is_mapped(tab: BrowserTab, day: Int, kind: Str, places: [Square]) -> Bool {
+  map = ".morning:nth-child({day})"
+  is_only_on(tab, "{map} {kind}", places, place => {
+    "{map} g[transform='translate({place % 7 * 10} {place / 7 * 10})'] {kind}"
+  })
+}
+
+// Whether these squares of the hill have these words in their labels, and no others do.
+pub fn is_labeled(tab: BrowserTab, words: Str, places: [Square]) -> Bool {
+  label = "[aria-label*='{words}']"
+  is_only_on(tab, ".board {label}", places, place => "#square-{place}{label}")
+}
+
+// This asks the browser two questions, which is far quicker than one for each square.
+fn is_only_on(
+  tab: BrowserTab,
+  anywhere: Str,
+  places: [Square],
+  selector: fn(Square) -> Text,
+) -> Bool {
+  tab.count(css(anywhere)) == places.size
+    and (places.is_empty() or tab.count(css(places.map(selector).join(", "))) == places.size)
+}

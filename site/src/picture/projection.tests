@@ -6,7 +6,7 @@ test "the six hillsides aren't flattened" {
 }
 
 // Where two squares overlap, the later one is painted in front.
-fn square_seen_at(slope: Hill, point: Point) -> Square? {
+pub fn square_seen_at(slope: Hill, point: Point) -> Square? {
   area = across.x * downhill.y - across.y * downhill.x
   all_squares.last_where(place => {
     Point { x, y } = point.plus(corners_of(slope, place)[0], times: -1.0)

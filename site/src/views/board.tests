@@ -1,6 +1,6 @@
 import test_tabs { BoundingBox, BrowserTab, css }
 import ../levels { Level }
-import ../picture/projection { across, corners_of, downhill }
+import ../picture/projection { Point, square_seen_at }
 import ../own_samples { checkerboard }
 import ../player {
   Probe, address_of, choose_hillside, label_of, open_editor, open_game, painted_shade, read,
@@ -22,23 +22,20 @@ fn legible_heights(tab: BrowserTab, slope: Hill) -> List<Text> {
   if numbers.is_empty() { return found }
   board = tab.bounding_box(css(".board"))
   for index, box in tab.bounding_boxes(css(".board .height")) {
-    place = square_under(slope, board, box) else panic("a number is off the hill")
+    place =
+      square_seen_at(slope, middle_in_picture(box, board)) else panic("a number is off the hill")
     if box.height >= legible_size { found[place].add(numbers[index]) }
   }
 
   found
 }
 
-// Where two squares overlap, the later one is painted in front.
-fn square_under(slope: Hill, board: BoundingBox, box: BoundingBox) -> Square? {
+fn middle_in_picture(box: BoundingBox, board: BoundingBox) -> Point {
   scale = board.width / picture_width
-  area = across.x * downhill.y - across.y * downhill.x
-  all_squares.last_where(place => {
-    corner = corners_of(slope, place)[0]
-    x = (box.x + box.width / 2.0 - board.x) / scale - corner.x
-    y = (box.y + box.height / 2.0 - board.y) / scale - corner.y
-    0.0 < x * downhill.y - y * downhill.x < area and 0.0 < y * across.x - x * across.y < area
-  })
+  Point {
+    x: (box.x + box.width / 2.0 - board.x) / scale,
+    y: (box.y + box.height / 2.0 - board.y) / scale,
+  }
 }
 
 test "the heights of the animals' squares can be read, on a phone too" {

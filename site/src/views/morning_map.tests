@@ -1,6 +1,6 @@
 import test_tabs { BrowserTab, css }
 import ../levels { Level, start_of }
-import ../player { Probe, choose_hillside, open_game, read }
+import ../player { Probe, choose_hillside, is_labeled, is_mapped, open_game, read }
 import ../rules/computer { choose_move }
 import ../rules/game { Game }
 import ../rules/hill { Hill, Shade }
@@ -71,18 +71,18 @@ fn check_map(tab: BrowserTab, answer: Answer) {
   expect read(tab, "{map} b")
     == "Day {day + 1} {if refuges.has(position.hare) { "✓" } else { "✗" }}"
   expect read(tab, "{map} small") == refuges.size.with_noun("refuge", "refuges")
-  expect is_mapped(tab, map, ".refuge", refuges)
-  expect is_mapped(tab, map, ".hare", [position.hare])
-  expect is_mapped(tab, map, ".lynx:not(.gray)", [position.rust])
-  expect is_mapped(tab, map, ".lynx.gray", [position.ash])
+  expect is_mapped(tab, day + 1, ".refuge", refuges)
+  expect is_mapped(tab, day + 1, ".hare", [position.hare])
+  expect is_mapped(tab, day + 1, ".lynx:not(.gray)", [position.rust])
+  expect is_mapped(tab, day + 1, ".lynx.gray", [position.ash])
   expect is_mapped(
     tab,
-    map,
+    day + 1,
     ".boulder",
     all_squares.filter(place => not answer.slope.is_open(place)),
   )
   for shade in Shade.all {
-    expect is_mapped(tab, map, ".on-{shade.name}", answer.ground(shade))
+    expect is_mapped(tab, day + 1, ".on-{shade.name}", answer.ground(shade))
   }
 }
 
@@ -115,26 +115,4 @@ fn check_paint(tab: BrowserTab, answer: Answer) {
     life.color(answer.position.hare, 0.55, 0.45),
   ]
   expect Shade.all[fur.count(color => color.b > 150)] == answer.position.coat
-}
-
-fn is_mapped(tab: BrowserTab, map: Str, kind: Str, places: [Square]) -> Bool {
-  is_only_on(tab, "{map} {kind}", places, place => {
-    "{map} g[transform='translate({place % 7 * 10} {place / 7 * 10})'] {kind}"
-  })
-}
-
-fn is_labeled(tab: BrowserTab, words: Str, places: [Square]) -> Bool {
-  label = "[aria-label*='{words}']"
-  is_only_on(tab, ".board {label}", places, place => "#square-{place}{label}")
-}
-
-// This asks the browser two questions, which is far quicker than one for each square.
-fn is_only_on(
-  tab: BrowserTab,
-  anywhere: Str,
-  places: [Square],
-  selector: fn(Square) -> Text,
-) -> Bool {
-  tab.count(css(anywhere)) == places.size
-    and (places.is_empty() or tab.count(css(places.map(selector).join(", "))) == places.size)
 }

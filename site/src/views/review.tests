@@ -1,11 +1,13 @@
-import test_tabs { BrowserTab, css, wait }
+import test_tabs { css, wait }
 import ../player {
-  color_on, first_dusk, follow_hints, heading, lost_game, make_moves, open_game, read, setup,
-  squares_with, visit,
+  color_on, first_dusk, follow_hints, heading, is_mapped, lost_game, make_moves, open_game, read,
+  setup, squares_with, visit,
 }
-import ../rules/square { all_squares, name_of }
+import ../rules/square { Square, all_squares, at, name_of }
 
 with test_tabs
+
+fn squares(names: Str) -> List<Square> { names.words().list().map(name => at(name)) }
 
 // The refuges here were worked out by a separate solver, which shares no code with the page.
 test "each morning's refuges are counted, and drawn on its map and on the hill" {
@@ -14,26 +16,18 @@ test "each morning's refuges are counted, and drawn on its map and on the hill" 
   expect read(tab, ".morning small") == "18 refuges | 17 refuges | 19 refuges"
   expect read(tab, ".morning b") == "Day 1 ✓ | Day 2 ✓ | Day 3 ✗"
   tab.click(css(".morning:nth-child(2)"))
-  expect squares_with(tab, "refuge") == "a2 a4 a5 a6 b4 b5 b6 c5 c6 d3 d4 d6 e4 e6 g4 g5 g6"
+  refuges = "a2 a4 a5 a6 b4 b5 b6 c5 c6 d3 d4 d6 e4 e6 g4 g5 g6"
+  expect squares_with(tab, "refuge") == refuges
   expect squares_with(tab, "lynx") == "c4 f5"
-  expect mapped(tab, 2, ".refuge") == squares_with(tab, "refuge")
-  expect mapped(tab, 2, ".lynx") == "c4 f5" and mapped(tab, 2, ".hare") == "b6"
-  expect mapped(tab, 3, ".on-patchy") == "a5 b5 c4 d4 f5 g5"
+  expect is_mapped(tab, 2, ".refuge", squares(refuges))
+  expect is_mapped(tab, 2, ".lynx", squares("c4 f5")) and is_mapped(tab, 2, ".hare", squares("b6"))
+  expect is_mapped(tab, 3, ".on-patchy", squares("a5 b5 c4 d4 f5 g5"))
   painted_green = all_squares.map(name_of).filter(name => {
     color = color_on(tab, "#land", name, 0.04, 0.6)
     color.g > 180 and color.r < 120
   })
 
-  expect painted_green.sorted().join(" ") == squares_with(tab, "refuge")
-}
-
-fn mapped(tab: BrowserTab, day: Int, kind: Str) -> Text {
-  found = all_squares.filter(place => {
-    cell = "g[transform='translate({place % 7 * 10} {place / 7 * 10})']"
-    tab.count(css(".morning:nth-child({day}) {cell} {kind}")) == 1
-  })
-
-  found.map(name_of).sorted().join(" ")
+  expect painted_green.sorted().join(" ") == refuges
 }
 
 test "the maps can be drawn for another coat" {
@@ -60,7 +54,7 @@ test "a replayed game is mapped afresh, for its own lynxes and coat" {
   tab.click(css(".morning:nth-child(2)"))
   tab.click("Replay from day 2")
   make_moves(tab, ["Sit still", "c6", "Sit still", "b6"])
-  expect mapped(tab, 3, ".lynx") == "c6 f5"
+  expect is_mapped(tab, 3, ".lynx", squares("c6 f5"))
   tab.click(css(".morning:nth-child(1)"))
   expect read(tab, ".banner") == "Morning of day 1: 18 refuges for a brown hare"
 }
