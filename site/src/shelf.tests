@@ -2,9 +2,10 @@
 import test_tabs { BrowserTab, css, wait }
 import ./own_samples { one_day, thaw }
 import ./player {
-  animals, answer, choose_hillside, edit_one_day, follow_hints, heading, lost_moves, make_moves,
-  open_editor, open_game, open_hillsides, own_cards, paint, play_draft, read, reload, set_snow_line,
-  setup, squares_with, verdict, wait_for_reply,
+  address_of, animals, answer, choose_hillside, chosen_coat, copied_address, edit_one_day,
+  follow_hints, heading, lost_moves, make_moves, open_editor, open_game, open_hillsides, own_cards,
+  paint, play_draft, read, reload, set_snow_line, setup, squares_with, verdict, visit,
+  wait_for_reply,
 }
 
 with test_tabs
@@ -43,6 +44,51 @@ test "an own hillside has hints, two players, maps, a replay and a reload, as th
   expect read(tab, ".morning small") == "5 refuges | 3 refuges | 10 refuges"
   wait(3s)
   expect read(tab, ".next") == "Replay from day 1" and own_cards(tab) == thaw().name
+}
+
+test "a game begins in the chosen coat, and the editor and Start over go back to it" {
+  set_time_limit(120s)
+  tab = open_game()
+  open_editor(tab)
+  for day, line in [0, 0, 3, 5, 7, 7] { set_snow_line(tab, day + 1, line) }
+  paint(tab, "Move the hare", "d4")
+  expect verdict(tab) == "The start favors the lynxes | 20 refuges on the first morning"
+  tab.click("Patchy")
+  expect verdict(tab) == "The start favors the hare | 33 refuges on the first morning"
+  tab.click("Play")
+  expect read(tab, ".cover") == "Exposed: patchy coat on white ground"
+  tab.click("Hint")
+  expect read(tab, ".moves .winning span") == "Molt white"
+  expect squares_with(tab, "sure to win") == ""
+  make_moves(tab, ["Molt white"])
+  expect heading(tab) == "Morning of day 2" and squares_with(tab, "white hare") == "d4"
+  open_editor(tab)
+  expect chosen_coat(tab) == "Patchy" and squares_with(tab, "patchy hare") == "d4"
+  tab.click("Cancel")
+  tab.click("Start over")
+  tab.click("Leave")
+  expect heading(tab) == "Morning of day 1" and squares_with(tab, "patchy hare") == "d4"
+}
+
+test "two players begin in the chosen coat, and the maps, a reload and a replay keep to it" {
+  set_time_limit(120s)
+  tab = open_game()
+  open_editor(tab)
+  tab.click("White")
+  play_draft(tab)
+  tab.click("Two players")
+  expect read(tab, ".moves span") == "Sit still | Molt patchy"
+  make_moves(tab, ["Sit still", "c4", "Sit still", "b5", "Molt patchy", "b6"])
+  wait(3s)
+  expect heading(tab) == "Caught on day 3" and read(tab, ".next") == "Replay from day 3"
+  expect read(tab, ".morning small") == "11 refuges | 9 refuges | 35 refuges"
+  tab.click("If brown")
+  expect read(tab, ".morning small") == "18 refuges | 17 refuges | 19 refuges"
+  reload(tab)
+  tab.click(css(".morning:first-child"))
+  expect read(tab, ".banner") == "Morning of day 1: 11 refuges for a white hare"
+  tab.click("Replay from day 1")
+  expect heading(tab) == "Morning of day 1" and squares_with(tab, "white hare") == "b6"
 }
 
 test "a win is on its own card alone, and a game outlasts its deleted hillside" {
@@ -84,6 +130,34 @@ test "the same hillside is listed once, in its place, with its win and its lates
   }
 
   expect own_cards(tab) == "Renamed | Won as hare | Another"
+}
+
+test "each coat has its own card, win and link, and deleting one leaves the others" {
+  set_time_limit(5m)
+  tab = open_game()
+  visit(tab, address_of(one_day("b6")))
+  make_moves(tab, ["Sit still"])
+  for coat in ["Patchy", "White"] {
+    open_editor(tab)
+    tab.click(coat)
+    tab.type("Name", coat)
+    play_draft(tab)
+  }
+
+  expect own_cards(tab) == "One day | Won as hare | Patchy | White"
+  make_moves(tab, ["Sit still"])
+  tab.click("Copy link")
+  copied = copied_address(tab)
+  open_hillsides(tab)
+  tab.click("Delete One day")
+  answer(tab, "Delete")
+  tab.click(css(".own strong", text: "Patchy"))
+  expect squares_with(tab, "patchy hare") == "b6"
+  expect own_cards(tab) == "Patchy | White | Won as hare"
+
+  friend = open_game(browser: "phone")
+  visit(friend, copied)
+  expect read(friend, ".cover") == "Hidden: white coat on white ground"
 }
 
 test "Play asks before it drops a game, and lists nothing if it's declined" {

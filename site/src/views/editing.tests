@@ -1,8 +1,9 @@
 import test_tabs { css, wait }
 import ../own_samples { checkerboard }
 import ../player {
-  address_of, animals, copied_address, follow_hints, heading, label_of, make_moves, open_editor,
-  open_game, paint, read, set_snow_line, square_named, squares_with, verdict, wait_for_reply,
+  address_of, animals, chosen_coat, color_on, copied_address, follow_hints, heading, label_of,
+  make_moves, open_editor, open_game, paint, read, set_snow_line, setup, square_named, squares_with,
+  verdict, wait_for_reply,
 }
 import ../rules/square { all_squares, name_of }
 
@@ -36,6 +37,27 @@ test "each edit is judged, one that would stack two things is refused, and Cance
   expect tab.is_focused(css("#hillside"))
 }
 
+test "the verdict, the refuges and the painted hare follow the coat, and Cancel drops it" {
+  set_time_limit(120s)
+  tab = open_game()
+  open_editor(tab)
+  expect chosen_coat(tab) == "Brown" and color_on(tab, "#life", "b6", 0.5, 0.5).b < 90
+  expect verdict(tab) == "The start favors the hare | 18 refuges on the first morning"
+  tab.click("Patchy")
+  expect verdict(tab).ends_with("| 17 refuges on the first morning")
+  tab.click("White")
+  expect squares_with(tab, "refuge") == "a3 a4 a5 a6 b4 b5 b6 c5 c6 d6 e6"
+  expect color_on(tab, "#life", "b6", 0.5, 0.5).b > 220
+  paint(tab, "Move the hare", "c4")
+  expect chosen_coat(tab) == "White" and squares_with(tab, "white hare") == "c4"
+  expect verdict(tab) == "The start favors the lynxes | 11 refuges on the first morning"
+  expect squares_with(tab, "refuge") == "a3 a4 a5 a6 b4 b5 b6 c5 c6 d6 e6"
+  tab.click("Patchy")
+  expect verdict(tab).starts_with("The start favors the hare")
+  tab.click("Cancel")
+  expect squares_with(tab, "brown hare") == "b6" and setup(tab) == "First Snow | Hare"
+}
+
 // Solving starts 200 ms after an edit, and a test's worker takes 10, so each edit interrupts one.
 test "nothing is marked until the last of several edits is solved" {
   set_time_limit(120s)
@@ -52,6 +74,24 @@ test "nothing is marked until the last of several edits is solved" {
   expect verdict(tab).ends_with("| 11 refuges on the first morning")
   expect squares_with(tab, "refuge") == "a2 a3 a4 a5 a6 b5 b6 c5 c6 d6 e6"
   expect tab.is_enabled("Play")
+}
+
+// Solving starts 200 ms after the forecast is changed, and a test's worker takes 10.
+test "a coat that's chosen while the solver works gets its own refuges, and no other's" {
+  set_time_limit(120s)
+  tab = open_game()
+  open_editor(tab)
+  set_snow_line(tab, 3, 0)
+  wait(204ms)
+  for coat in ["Patchy", "White"] {
+    tab.click(coat)
+    expect chosen_coat(tab) == coat and heading(tab) == "Working it out…"
+    expect squares_with(tab, "refuge") == "" and tab.is_disabled("Play")
+  }
+
+  always(() => tab.count(css(".board [aria-label*=refuge]")) is 0 | 14, () => wait(100ms))
+  expect verdict(tab).ends_with("| 14 refuges on the first morning") and tab.is_enabled("Play")
+  expect squares_with(tab, "refuge") == "a1 a2 a3 a4 a5 a6 b2 b4 b5 b6 c5 c6 d6 e6"
 }
 
 test "any day's snow can be seen, with no refuges on it, until the next edit" {
@@ -127,6 +167,20 @@ test "five surprises for the lynxes differ, and the last is won by its hints, on
   expect heading(tab).starts_with("Caught on day") and tab.count(css(".morning")) >= 3
 }
 
+test "a surprise has a brown hare, whichever coat was chosen" {
+  set_time_limit(5m)
+  tab = open_game()
+  open_editor(tab)
+  tab.click("White")
+  tab.click("Surprise me for the hare")
+  tab.click("Replace")
+  said = verdict(tab)
+  marked = tab.count(css(".board [aria-label*=refuge]"))
+  expect said == "The start favors the hare | {marked} refuges on the first morning"
+  expect 10 <= marked <= 25 and chosen_coat(tab) == "Brown"
+  expect label_of(tab, animals(tab).first_bytes(2)).contains("brown hare")
+}
+
 test "an edit or Cancel calls off a surprise" {
   set_time_limit(5m)
   tab = open_game()
@@ -139,6 +193,43 @@ test "an edit or Cancel calls off a surprise" {
   tab.click("Cancel")
   wait(300ms)
   expect heading(tab) == "Morning of day 1"
+}
+
+test "a coat ends a preview and a refusal, and calls off a surprise, but leaves the brush" {
+  set_time_limit(5m)
+  tab = open_game()
+  open_editor(tab)
+  paint(tab, "Move Rust", "f5")
+  tab.click("Day 4: snow line at height 2")
+  tab.click("Patchy")
+  expect read(tab, ".banner") == "Favors the hare, with 17 refuges on day 1"
+  expect read(tab, ".prompt") == "Press a square to move Rust there."
+  tab.click("Surprise me for the lynxes")
+  tab.click("Replace")
+  tab.click("White")
+  expect verdict(tab) == "The start favors the hare | 11 refuges on the first morning"
+  expect chosen_coat(tab) == "White" and animals(tab) == "b6 d3 f5"
+}
+
+test "each coat can be chosen by a finger and by the keys, in large and small windows" {
+  set_time_limit(5m)
+  (width, height) = each((1280, 800), (390, 844), (640, 360))
+  tab = open_game(has_touch: true)
+  tab.resize(width, height)
+  open_editor(tab)
+
+  // The editor opens with the focus on Height 1, which comes after the coats.
+  for (coat, key) in [("White", "enter"), ("Patchy", "space"), ("Brown", "enter")] {
+    tab.press("shift+tab")
+    tab.press(key)
+    expect chosen_coat(tab) == coat and squares_with(tab, "{coat.lower_ascii()} hare") == "b6"
+  }
+
+  for coat in ["Patchy", "White", "Brown"] {
+    tab.tap(coat)
+    expect chosen_coat(tab) == coat and squares_with(tab, "{coat.lower_ascii()} hare") == "b6"
+    expect not tab.overflows_horizontally(css("html, aside > *, .coats"))
+  }
 }
 
 test "a checkerboard of 14 days can be made by touch on a small phone, and a fifteenth can't be added" {
