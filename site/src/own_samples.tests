@@ -32,3 +32,7 @@ pub fn checkerboard() -> Own {
 // "AAA" is First Snow with a white hare.
 pub const aaa_address =
   "/#hillside=6677766556f65544554443c3333322222b21111111-b6d3f5w-775230-414141-93174bb6"
+
+// "One" is First Snow with a single day, on which the hare is hidden where it sits.
+pub const one_address =
+  "/#hillside=6677766556f65544554443c3333322222b21111111-b6d3f5-7-4f6e65-8ba53bd7"

@@ -45,11 +45,14 @@ pub fn hillside_button(tab: BrowserTab) -> Text { "Hillside: {read(tab, "#hillsi
 
 pub fn open_hillsides(tab: BrowserTab) { tab.click(hillside_button(tab)) }
 
-pub fn choose_hillside(tab: BrowserTab, level: Level) {
+// This waits until the hillside is solved.
+pub fn choose_card(tab: BrowserTab, name: Str) {
   open_hillsides(tab)
-  tab.click(css(".hillside strong", text: level.title))
+  tab.click(css(".hillside strong", text: name))
   wait(100ms)
 }
+
+pub fn choose_hillside(tab: BrowserTab, level: Level) { choose_card(tab, level.title) }
 
 pub fn square_named(name: Str) -> Text { css("#square-{at(name)}") }
 

@@ -1,11 +1,11 @@
 // Playing an own hillside, and keeping it.
 import test_tabs { BrowserTab, css, wait }
-import ./own_samples { one_day, thaw }
+import ./own_samples { aaa_address, one_address, one_day, thaw }
 import ./player {
-  address_of, animals, answer, choose_hillside, chosen_coat, copied_address, edit_one_day,
-  follow_hints, heading, lost_moves, make_moves, open_editor, open_game, open_hillsides, own_cards,
-  paint, play_draft, read, reload, set_snow_line, setup, squares_with, verdict, visit,
-  wait_for_reply,
+  address_of, animals, answer, choose_card, choose_hillside, chosen_coat, copied_address,
+  edit_one_day, follow_hints, heading, lost_moves, make_moves, open_editor, open_game,
+  open_hillsides, own_cards, paint, play_draft, read, reload, set_snow_line, setup, squares_with,
+  verdict, visit, wait_for_reply,
 }
 
 with test_tabs
@@ -191,6 +191,20 @@ test "a card gives the favored side, and two players keep their choice of start 
   expect setup(tab) == "The Gully | Two players | the hare"
 }
 
+test "the side that a link or a card gave is kept for the next of the six" {
+  set_time_limit(120s)
+  tab = open_game()
+  tab.click("Lynxes")
+  visit(tab, aaa_address)
+  expect setup(tab) == "AAA | Hare"
+  choose_hillside(tab, :gully)
+  expect setup(tab) == "The Gully | Hare" and animals(tab) == "d5 c3 f4"
+  tab.click("Lynxes")
+  choose_card(tab, "AAA")
+  choose_hillside(tab, :first_snow)
+  expect setup(tab) == "First Snow | Hare" and squares_with(tab, "hare") == "b6"
+}
+
 test "no tab loses what another lists or wins, and an open dialog follows them" {
   set_time_limit(120s)
   (first, second, watching) = (open_game(), open_game(), open_game())
@@ -214,6 +228,16 @@ test "if the browser won't store a hillside, the page says so and plays on" {
   expect tab.is_visible("This browser wouldn't store the hillside, but you can play on.")
   make_moves(tab, ["Sit still"])
   expect heading(tab) == "The hare outlives the last dusk" and own_cards(tab) == ""
+}
+
+test "if the browser won't store a win, the page says so, and the card stays as it was" {
+  set_time_limit(120s)
+  tab = open_game()
+  visit(tab, one_address)
+  tab.set_storage_full(true)
+  make_moves(tab, ["Sit still"])
+  expect heading(tab) == "The hare outlives the last dusk"
+  expect tab.is_visible("This browser wouldn't store your win.") and own_cards(tab) == "One"
 }
 
 test "a listing that's damaged, or under another's key, is passed over" {

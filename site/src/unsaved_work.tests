@@ -3,7 +3,7 @@ import random { Rng }
 import test_tabs { BrowserTab, css, wait }
 import ./own_samples { aaa_address }
 import ./player {
-  animals, chosen_coat, heading, make_moves, open_editor, open_game, paint, question,
+  animals, chosen_coat, heading, make_moves, open_editor, open_game, own_cards, paint, question,
   question_detail, read, reload, set_snow_line, setup, squares_with, verdict, visit,
 }
 
@@ -97,6 +97,42 @@ test "a link that would end a game and the editor asks once, about both" {
   wait(100ms)
   expect tab.count(css("dialog")) == 0 and tab.browser_messages().is_empty()
   expect setup(tab) == "AAA | Hare" and heading(tab) == "Morning of day 1"
+}
+
+test "a link that's cut short asks nothing, and leaves the work to be asked about" {
+  set_time_limit(120s)
+  tab = open_game()
+  open_editor(tab)
+  tab.click("White")
+  visit(tab, aaa_address[..aaa_address.size - 1])
+  expect read(tab, "dialog p").starts_with("This link is cut short") and question(tab) == ""
+  tab.click("OK")
+  expect squares_with(tab, "white hare") == "b6" and question(tab) == ""
+  expect verdict(tab).ends_with("| 11 refuges on the first morning")
+  tab.click("Surprise me for the hare")
+  expect question(tab) == asks_to_replace
+  tab.click("Keep editing")
+  expect asks_at_reload(tab)
+}
+
+test "a day, a brush, a refused edit and a canceled one aren't work, nor is a played surprise" {
+  set_time_limit(5m)
+  tab = open_game()
+  visit(tab, aaa_address)
+  open_editor(tab)
+  for button in ["Day 4: snow line at height 2", "Height 7"] { tab.click(button) }
+  paint(tab, "Move Rust", "f5")
+  expect read(tab, ".prompt") == "Two animals can't share a square, and Ash is on f5."
+  expect not asks_at_reload(tab)
+  open_editor(tab)
+  for button in ["Brown", "Cancel"] { tab.click(button) }
+  open_editor(tab)
+  expect chosen_coat(tab) == "White" and squares_with(tab, "white hare") == "b6"
+  tab.click("Surprise me for the hare")
+  expect question(tab) == "" and verdict(tab).starts_with("The start favors the hare")
+  expect tab.value("Name") == "AAA"
+  tab.click("Play")
+  expect not asks_at_reload(tab) and own_cards(tab) == "AAA | AAA"
 }
 
 // The ground, animals, coat and forecast that the editor shows.

@@ -1,14 +1,17 @@
+import json
 import random { Rng }
 import test_tabs { BrowserTab, css, wait }
 import ../hillside { Own }
 import ../levels { Level }
-import ../own_samples { aaa_address, one_day }
+import ../own_samples { aaa_address, one_address, one_day }
 import ../player {
-  Probe, address_of, animals, answer, edit_one_day, follow_hints, heading, lost_moves, make_moves,
-  open_editor, open_game, open_hillsides, paint, painted_shade, play_draft, read, set_snow_line,
-  setup, square_named, squares_with, verdict, visit, wait_for_reply,
+  Probe, address_of, animals, answer, choose_card, choose_hillside, edit_one_day, follow_hints,
+  heading, lost_moves, make_moves, open_editor, open_game, open_hillsides, paint, painted_shade,
+  play_draft, read, set_snow_line, setup, square_named, squares_with, verdict, visit,
+  wait_for_reply,
 }
 import ../rules/model { ground_of }
+import ../rules/moves { Side }
 import ../rules/square { at }
 
 with test_tabs
@@ -48,6 +51,38 @@ test "a win leads to the next challenge, and is remembered after a reload" {
   open_hillsides(tab)
   expect read(tab, ".badge") == "Won as hare"
   expect read(tab, ".hillside:first-child .badge") == "Won as hare"
+}
+
+test "Next goes round to the last challenge that's left, and then there's none" {
+  set_time_limit(5m)
+  var won = List<Text>()
+  for level in Level.all {
+    for side in Side.all {
+      if (level, side) is (:hogback, :hare) | (:gully, :lynxes) { continue }
+      won.push(json.fill(`{"level":?,"side":?}`, level.name, side.name))
+    }
+  }
+
+  tab = open_game()
+  tab.store(:local, "hare-turns-white", `{"won":[` + won.join(",") + `]}`)
+  choose_hillside(tab, :hogback)
+  follow_hints(tab, 9)
+  tab.click("Next: The Gully, as the lynxes")
+  expect setup(tab) == "The Gully | Lynxes" and animals(tab) == "d2 c4 f5"
+  wait_for_reply()
+  follow_hints(tab, 7)
+  expect heading(tab) == "Caught on day 7"
+  expect read(tab, ".next p, .next .primary") == "You've won every hillside from both sides."
+}
+
+test "the card of the hillside that's being played only closes the dialog" {
+  set_time_limit(120s)
+  (name, tab) = (each("First Snow", "AAA"), open_game())
+  if name == "AAA" { visit(tab, aaa_address) }
+  make_moves(tab, ["b5"])
+  choose_card(tab, name)
+  expect tab.count(css("dialog")) == 0 and setup(tab) == "{name} | Hare"
+  expect heading(tab) == "Morning of day 2" and squares_with(tab, "hare") == "b5"
 }
 
 test "a loss isn't a win, and nor is a game between two people" {
@@ -137,7 +172,7 @@ test "the dialog stays open, and gains a card, when a link is pasted" {
 test "the open dialog shows a win that comes behind it" {
   set_time_limit(120s)
   tab = open_game()
-  visit(tab, "/#hillside=6677766556f65544554443c3333322222b21111111-b6d3f5-7-4f6e65-8ba53bd7")
+  visit(tab, one_address)
   tab.click("Sit still")
   expect setup(tab) == "One | Hare"
   open_hillsides(tab)

@@ -1,7 +1,7 @@
 import test_tabs { BrowserTab, css }
 import ../player {
-  animals, choose_hillside, follow_hints, heading, make_moves, open_game, open_hillsides, read,
-  squares_with,
+  animals, choose_hillside, follow_hints, heading, make_moves, open_editor, open_game,
+  open_hillsides, paint, read, reload, setup, squares_with, verdict,
 }
 
 with test_tabs
@@ -76,4 +76,19 @@ test "a friend's lynxes can win from their start, and earn no saved win" {
   expect read(tab, ".verdict") == "The lynxes never let the hare wake in a refuge."
   open_hillsides(tab)
   expect read(tab, ".badge") == ""
+}
+
+test "the editor copies the lynxes' start, and the choice outlasts a hillside that favors the hare" {
+  set_time_limit(120s)
+  tab = lynxes_start()
+  open_editor(tab)
+  expect animals(tab) == "f3 c2 g5"
+  expect verdict(tab) == "The start favors the lynxes | 22 refuges on the first morning"
+  paint(tab, "Move the hare", "b6")
+  expect verdict(tab).starts_with("The start favors the hare")
+  tab.click("Play")
+  reload(tab)
+  expect setup(tab) == "My hillside | Two players"
+  choose_hillside(tab, :gully)
+  expect setup(tab) == "The Gully | Two players | the lynxes" and animals(tab) == "d2 c4 f5"
 }
