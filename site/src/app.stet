@@ -32,8 +32,8 @@ view Page() {
 view Playing() {
   if session.played_on is :own(own) {
     <OnlyStart own={own}/>
-  } else if session.role == :both {
-    <Starts/>
+  } else if session.players is :two(chosen) {
+    <Starts chosen={chosen}/>
   }
   if session.has_result {
     <Review/>

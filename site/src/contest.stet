@@ -1,6 +1,7 @@
 // A game, with its players and all that has been worked out about it. The page keeps these in one
 // type, so no handler can pair a game with another hillside's solution, or another turn's hint.
 import ./hillside { Hillside }
+import ./players { Players }
 import ./rules/computer { choose_move, is_winning, winning_moves }
 import ./rules/game { Game }
 import ./rules/hill { Shade }
@@ -10,59 +11,38 @@ import ./rules/solver { Solution, favored_by }
 import ./rules/square { Square }
 import ./rules/survival { can_survive }
 
-// The part that the person plays, and the side that its start favors until another is chosen.
-pub table Role | title: Str    | favored_at_first: Side {
-  hare         | "Hare"        | :hare
-  lynxes       | "Lynxes"      | :lynxes
-  both         | "Two players" | :hare
-}
-
-pub fn Role.against_page(side: Side) -> Role {
-  claim result != :both and result.plays(side)
-
-  if side == :hare { :hare } else { :lynxes }
-}
-
-pub fn Role.plays(self, side: Side) -> Bool {
-  claim result == if side == :hare { self != :lynxes } else { self != :hare }
-
-  self == :both or @favored_at_first == side
-}
-
 pub type Contest {
   pub readonly hillside: Hillside,
   // On an own hillside, a person's side against the page is settled when the solution comes.
-  pub readonly role: Role,
-  // Which of a level's two starts is played. It says nothing about an own hillside.
-  pub readonly start_for: Side,
+  pub readonly players: Players,
   pub readonly record: Game,
   // This is none for a moment after a hillside is chosen.
   pub readonly solution: Solution? = none,
   // This is none until a hint is asked for on this turn.
   pub readonly hint: List<Move>? = none,
 }
-  claim @record.hill == @hillside.hill() and @record.positions[0] == @hillside.start(@start_for)
-  // The start never favors the page.
-  claim @role.plays(@start_for)
-  claim if @solution is not none { has_own_side(@hillside, @record, @role) }
+  claim @record.hill == @hillside.hill() and @record.positions[0] == @hillside.start(@players)
+  claim if @solution is not none { has_own_side(@hillside, @record, @players) }
   claim if @solution is some(solved) { solved.hill == @record.hill }
   claim if @hint is some(hinted) {
-    @solution is not none and @role.plays(side_at(@record.turn())) and is_true_hint(@record, hinted)
+    @solution is not none
+      and @players.plays(side_at(@record.turn()))
+      and is_true_hint(@record, hinted)
   }
   // It takes the solution to tell this of a game that came from storage.
-  claim if @solution is not none { page_never_slipped(@record, @role) }
+  claim if @solution is not none { page_never_slipped(@record, @players) }
 
 // Only a person's move ever changes who would win.
-spec fn page_never_slipped(record: Game, role: Role) -> Bool {
-  every turn in 0..record.turn() { role.plays(side_at(turn)) or not is_slip(record, turn) }
+spec fn page_never_slipped(record: Game, players: Players) -> Bool {
+  every turn in 0..record.turn() { players.plays(side_at(turn)) or not is_slip(record, turn) }
 }
 
 spec fn favored_in(record: Game) -> Side {
   if is_safe_on(record, 0) { :hare } else { :lynxes }
 }
 
-spec fn has_own_side(played_on: Hillside, record: Game, role: Role) -> Bool {
-  played_on is :level(_) or role.plays(favored_in(record))
+spec fn has_own_side(played_on: Hillside, record: Game, players: Players) -> Bool {
+  played_on is :level(_) or players.plays(favored_in(record))
 }
 
 spec fn is_true_hint(record: Game, hinted: [Move]) -> Bool {
@@ -73,8 +53,7 @@ spec fn is_true_hint(record: Game, hinted: [Move]) -> Bool {
 
 spec fn has_same_setup(state: Contest, earlier: Contest) -> Bool {
   state.hillside == earlier.hillside
-    and state.role == earlier.role
-    and state.start_for == earlier.start_for
+    and state.players == earlier.players
     and identical(state.solution, earlier.solution)
 }
 
@@ -93,38 +72,31 @@ spec fn is_slip(record: Game, turn: Int) -> Bool {
 // Once the page's side can force a win, the person doesn't win that game, whatever was in storage.
 pub proof fn page_keeps_its_win(state: Contest, turn: Int) {
   require 0 <= turn <= state.record.turn()
-  require state.role == if is_safe_on(state.record, turn) { :lynxes } else { :hare }
+  require state.players
+    == :against_page(if is_safe_on(state.record, turn) { :lynxes } else { :hare })
   decreases state.record.turn() - turn
-  claim not state.has_beaten_page()
+  claim state.won_as() is none
 
   if state.is_checked() and turn < state.record.turn() { page_keeps_its_win(state, turn + 1) }
 }
 
-pub fn Contest.new(played_on: Hillside, role: Role, start_for: Side) -> Contest {
-  require role.plays(start_for)
+pub fn Contest.new(take played_on: Hillside, players: Players) -> Contest {
   claim result.hillside == played_on
-    and result.role == role
-    and result.start_for == start_for
+    and result.players == players
     and result.record.turn() == 0
     and result.hint is none
 
-  record = Game(played_on.hill(), played_on.start(start_for))
-  Contest { hillside: played_on, role, start_for, record }
+  record = Game(played_on.hill(), played_on.start(players))
+  Contest { hillside: played_on, players, record }
 }
 
 // The game that the page opens on, unless it has one to bring back.
-pub fn Contest.opening() -> Contest { Contest(:level(:first_snow), :hare, :hare) }
+pub fn Contest.opening() -> Contest { Contest(:level(:first_snow), :against_page(:hare)) }
 
-// This is none if it asks for the page's start, or the rules forbid a move.
-pub fn Contest.from_moves(
-  played_on: Hillside,
-  role: Role,
-  start_for: Side,
-  played: [Move],
-) -> Contest? {
-  if not role.plays(start_for) { return none }
-  record = try Game.from_moves(played_on.hill(), played_on.start(start_for), played)
-  Contest { hillside: played_on, role, start_for, record }
+// This is none if the rules forbid a move.
+pub fn Contest.from_moves(played_on: Hillside, players: Players, played: [Move]) -> Contest? {
+  record = try Game.from_moves(played_on.hill(), played_on.start(players), played)
+  Contest { hillside: played_on, players, record }
 }
 
 // A solution that's for another hillside is ignored. A person who has the wrong side of an own
@@ -134,72 +106,71 @@ pub fn Contest.learn(edit self, take solved: Solution) {
   claim if solved.hill == @record.hill { @solution is not none }
 
   spec is_genuine =
-    old (has_own_side(@hillside, @record, @role) and page_never_slipped(@record, @role))
+    old (has_own_side(@hillside, @record, @players) and page_never_slipped(@record, @players))
   claim if old (solved.hill != @record.hill) or is_genuine {
     identical(self, Contest { ..old self, solution: @solution })
   } else if old @record.turn() == 0 {
-    @hillside == old @hillside and @record == old @record and @role != :both
+    @hillside == old @hillside and @record == old @record and @players is :against_page(_)
   } else {
-    @hillside == :level(:first_snow) and @role == :hare and @record.turn() == 0
+    @hillside == :level(:first_snow) and @players == :against_page(:hare) and @record.turn() == 0
   }
 
   if solved.hill != @record.hill { return }
   side = favored_by(solved, @record.positions[0])
-  has_wrong_side = @hillside is :own(_) and not @role.plays(side)
+  has_wrong_side = @hillside is :own(_) and not @players.plays(side)
   if has_wrong_side and @record.turn() == 0 {
-    self = Contest(@hillside, Role.against_page(side), side)
-  } else if has_wrong_side or has_page_slipped(solved, @record, @role) {
+    self = Contest(@hillside, :against_page(side))
+  } else if has_wrong_side or has_page_slipped(solved, @record, @players) {
     self = Contest.opening()
   }
 
   if solved.hill == @record.hill { @solution = solved }
 }
 
-fn has_page_slipped(solved: Solution, record: Game, role: Role) -> Bool {
+fn has_page_slipped(solved: Solution, record: Game, players: Players) -> Bool {
   require solved.hill == record.hill
-  claim result == not page_never_slipped(record, role)
+  claim result == not page_never_slipped(record, players)
 
-  slips(solved, record).any(turn => not role.plays(side_at(turn)))
+  slips(solved, record).any(turn => not players.plays(side_at(turn)))
 }
 
 // A new game on the same ground and forecast doesn't have to be solved again.
-pub fn Contest.start(edit self, played_on: Hillside, role: Role, start_for: Side) {
-  require role.plays(start_for)
+pub fn Contest.start(edit self, played_on: Hillside, players: Players) {
   claim @hillside == played_on and @record.turn() == 0 and @hint is none
-  claim (@role == :both) == (role == :both)
-  claim if has_own_side(played_on, @record, role) { @role == role and @start_for == start_for }
+  claim (@players is :two(_)) == (players is :two(_))
+  claim if has_own_side(played_on, @record, players) { @players == players }
 
   kept = @solution.take()
-  self = Contest(played_on, role, start_for)
+  self = Contest(played_on, players)
   if take kept is some(solved) { @learn(solved) }
 }
 
 // The side that can force a win from the start. On an own hillside, only the solution can tell.
 pub fn Contest.favored(self) -> Side? {
   claim match @hillside {
-    :level(_) => result == @start_for
+    :level(_) => result == @players.start_for()
     :own(_) => if @solution is none { result is none } else { result == favored_in(@record) }
   }
 
-  if @hillside is :level(_) { return @start_for }
+  if @hillside is :level(_) { return @players.start_for() }
   favored_by(try @solution, @record.positions[0])
 }
 
 // Whether the page's side and moves are known to be its own. Until then, the game is only shown.
 pub fn Contest.is_checked(self) -> Bool {
   claim if result {
-    has_own_side(@hillside, @record, @role) and page_never_slipped(@record, @role)
+    has_own_side(@hillside, @record, @players) and page_never_slipped(@record, @players)
   }
 
-  claim if @solution is not none or @role == :both { result }
+  claim if @solution is not none or @players is :two(_) { result }
   claim if @hillside is :level(_) and @record.turn() == 0 { result }
 
-  has_page_moved = @record.turn() > if @role == :hare { 1 } else { 0 }
-  @solution is not none or @role == :both or (@hillside is :level(_) and not has_page_moved)
+  has_page_moved = @record.turn() > if @players == :against_page(:hare) { 1 } else { 0 }
+  @solution is not none or @players is :two(_) or (@hillside is :level(_) and not has_page_moved)
 }
 
 pub fn Contest.has_person_moved(self) -> Bool {
-  @record.turn() > if @role == :lynxes { 1 } else { 0 }
+  @record.turn() > if @players == :against_page(:lynxes) { 1 } else { 0 }
 }
 
 // Whether something would be lost by leaving.
@@ -207,32 +178,36 @@ pub fn Contest.is_under_way(self) -> Bool { @has_person_moved() and not @record.
 
 // The result that may be shown.
 pub fn Contest.winner(self) -> Side? {
-  claim if result is not none { @is_checked() and page_never_slipped(@record, @role) }
+  claim if result is not none { @is_checked() and page_never_slipped(@record, @players) }
   claim if @is_checked() { result == @record.winner() }
 
   if @is_checked() { @record.winner() } else { none }
 }
 
-pub fn Contest.has_beaten_page(self) -> Bool {
-  claim result == (@role != :both and @winner() is some(side) and @role.plays(side))
+// The side with which the person has beaten the page, if they have.
+pub fn Contest.won_as(self) -> Side? {
+  claim every side: Side {
+    (result == side) == (@players is not :two(_) and @winner() == side and @players.plays(side))
+  }
 
-  @role != :both and @winner() == @start_for
+  side = try @winner()
+  if @players == :against_page(side) { side } else { none }
 }
 
 // This is none until the game is checked, while the page is thinking, and once the game is over.
 pub fn Contest.persons_side(self) -> Side? {
   claim every side: Side {
-    (result == side) == (@is_checked() and @record.side_to_move() == side and @role.plays(side))
+    (result == side) == (@is_checked() and @record.side_to_move() == side and @players.plays(side))
   }
 
   side = try @record.side_to_move()
-  if @is_checked() and @role.plays(side) { side } else { none }
+  if @is_checked() and @players.plays(side) { side } else { none }
 }
 
 pub fn Contest.is_pages_turn(self) -> Bool {
-  claim result == (@record.side_to_move() is some(side) and not @role.plays(side))
+  claim result == (@record.side_to_move() is some(side) and not @players.plays(side))
 
-  not @record.is_over() and not @role.plays(side_at(@record.turn()))
+  not @record.is_over() and not @players.plays(side_at(@record.turn()))
 }
 
 // Makes a person's move. Returns false, and changes nothing, if it isn't theirs to make.

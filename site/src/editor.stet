@@ -99,7 +99,7 @@ pub action play() {
   solved = finished.solution else return
   own = Own { name: @name else return, design: finished.design }
   shelf.list(own)
-  session.start(:own(own), session.role, session.start_for)
+  session.start(:own(own), session.players)
   session.learn(solved)
   close()
 }

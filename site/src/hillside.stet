@@ -1,9 +1,10 @@
 // What a game is played on: one of the six, or a player's own.
 import json { Json }
 import ./levels { Level, start_of }
+import ./players { Players }
 import ./rules/design { Design }
 import ./rules/hill { Hill }
-import ./rules/moves { Position, Side }
+import ./rules/moves { Position }
 
 pub const longest_name = 30
 
@@ -36,10 +37,10 @@ pub fn Hillside.hill(self) -> Hill {
   }
 }
 
-// An own hillside has one start, whichever side is asked for.
-pub fn Hillside.start(self, side: Side) -> Position {
+// An own hillside has one start, whoever is playing.
+pub fn Hillside.start(self, players: Players) -> Position {
   match self {
-    :level(level) => start_of(level, side)
+    :level(level) => start_of(level, players.start_for())
     :own(own) => own.design.start
   }
 }

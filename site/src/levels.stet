@@ -24,7 +24,7 @@ pub fn Level.hill(self) -> Hill {
 }
 
 // The page never errs, so each hillside has a start from which either side can force a win.
-pub table start_of(level: Level, favored: Side) -> Position {
+pub table start_of(level: Level, start_for: Side) -> Position {
   :first_snow    | :hare   => start("b6", "d3", "f5")
   :first_snow    | :lynxes => start("f3", "c2", "g5")
   :gully         | :hare   => start("d5", "c3", "f4")

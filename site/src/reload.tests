@@ -1,12 +1,13 @@
 // What the browser remembers, and what a reload brings back.
 import random
 import test_tabs { BrowserTab, css, wait }
-import ./contest { Contest, Role }
+import ./contest { Contest }
 import ./own_samples { one_day }
 import ./player {
   animals, choose_hillside, first_dusk, heading, lost_game, lost_moves, make_moves, open_game,
   open_hillsides, read, reload, setup, square_named, squares_with, two_players, wait_for_reply,
 }
+import ./players { Role }
 import ./rules/square { all_squares }
 import ./saved_game
 
@@ -139,7 +140,7 @@ test "a new game takes the hare's first move before it's solved" {
 test "whom an own hillside favors is worked out after a reload, and not read from storage" {
   set_time_limit(120s)
   role = each(Role.hare, Role.both)
-  tab = reload_unsolved(saved_game.encode(Contest(:own(one_day("d4")), role, :hare), :rust))
+  tab = reload_unsolved(saved_game.encode(Contest(:own(one_day("d4")), role.players), :rust))
   expect read(tab, ".starts p") == "Working out which side the start favors…"
   expect tab.is_disabled("Hare") and tab.is_disabled("Lynxes")
   wait(100ms)

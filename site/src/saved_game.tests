@@ -11,6 +11,24 @@ test "a saved game with every kind of move is read, and written the same again" 
   expect encode(state, chosen) == sample
 }
 
+test "each kind of players has its stored spelling, and no game has the page's start" {
+  spellings: List<(Text, Players?)> = [
+    (`"role":"hare","favored":"hare"`, :against_page(:hare)),
+    (`"role":"lynxes","favored":"lynxes"`, :against_page(:lynxes)),
+    (`"role":"both","favored":"hare"`, :two(:hare)),
+    (`"role":"both","favored":"lynxes"`, :two(:lynxes)),
+    (`"role":"hare","favored":"lynxes"`, none),
+    (`"role":"lynxes","favored":"hare"`, none),
+  ]
+  for (spelling, players) in spellings {
+    text = `{"level":"gully",` + spelling + `,"played":[],"chosen":"rust"}`
+    expect decode(text).map(((state, _)) => state.players) == players
+    if players is some(playing) {
+      expect encode(Contest(:level(:gully), playing), :rust) == text
+    }
+  }
+}
+
 test "one fault drops the whole game" {
   for (right, wrong) in [
     ("first_snow", "last_snow"),
@@ -42,7 +60,7 @@ test "a game may run to the last dusk, and no further" {
 
 test "a game on an own hillside comes back in its coat, and only with the molts that suit it" {
   own = Own { ..thaw(), design: thaw().design.with_coat(:white) }
-  var left = Contest(:own(own), :both, :hare)
+  var left = Contest(:own(own), :two(:hare))
   expect left.play(:molt(:patchy))
   text = encode(left, :rust)
   expect decode(text) is some((state, _))
@@ -51,7 +69,7 @@ test "a game on an own hillside comes back in its coat, and only with the molts 
 }
 
 test "a game on an own hillside holds the hillside, and is dropped if that breaks a limit" {
-  text = encode(Contest(:own(thaw()), :hare, :hare), :rust)
+  text = encode(Contest(:own(thaw()), :against_page(:hare)), :rust)
   expect decode(text) is some((state, _)) and state.hillside == :own(thaw())
   for (right, wrong) in [
     (thaw().name, ""),

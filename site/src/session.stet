@@ -1,9 +1,10 @@
 // The game that's being played, and who is playing it.
 import worker
 import widgets/dialog
-import ./contest { Contest, Role }
+import ./contest { Contest }
 import ./editor
-import ./hillside { Hillside }
+import ./hillside { Hillside, Own }
+import ./players { Players }
 import ./progress { Challenge }
 import ./rules/moves { Lynx, Move, Side, side_at }
 import ./rules/solver { Solution, solve }
@@ -27,8 +28,7 @@ pub var chosen_lynx = @opened_on.1
 pub var notice = ""
 
 pub live played_on = @state.hillside
-pub live role = @state.role
-pub live start_for = @state.start_for
+pub live players = @state.players
 pub live favored = @state.favored()
 pub live record = @state.record
 pub live is_solved = @state.solution is not none
@@ -39,7 +39,7 @@ pub live can_hint = @persons_side is not none and @is_solved
 
 pub live has_person_moved = @state.has_person_moved()
 
-pub live has_beaten_page = @state.has_beaten_page()
+pub live has_beaten_page = @state.won_as() is not none
 
 // Solving takes about a second, so it's done on another thread while the person looks at the hill.
 task solve_hillside {
@@ -60,17 +60,20 @@ task computer_plays {
   if @state.play_for_page() { finish_move() }
 }
 
-pub fn start(next: Hillside, new_role: Role, side: Side) {
-  @state.start(next, new_role, side)
+pub fn start(next: Hillside, new_players: Players) {
+  @state.start(next, new_players)
   finish_change()
 }
 
+// The person is the hare until the solution tells which side the start favors.
+pub fn start_as_favored_side(own: Own) { start(:own(own), :against_page(:hare)) }
+
 // Starts another game, but asks first if that would lose one that's under way.
-pub action leave_for(next: Hillside, new_role: Role, side: Side) {
+pub action leave_for(next: Hillside, new_players: Players) {
   skip if running
 
   if @state.is_under_way() and not await confirm_leaving() { return }
-  start(next, new_role, side)
+  start(next, new_players)
 }
 
 pub fn confirm_leaving(detail: Str = "", decline: Str = "Keep playing") -> Bool {
@@ -91,10 +94,10 @@ pub fn play(move: Move) {
 
 fn finish_move() {
   finish_change()
-  if not @has_beaten_page { return }
+  side = @state.won_as() else return
   match @played_on {
-    :level(level) => progress.add_win(Challenge { level, side: @start_for })
-    :own(own) => shelf.add_win(own.design, @start_for)
+    :level(level) => progress.add_win(Challenge { level, side })
+    :own(own) => shelf.add_win(own.design, side)
   }
 }
 
@@ -102,7 +105,7 @@ fn finish_move() {
 pub fn undo() {
   if not @has_person_moved { return }
   last = @record.turn() - 1
-  rewind_to(if @role.plays(side_at(last)) { last } else { last - 1 })
+  rewind_to(if @players.plays(side_at(last)) { last } else { last - 1 })
 }
 
 pub fn rewind_to(turn: Int) {

@@ -40,9 +40,7 @@ task open_link {
     if await may_leave(own) {
       if editor.is_open { editor.close() }
       shelf.list(own)
-
-      // The person changes sides if the solution says so.
-      session.start(:own(own), :hare, :hare)
+      session.start_as_favored_side(own)
     }
   } else {
     @has_refused = true

@@ -23,7 +23,7 @@ pub view Help() {
         </li>
         <li>
           "The hare wins by outliving the last dusk. "
-          if session.role != :both {
+          if session.players is :against_page(_) {
             "The page never errs, but your side starts with a way to win."
           } else if session.favored == Side.hare {
             "It starts with a way to win, so the lynxes need it to slip."

@@ -122,8 +122,10 @@ fn paint_thumbnail(canvas: HTMLCanvasElement, subject: Hillside) {
   // This keeps the cards off the GPU, so that its restart doesn't leave hundreds to paint again.
   pen = canvas.get_context("2d", will_read_frequently: true) else return
   slope = subject.hill()
-  :level(level) = subject else return paint_still(pen, Scene(slope, 0, subject.start(:hare)))
+  :level(level) =
+    subject else return paint_still(pen, Scene(slope, 0, subject.start(:against_page(:hare))))
   is_dusk = Int(level) % 2 == 1
-  shown = Scene(slope, min(4, slope.days() - 1), subject.start(:hare), is_dusk: is_dusk)
+  shown =
+    Scene(slope, min(4, slope.days() - 1), subject.start(:against_page(:hare)), is_dusk: is_dusk)
   paint_land(pen, shown, Weather.of(shown))
 }

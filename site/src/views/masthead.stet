@@ -1,8 +1,8 @@
 // The title, and the choice of what to play.
 import icons { Icon }
-import ../contest { Role }
 import ../editor
 import ../hillside { Hillside }
+import ../players { Role, role_of }
 import ../session
 import ../words
 import ./hillsides { Hillsides }
@@ -12,9 +12,7 @@ pub view Masthead() {
 
   fn choose(next: Hillside) {
     @is_choosing = false
-    if not next.is_same_as(session.played_on) {
-      session.leave_for(next, session.role, session.start_for)
-    }
+    if not next.is_same_as(session.played_on) { session.leave_for(next, session.players) }
   }
 
   <header id="masthead" class="masthead">
@@ -56,18 +54,15 @@ pub view Masthead() {
 
 // On an own hillside, the only side to be had against the page is the one that it's known to favor.
 view RoleButton(role: Role) {
+  live is_chosen = role == role_of(session.players)
   live is_off =
-    role != :both and session.favored != role.favored_at_first and session.played_on is :own(_)
+    session.played_on is :own(_) and role.players is :against_page(side) and session.favored != side
 
   <button
-    aria-pressed={role == session.role and not @is_off}
+    aria-pressed={@is_chosen and not @is_off}
     disabled={@is_off}
     title={if @is_off { words.only_start(session.favored) }}
-    on.click={
-      if role != session.role {
-        session.leave_for(session.played_on, role, role.favored_at_first)
-      }
-    }
+    on.click={if not @is_chosen { session.leave_for(session.played_on, role.players) }}
   >
     {role.title}
   </button>

@@ -1,5 +1,4 @@
 // How a finished game was decided, with a map of each morning's refuges.
-import ../contest { Role }
 import ../hindsight
 import ../levels { Level }
 import ../progress
@@ -50,10 +49,7 @@ view NextChallenge() {
   live from: Level = if session.played_on is :level(level) { level } else { :first_snow }
 
   if progress.next_from(@from) is some(next) {
-    <button
-      class="primary"
-      on.click={session.start(:level(next.level), Role.against_page(next.side), next.side)}
-    >
+    <button class="primary" on.click={session.start(:level(next.level), :against_page(next.side))}>
       "Next: {next.level.title}, as the {next.side.name}"
     </button>
   } else {

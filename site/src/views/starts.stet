@@ -5,9 +5,9 @@ import ../session
 import ../sharing
 import ../words
 
-pub view Starts() {
+pub view Starts(chosen: Side) {
   fn choose(side: Side) {
-    if side != session.start_for { session.leave_for(session.played_on, :both, side) }
+    if side != chosen { session.leave_for(session.played_on, :two(side)) }
   }
 
   <div class="starts">
@@ -16,7 +16,7 @@ pub view Starts() {
       for side in Side.all {
         <button
           aria-label="Start favors the {side.name}"
-          aria-pressed={side == session.start_for}
+          aria-pressed={side == chosen}
           on.click={choose(side)}
         >
           "the {side.name}"

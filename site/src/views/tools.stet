@@ -13,7 +13,7 @@ pub view Tools() {
     <button
       class="ghost"
       disabled={not session.has_person_moved}
-      on.click={session.leave_for(session.played_on, session.role, session.start_for)}
+      on.click={session.leave_for(session.played_on, session.players)}
     >
       <Icon name={icons.rotate_ccw}/>"Start over"
     </button>

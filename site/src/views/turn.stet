@@ -46,7 +46,7 @@ fn prompt() -> Text {
     some(:hare) => "Hop to a marked square, or spend the day here."
     some(:lynxes) =>
       "Leap {session.chosen_lynx.title} to a marked square, or choose the other lynx."
-    none if session.role == :hare => "The lynxes are stirring…"
+    none if session.players == :against_page(:hare) => "The lynxes are stirring…"
     none => "The hare sniffs the air…"
   }
 }
