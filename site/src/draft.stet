@@ -7,25 +7,18 @@ import ./rules/refuges { Morning, morning_of }
 import ./rules/solver { Solution, favored_by }
 import ./rules/survival { can_survive }
 
-pub type Draft {
-  pub readonly design: Design,
-  // What the editor opened on, or the surprise that has since replaced it.
-  pub readonly unedited: Design,
-  pub readonly solution: Solution? = none,
-}
+pub type Draft { pub readonly design: Design, pub readonly solution: Solution? = none }
   claim if @solution is some(solved) { solved.hill == @design.hill }
 
 pub fn Draft.new(design: Design) -> Draft {
-  claim result.design == design and result.unedited == design
+  claim result.design == design
 
-  Draft { design, unedited: design }
+  Draft { design }
 }
-
-pub fn Draft.has_edits(self) -> Bool { @design != @unedited }
 
 // A solution covers every start, so another square or coat doesn't need a new one.
 pub fn Draft.change(edit self, next: Design) {
-  claim @design == next and @unedited == old @unedited
+  claim @design == next
 
   if next.hill != @design.hill { @solution = none }
   @design = next
@@ -33,7 +26,7 @@ pub fn Draft.change(edit self, next: Design) {
 
 // A solution that's for other ground, or another forecast, is ignored.
 pub fn Draft.learn(edit self, take solved: Solution) {
-  claim @design == old @design and @unedited == old @unedited
+  claim @design == old @design
   claim if solved.hill == @design.hill { @solution is not none }
 
   if solved.hill == @design.hill { @solution = solved }

@@ -2,7 +2,6 @@
 import browser
 import worker
 import widgets/dialog
-import ./draft { Draft }
 import ./hillside { Name, Own }
 import ./picture/scene { Scene, draft_scene }
 import ./rules/design { Brush, Design }
@@ -13,18 +12,15 @@ import ./rules/square { Square }
 import ./session
 import ./shelf
 import ./surprise
+import ./unsaved_work { Work }
 import ./words
 
 // A quick run of edits is solved once, and doesn't start a worker for each.
 const editing_pause = 200ms
 
 // This is none while the editor is closed.
-var work: Draft? = none
+var work: Work? = none
 
-// The design and the name that the editor last opened on.
-var opened_on: (Design, Text)? = none
-
-pub var typed_name = ""
 pub var brush = Brush.animal(:hare)
 
 // The day whose snow line can be set. The picture shows it until the next edit.
@@ -35,16 +31,17 @@ var is_previewing = false
 pub var notice = ""
 
 pub live is_open = @work is not none
-pub live drawn: Design? = @work?.design
-pub live verdict = @work?.verdict()
+pub live drawn: Design? = @work?.draft.design
+pub live verdict = @work?.draft.verdict()
+pub live typed_name: Text = @work?.name else ""
 pub live name: Name? = Name.of(@typed_name)
-live has_changes = @drawn is some(drawn) and @opened_on != (drawn, @typed_name)
+live would_reload_lose_work = @work is some(work) and work.would_reload_lose_any()
 
 pub live is_drawing_surprise = draw_surprise.running
 pub live can_play = @verdict is not none and @name is not none and not @is_drawing_surprise
 
 pub live shown: Scene? = if @work is some(work) {
-  draft_scene(work, if @is_previewing { @picked_day } else { 0 })
+  draft_scene(work.draft, if @is_previewing { @picked_day } else { 0 })
 } else {
   none
 }
@@ -60,11 +57,11 @@ task solve_draft {
 }
 
 // `router.ask_before_leaving` would also ask at a Back that stays on the page, and loses nothing.
-task guard_changes {
-  run while @has_changes
+task ask_before_reload {
+  run while @would_reload_lose_work
 
   window.on_beforeunload(event => event.prevent_default())
-  await until not @has_changes
+  await until not @would_reload_lose_work
 }
 
 fn learn(take solved: Solution) {
@@ -73,10 +70,8 @@ fn learn(take solved: Solution) {
 
 pub fn open() {
   copied = Design { hill: session.record.hill, start: session.record.positions[0] }
-  @work = Draft(copied)
+  @work = Work(copied, if session.played_on is :own(own) { own.name } else { "My hillside" })
   if session.state.solution is some(solved) { learn(solved) }
-  @typed_name = if session.played_on is :own(own) { own.name } else { "My hillside" }
-  @opened_on = (copied, @typed_name)
   @picked_day = 0
   finish_edit()
 }
@@ -95,7 +90,7 @@ pub action play() {
     return
   }
 
-  finished = @work else return
+  finished = @work?.draft else return
   solved = finished.solution else return
   own = Own { name: @name else return, design: finished.design }
   shelf.list(own)
@@ -104,7 +99,9 @@ pub action play() {
   close()
 }
 
-pub fn rename(typed: Text) { @typed_name = typed }
+pub fn rename(typed: Text) {
+  if edit @work is some(work) { work.rename(typed) }
+}
 
 pub fn choose_brush(chosen: Brush) {
   @brush = chosen
@@ -151,7 +148,8 @@ pub action surprise_me(side: Side) {
   skip if running
 
   // An edit calls off a surprise, so while one is being drawn, any edits were given up for it.
-  would_lose_edits = @work is some(work) and work.has_edits() and not @is_drawing_surprise
+  would_lose_edits =
+    @work is some(work) and work.would_surprise_lose_any() and not @is_drawing_surprise
   if would_lose_edits and not await confirm_replacing() { return }
   draw_surprise(side)
 }
@@ -169,7 +167,8 @@ action draw_surprise(side: Side) {
   restart if running
 
   seed = Random.below(Int.max_value())
-  @work = await worker.run(() => surprise.draw(seed, side)) else surprise.draw(seed, side)
+  found = await worker.run(() => surprise.draw(seed, side)) else surprise.draw(seed, side)
+  if edit @work is some(work) { work.accept_surprise(found) }
   @picked_day = 0
   finish_edit()
 }

@@ -19,10 +19,10 @@ const thinking_time = 1s
 const storage_key = "hare-turns-white-game"
 
 // A game is taken from storage only as the page opens, so no other tab can change this one's game.
-var opened_on = recall() else (Contest.opening(), Lynx.rust)
+var first_game = recall() else (Contest.opening(), Lynx.rust)
 
-pub var state = @opened_on.0
-pub var chosen_lynx = @opened_on.1
+pub var state = @first_game.0
+pub var chosen_lynx = @first_game.1
 
 // The answer to a request for a hint, or to a press that did nothing.
 pub var notice = ""

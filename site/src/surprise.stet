@@ -27,7 +27,6 @@ fn first_two_days(slope: Hill) -> Hill {
 
 pub fn draw(seed: Int, side: Side) -> Draft {
   claim suits(result.design.hill, result.design.start, side) and result.solution is not none
-  claim not result.has_edits()
 
   var dice = random.new(seed)
   loop {
