@@ -3,6 +3,7 @@ import browser
 import worker
 import widgets/dialog
 import ./hillside { Name, Own }
+import ./leaving
 import ./picture/scene { Scene, draft_scene }
 import ./rules/design { Brush, Design }
 import ./rules/hill { Shade, SnowLine }
@@ -86,10 +87,7 @@ pub fn close() {
 pub action play() {
   skip if running
 
-  if session.state.is_under_way() and not await session.confirm_leaving(decline: "Keep editing") {
-    return
-  }
-
+  if not await leaving.may_start_game() { return }
   finished = @work?.draft else return
   solved = finished.solution else return
   own = Own { name: @name else return, design: finished.design }

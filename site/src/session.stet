@@ -1,9 +1,9 @@
 // The game that's being played, and who is playing it.
 import worker
-import widgets/dialog
 import ./contest { Contest }
 import ./editor
 import ./hillside { Hillside, Own }
+import ./leaving
 import ./players { Players }
 import ./progress { Challenge }
 import ./rules/moves { Lynx, Move, Side, side_at }
@@ -72,12 +72,7 @@ pub fn start_as_favored_side(own: Own) { start(:own(own), :against_page(:hare)) 
 pub action leave_for(next: Hillside, new_players: Players) {
   skip if running
 
-  if @state.is_under_way() and not await confirm_leaving() { return }
-  start(next, new_players)
-}
-
-pub fn confirm_leaving(detail: Str = "", decline: Str = "Keep playing") -> Bool {
-  await dialog.confirm("Leave this game?", detail: detail, accept: "Leave", decline: decline)
+  if await leaving.may_start_game() { start(next, new_players) }
 }
 
 // Another tab may have played since this one opened, and a new game here would replace its game
