@@ -20,7 +20,7 @@ view Page() {
     <main>
       <Board/>
       <aside>
-        if editor.drawn is some(drawn) { <Editing drawn={drawn}/> } else { <Playing/> }
+        if editor.design is some(design) { <Editing design={design}/> } else { <Playing/> }
       </aside>
     </main>
     <LinkDialogs/>

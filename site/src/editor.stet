@@ -32,7 +32,7 @@ var is_previewing = false
 pub var notice = ""
 
 pub live is_open = @work is not none
-pub live drawn: Design? = @work?.draft.design
+pub live design: Design? = @work?.draft.design
 pub live verdict = @work?.draft.verdict()
 pub live typed_name: Text = @work?.name else ""
 pub live name: Name? = Name.of(@typed_name)
@@ -49,10 +49,10 @@ pub live shown: Scene? = if @work is some(work) {
 
 task solve_draft {
   run while @is_open and @verdict is none
-  restart on @drawn?.hill
+  restart on @design?.hill
 
   await sleep(editing_pause)
-  slope = @drawn?.hill else return
+  slope = @design?.hill else return
   solved = await worker.run(() => solve(slope)) else solve(slope)
   learn(solved)
 }
@@ -107,7 +107,7 @@ pub fn choose_brush(chosen: Brush) {
 }
 
 pub fn press(place: Square) {
-  before = @drawn else return
+  before = @design else return
   painted = before.painted(place, @brush) catch obstacle {
     @notice = words.obstacle(obstacle, place, @brush)
     return
@@ -117,7 +117,7 @@ pub fn press(place: Square) {
 }
 
 pub fn choose_coat(coat: Shade) {
-  before = @drawn else return
+  before = @design else return
   change(before.with_coat(coat))
 }
 
@@ -127,18 +127,18 @@ pub fn toggle_day(day: Int) {
 }
 
 pub fn set_snow_line(line: SnowLine) {
-  before = @drawn else return
+  before = @design else return
   change(before.with_snow_line(@picked_day, line))
 }
 
 pub fn add_day() {
-  before = @drawn else return
+  before = @design else return
   change(before.with_day_added())
   @picked_day = before.hill.days()
 }
 
 pub fn remove_day() {
-  before = @drawn else return
+  before = @design else return
   change(before.without_day(@picked_day))
 }
 

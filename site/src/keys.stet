@@ -81,7 +81,7 @@ pub fn press(event: KeyEvent) {
 }
 
 fn moving_animal() -> Square {
-  if editor.drawn is some(drawn) { return drawn.start.hare }
+  if editor.design is some(design) { return design.start.hare }
   now = session.record.now()
   if session.persons_side == Side.lynxes { now.square_of(session.chosen_lynx) } else { now.hare }
 }

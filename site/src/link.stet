@@ -20,11 +20,11 @@ pub fn spell(own: Own) -> List<u8> {
   body + ['-'] + check_of(body)
 }
 
-pub fn spell_design(drawn: Design) -> List<u8> {
-  Position { hare, coat, rust, ash } = drawn.start
+pub fn spell_design(design: Design) -> List<u8> {
+  Position { hare, coat, rust, ash } = design.start
   squares = [file_of(hare), rank_of(hare), file_of(rust), rank_of(rust), file_of(ash), rank_of(ash)]
   start = squares + suffix_of(coat)
-  drawn.hill.plots.map(letter_of) + ['-'] + start + ['-'] + drawn.hill.forecast.map(digit_of)
+  design.hill.plots.map(letter_of) + ['-'] + start + ['-'] + design.hill.forecast.map(digit_of)
 }
 
 // This keeps a link that was damaged on its way from opening some other hillside.

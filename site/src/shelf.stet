@@ -45,9 +45,9 @@ fn store(listing: Listing, apology: Str) {
   }
 }
 
-fn write(drawn: Design, text: Text?) -> Bool {
+fn write(design: Design, text: Text?) -> Bool {
   @own_writes += 1
-  Storage.set(:local, key_of(drawn), text)
+  Storage.set(:local, key_of(design), text)
 }
 
 fn stored_at(key: Str) -> Listing? {
@@ -55,4 +55,4 @@ fn stored_at(key: Str) -> Listing? {
   if key_of(listing.own.design) == key { listing } else { none }
 }
 
-fn key_of(drawn: Design) -> Text { key_prefix + link.spell_design(drawn).utf8_lossy() }
+fn key_of(design: Design) -> Text { key_prefix + link.spell_design(design).utf8_lossy() }

@@ -9,7 +9,7 @@ import ../rules/moves { Side }
 import ../words
 import ./forecast { Chart, Day }
 
-pub view Editing(drawn: Design) {
+pub view Editing(design: Design) {
   <div class="surprises" role="group" aria-label="Surprise me">
     <span aria-hidden="true">"Surprise me"</span>
     for side in Side.all {
@@ -18,8 +18,8 @@ pub view Editing(drawn: Design) {
       </button>
     }
   </div>
-  <Ground coat={drawn.start.coat}/>
-  <Snow drawn={drawn}/>
+  <Ground coat={design.start.coat}/>
+  <Snow design={design}/>
   <div class="panel">
     <label>
       "Name"
@@ -103,9 +103,9 @@ view BrushButton(brush: Brush, children: view(), ...button) {
   </button>
 }
 
-view Snow(drawn: Design) {
-  live forecast = drawn.hill.forecast
-  live hare_height = drawn.hill.height(drawn.start.hare)
+view Snow(design: Design) {
+  live forecast = design.hill.forecast
+  live hare_height = design.hill.height(design.start.hare)
 
   <section class="panel" aria-label="Forecast">
     <h3>"Forecast"</h3>
