@@ -1,22 +1,38 @@
 // The own hillsides that the browser keeps. Each is stored under a key of its own, which spells its
 // design. So it's listed once, and no tab ever writes over the others.
 import json { Json }
+import storage
 import widgets/toasts
 import ./hillside { Own }
 import ./link
 import ./rules/design { Design }
 import ./rules/moves { Side }
 
-pub const key_prefix = "hare-turns-white-hillside/"
+const key_prefix = "hare-turns-white-hillside/"
 
 pub data Listing { own: Own, listed_at: Moment, won_as: Side? = none }
 Listing is Json { is_saved = true }
 
-// The browser tells a tab only of other tabs' writes, so this counts its own.
-pub var own_writes = 0
+// This goes up at a write by any tab. The browser only tells of the others', so `write` counts too.
+var times_written = 0
+live other_tabs = storage.watch(key_prefix, on.outside_change: @times_written += 1)
+
+// Keeps the listings up to date for a view. Reading them all is slow if there are many, so it's
+// only done while that view is shown.
+pub helper follow() {
+  pub var listings = read_listings()
+
+  task read_again {
+    loop {
+      seen = @times_written
+      await until @times_written != seen
+      @listings = read_listings()
+    }
+  }
+}
 
 // The oldest comes first. One that can't be read is passed over, and left in storage.
-pub fn listings() -> List<Listing> {
+fn read_listings() -> List<Listing> {
   keys = Storage.keys(:local).filter(key => key.starts_with(key_prefix))
   keys.filter_map(key => stored_at(key)).sorted_by(listing => listing.listed_at)
 }
@@ -46,7 +62,7 @@ fn store(listing: Listing, apology: Str) {
 }
 
 fn write(design: Design, text: Text?) -> Bool {
-  @own_writes += 1
+  @times_written += 1
   Storage.set(:local, key_of(design), text)
 }
 

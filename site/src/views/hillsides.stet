@@ -1,6 +1,5 @@
 // The dialog in which a hillside is chosen.
 import browser
-import storage
 import widgets/dialog
 import ../hillside { Hillside, Own }
 import ../levels { Level }
@@ -15,18 +14,7 @@ import ../shelf { Listing }
 import ../words
 
 pub view Hillsides(on.choose: Hillside, on.make, on.close) {
-  var listings = shelf.listings()
-  live other_tabs = storage.watch(shelf.key_prefix, on.outside_change: refresh())
-
-  task follow_this_tab {
-    loop {
-      seen = shelf.own_writes
-      await until shelf.own_writes != seen
-      refresh()
-    }
-  }
-
-  fn refresh() { @listings = shelf.listings() }
+  live kept = shelf.follow()
 
   action delete(own: Own) {
     skip if running
@@ -51,7 +39,7 @@ pub view Hillsides(on.choose: Hillside, on.make, on.close) {
           on.choose={on.choose(:level(level))}
         />
       }
-      for listing in @listings key listing.own.design {
+      for listing in @kept.listings key listing.own.design {
         <OwnCard
           listing={listing}
           on.choose={on.choose(:own(listing.own))}
