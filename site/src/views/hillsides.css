@@ -17,7 +17,6 @@ h2 { margin-inline-end: auto }
 }
 
 .hillside:hover { background: var(--accent) }
-canvas { width: 100%; height: auto; border-radius: 8px }
 .wins { display: flex; flex-wrap: wrap; gap: 0.25rem }
 strong { overflow-wrap: anywhere; white-space: pre-wrap }
 .own { display: grid; grid-template: 1fr auto / minmax(0, 1fr) }

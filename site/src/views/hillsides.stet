@@ -1,17 +1,14 @@
 // The dialog in which a hillside is chosen.
-import browser
 import widgets/dialog
 import ../hillside { Hillside, Own }
 import ../levels { Level }
-import ../picture/motion { Weather }
-import ../picture/painter { paint_land, paint_still }
-import ../picture/scene { Scene }
 import ../progress { Challenge }
 import ../rules/moves { Side }
 import ../rules/square { name_of }
 import ../sharing
 import ../shelf { Listing }
 import ../words
+import ./thumbnail { Thumbnail }
 
 pub view Hillsides(on.choose: Hillside, on.make, on.close) {
   live kept = shelf.follow()
@@ -76,44 +73,12 @@ view OwnCard(listing: Listing, on.choose, on.delete) {
 }
 
 view Card(shown: Hillside, blurb: Str, wins: [Side], on.choose) {
-  var was_seen = false
-  var is_blank = true
-
-  // There can be hundreds of cards, so each is only painted once it's scrolled to.
-  fn paint_when_seen(canvas: HTMLCanvasElement) {
-    IntersectionObserver(seen => if seen.any(it => it.is_intersecting) { @was_seen = true })
-      .observe(canvas)
-    canvas.on_contextrestored(_ => @is_blank = true)
-    loop {
-      await until @was_seen and @is_blank
-      paint_thumbnail(canvas, shown)
-      @is_blank = false
-    }
-  }
-
   <button class="plain hillside" on.click={on.choose()}>
-    <canvas
-      width="420"
-      height="360"
-      aria-hidden="true"
-      on.mount={await paint_when_seen(element)}
-    ></canvas>
+    <Thumbnail subject={shown}/>
     <strong>{shown.title()}</strong>
     <span class="caption">"{words.days(shown.hill())}. {blurb}"</span>
     <span class="wins">
       for side in wins { <span class="badge success">"Won as {side.name}"</span> }
     </span>
   </button>
-}
-
-fn paint_thumbnail(canvas: HTMLCanvasElement, subject: Hillside) {
-  // This keeps the cards off the GPU, so that its restart doesn't leave hundreds to paint again.
-  pen = canvas.get_context("2d", will_read_frequently: true) else return
-  slope = subject.hill()
-  :level(level) =
-    subject else return paint_still(pen, Scene(slope, 0, subject.start(:against_page(:hare))))
-  is_dusk = Int(level) % 2 == 1
-  shown =
-    Scene(slope, min(4, slope.days() - 1), subject.start(:against_page(:hare)), is_dusk: is_dusk)
-  paint_land(pen, shown, Weather.of(shown))
 }

@@ -1,0 +1,1 @@
+canvas { width: 100%; height: auto; border-radius: 8px }
