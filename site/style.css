@@ -11,6 +11,7 @@
   --gold: #f0c274;
   --safe: #6fe3b0;
   --deadly: #ff8d80;
+  --chosen: #7cc4ff;
   --brown: #a0733e;
   --snow: #f0f5fb;
 }
@@ -63,6 +64,14 @@ p { margin: 0 }
 dialog :is(h2, p) { overflow-wrap: anywhere }
 .caption { font-size: 0.82rem; color: var(--muted-foreground) }
 .panel { padding: 0.75rem 1rem; border-radius: 14px; background: var(--panel) }
+
+/* A prompt keeps its height as its words change, so that the forecast below it holds still. */
+.prompt { min-height: 2lh }
+.prompt, .notice { margin-top: 0.5rem }
+.notice { color: var(--gold) }
+
+details { margin: 0; padding: 0; border: 0; font-size: 0.82rem }
+summary { margin: 0; padding: 0; min-height: 0; font-size: 0.9rem }
 
 .swatch { display: inline-block; flex: none; width: 0.9rem; height: 0.9rem; border-radius: 3px }
 .brown { background: var(--brown) }

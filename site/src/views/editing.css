@@ -3,13 +3,9 @@
 .segmented span { align-self: center; padding-inline: 0.4rem }
 .pair { gap: 0.4rem }
 button { flex: 1 1 auto; min-width: 0; padding-inline: 0.2rem; font-size: inherit }
-.segmented button[aria-pressed="true"] { box-shadow: inset 0 0 0 2px #7cc4ff }
+.segmented button[aria-pressed="true"] { box-shadow: inset 0 0 0 2px var(--chosen) }
 .coats button { gap: 0.25rem }
-
-/* This keeps its height, so that the forecast below it holds still. */
-.prompt { min-height: 2lh }
-.prompt, .notice, #snow-line { margin-top: 0.5rem }
-.notice { color: var(--gold) }
+#snow-line { margin-top: 0.5rem }
 
 /* On the smallest phone held sideways, this keeps the whole of the first panel in sight. */
 @media (max-height: 24rem) {
@@ -20,6 +16,3 @@ button { flex: 1 1 auto; min-width: 0; padding-inline: 0.2rem; font-size: inheri
   .surprises, .pair { flex-wrap: wrap; padding-left: 0 }
   .surprises span, .segmented span { flex-basis: 100%; min-height: 0 }
 }
-
-details { margin: 0; border: 0; font-size: 0.82rem }
-summary { margin: 0; padding: 0; min-height: 0; font-size: 0.9rem }

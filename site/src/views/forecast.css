@@ -9,7 +9,7 @@ b { font-size: 0.78rem; font-weight: 500; line-height: 1.4rem; text-align: cente
 .past { opacity: 0.45 }
 .today { box-shadow: 0 0 0 2px var(--gold) }
 .today b { background: var(--gold); color: var(--night); font-weight: 700 }
-.day:hover, .day[aria-pressed="true"] { opacity: 1; box-shadow: 0 0 0 2px #7cc4ff }
+.day:hover, .day[aria-pressed="true"] { opacity: 1; box-shadow: 0 0 0 2px var(--chosen) }
 
 .hare::after {
   content: "";
@@ -21,9 +21,9 @@ b { font-size: 0.78rem; font-weight: 500; line-height: 1.4rem; text-align: cente
 }
 
 /* Where two digits wouldn't fit under a day, the second week has a row and an axis of its own. */
-.second { display: none }
+.second-week { display: none }
 
 @container (width < 18rem) {
   .chart:has(.day:nth-of-type(10)) { display: grid; grid-template-columns: auto repeat(7, 1fr); row-gap: 0.5rem }
-  .chart:has(.day:nth-of-type(10)) .second { display: grid; grid-area: 2 / 1 }
+  .chart:has(.day:nth-of-type(10)) .second-week { display: grid; grid-area: 2 / 1 }
 }

@@ -29,18 +29,23 @@ pub view Forecast() {
   </section>
 }
 
-// Its children are the days.
+// Its children are the days. Where they're too narrow for two digits, forecast.css gives the second
+// week a row of its own. Only the styles know the width, so that row's axis is always made, and
+// they hide it until it's needed.
 pub view Chart(hare_height: Height, children: view()) {
   <div class="chart">
-    for week in 1..=2 {
-      <div class="axis" class.second={week == 2} aria-hidden="true">
-        for height in reverse 1..=summit {
-          <span class.current={height == hare_height}>"{height}"</span>
-        }
-        <b>"Day"</b>
-      </div>
-    }
+    <Axis hare_height={hare_height}/>
+    <Axis hare_height={hare_height} class="second-week"/>
     children()
+  </div>
+}
+
+view Axis(hare_height: Height, ...div) {
+  <div class="axis" aria-hidden="true" ...>
+    for height in reverse 1..=summit {
+      <span class.current={height == hare_height}>"{height}"</span>
+    }
+    <b>"Day"</b>
   </div>
 }
 

@@ -1,6 +1,6 @@
 .morning { display: grid; grid-template-columns: 1fr; gap: 0; height: auto; padding: 0.25rem; border-radius: 6px; line-height: 1.25; text-align: center }
 .morning:hover { background: #ffffff12 }
-.morning[aria-pressed="true"] { box-shadow: 0 0 0 2px #7cc4ff }
+.morning[aria-pressed="true"] { box-shadow: 0 0 0 2px var(--chosen) }
 svg { width: 100%; height: auto }
 b { margin-top: 0.15rem; font-size: 0.78rem; color: var(--deadly) }
 b.safe { color: var(--safe) }
