@@ -1,14 +1,9 @@
+/* Its position, which its parts are placed from, is set by the layouts in style.css. */
 .board {
-  position: relative;
   container-type: inline-size;
   overflow: hidden;
   border-radius: 14px;
   aspect-ratio: 840 / 720;
-}
-
-/* The hill stays in view while the forecast and the maps are scrolled, if there's room. */
-@media (min-width: 54.01rem), (max-aspect-ratio: 3 / 5), (orientation: landscape) and (min-width: 640px) {
-  .board { position: sticky; top: 0; z-index: 1 }
 }
 
 .banner {
