@@ -4,7 +4,7 @@ import sys
 import time
 
 sys.dont_write_bytecode = True
-from support.site_test import B5, C4, HARE_SITS, LOST_GAME, SiteTest, main
+from support.site_test import LOST_GAME, SiteTest, main
 
 
 class BuiltSite(SiteTest):
@@ -36,8 +36,7 @@ class BuiltSite(SiteTest):
         self.play_both_sides(LOST_GAME)
         if not is_late:
             self.tab.wait_for(".next button")
-        for press in presses:
-            self.tab.click(press)
+        self.tab.press(*presses)
         if is_late:
             time.sleep(3)
             self.assertEqual(self.tab.texts(".morning"), [])
@@ -48,8 +47,8 @@ class BuiltSite(SiteTest):
     def test_the_review_is_the_same_however_late_the_solution_comes(self):
         errands = {
             "nothing": [],
-            "picking a day": [".day:nth-of-type(3)"],
-            "picking a coat": ["[aria-label=Refuges] .segmented button:last-child"],
+            "picking a day": ["Day 3"],
+            "picking a coat": ["If white"],
         }
         for name, presses in errands.items():
             with self.subTest(meanwhile=name):
@@ -58,8 +57,8 @@ class BuiltSite(SiteTest):
 
     def test_a_game_against_the_page_comes_back_before_its_solution_does(self):
         self.tab.visit(self.server.url)
-        self.tab.click(B5)
-        self.tab.wait_for(HARE_SITS)
+        self.tab.press("b5")
+        self.tab.wait_for_button("Sit still")
         left = self.tab.labels(".board button")
         self.server.may_send_worker.clear()
         self.tab.visit(self.server.url)
@@ -67,7 +66,7 @@ class BuiltSite(SiteTest):
         unmarked = [label.removesuffix(", in reach").removesuffix(", caught at dusk") for label in left]
         self.assertEqual(self.tab.labels(".board button"), unmarked)
         self.server.may_send_worker.set()
-        self.tab.wait_for(".tools button:nth-child(2):enabled")
+        self.wait_until_solved()
         self.assertEqual(self.tab.labels(".board button"), left)
 
     def test_play_is_the_same_in_a_browser_that_refuses_all_storage(self):
@@ -89,7 +88,7 @@ class BuiltSite(SiteTest):
         for turn in [0, 1, len(LOST_GAME)]:
             with self.subTest(turn=turn):
                 self.play_both_sides(LOST_GAME[:turn])
-                self.tab.evaluate(f"document.querySelector({C4!r}).focus()")
+                self.tab.focus("c4")
                 self.tab.wait_for(".board :focus-visible")
                 self.tab.set_high_contrast(False)
                 usual = self.tab.backgrounds(wordless)

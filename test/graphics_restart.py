@@ -50,9 +50,9 @@ class GraphicsRestart(SiteTest):
     def test_the_hill_and_the_cards_look_as_they_did(self):
         self.tab.reduce_motion()
         self.tab.visit(self.server.url)
-        self.tab.wait_for(".tools button:nth-child(2):enabled")
+        self.wait_until_solved()
         self.assertEqual(self.change_on_screen(".board"), 0)
-        self.tab.click("#hillside")
+        self.tab.press("Hillside")
         time.sleep(1)
 
         # A card is shrunk to fit, which the browser doesn't always smooth in the same way.
@@ -73,15 +73,14 @@ class GraphicsRestart(SiteTest):
 
     def check_every_screen(self, has_motion):
         self.tab.visit(self.server.url + AAA)
-        self.tab.click("#hillside")
-        self.tab.click(".hillside")
-        self.tab.wait_for(".tools button:nth-child(2):enabled")
-        self.tab.click("#hillside")
+        self.tab.press("Hillside", "First Snow")
+        self.wait_until_solved()
+        self.tab.press("Hillside")
         self.tab.evaluate("document.querySelector('.own').scrollIntoView()")
         time.sleep(2)
         self.check_every_canvas(self.restart_graphics, 7 + 2, has_motion)
         self.check_every_canvas(self.wipe_canvases, 7 + 2, has_motion)
-        self.tab.click("dialog .primary")
+        self.tab.press("Make a hillside")
         time.sleep(2)
         self.assertEqual(self.tab.texts(".verdict p"), ["18 refuges on the first morning"])
         self.check_every_canvas(self.restart_graphics, 2, has_motion)

@@ -6,10 +6,9 @@ import random
 import sys
 
 sys.dont_write_bytecode = True
-from support.site_test import HARE_SITS, LYNXES_WAIT, SiteTest, link, main
+from support.site_test import QUIET_DAY, SiteTest, link, main
 
 FIND_FAULTS = (pathlib.Path(__file__).parent / "support/layout_faults.js").read_text()
-HINT = ".tools button:nth-child(2)"
 THAW = "#hillside=6677766556f65544554443c3333322222b21111111-b6d3f5w-0357-54686177-fd700e48"
 
 # Each is a width, a height and a size of type.
@@ -18,7 +17,8 @@ SMALL_WINDOWS = [
 ]
 
 # It has the widest name and the longest forecast, and its top row is drawn as high as any can be.
-WIDEST = link("W" * 30, "".join(height * 7 for height in "765432"), "b6d3f5p", "6" * 14)
+WIDEST_NAME = "W" * 30
+WIDEST = link(WIDEST_NAME, "".join(height * 7 for height in "765432"), "b6d3f5p", "6" * 14)
 
 
 def drawn_windows(dice):
@@ -47,16 +47,18 @@ class LargerType(SiteTest):
     def win_on_thaw(self):
         self.tab.visit(self.server.url + "?afresh" + THAW)
         for _ in range(4):
-            self.tab.click(HINT)
-            self.tab.click(":is(.moves .winning, .board [aria-label*='sure to win'])")
-        self.tab.wait_for(".next button:nth-child(2)")
+            self.tab.press("Hint")
+            squares = [label[:2] for label in self.tab.labels(".board [aria-label*='sure to win']")]
+            self.tab.press((squares + self.tab.texts(".moves .winning span"))[0])
+        self.tab.wait_for_button("Next: First Snow, as the hare")
+        self.tab.wait_for_button("Replay from day 1")
 
     def test_the_game_the_dialog_the_editor_and_a_result_fit_small_windows(self):
         self.tab.visit(self.server.url)
         self.check("First Snow", SMALL_WINDOWS)
-        self.tab.click("#hillside")
+        self.tab.press("Hillside")
         self.check("the hillside dialog", SMALL_WINDOWS)
-        self.tab.click("dialog .primary")
+        self.tab.press("Make a hillside")
         self.check("the editor", SMALL_WINDOWS)
         self.win_on_thaw()
         self.check("a result", SMALL_WINDOWS)
@@ -68,45 +70,29 @@ class LargerType(SiteTest):
         self.win_on_thaw()
         yield "a win"
         tab.evaluate(f"location.hash = {WIDEST!r}")
-        tab.click(HINT)
+        tab.press("Hint")
         yield "a turn on an own hillside"
         self.refuse_clipboard()
-        tab.click(".starts button")
+        tab.press("Copy link")
         tab.wait_for("textarea")
         yield "a link that wasn't copied"
-        tab.click("dialog button")
-        tab.click("#masthead .segmented button:last-child")
-        for _ in range(14):
-            tab.click(HARE_SITS)
-            tab.click(LYNXES_WAIT)
-        tab.click(".morning:last-child")
+        tab.press("Done", "Two players", *QUIET_DAY * 14, "Morning 14")
         yield "fourteen maps"
-        tab.click("#hillside")
+        tab.press("Hillside")
         yield "the cards"
-        tab.click(".own:last-child [aria-label^=Delete]")
+        tab.press(f"Delete {WIDEST_NAME}")
         yield "the question before deleting"
-        tab.click("dialog.confirm button")
-        tab.click("dialog .primary")
-        tab.click(".day:last-child")
-        tab.click("[aria-label='Snow line 0']")
-        tab.wait_for("#masthead .primary:enabled")
-        tab.evaluate("document.querySelector('details').open = true")
+        tab.press("Cancel", "Make a hillside", "Day 14", "Snow line 0")
+        tab.wait_for_button("Play")
+        tab.press("Keys")
         yield "the editor"
         tab.evaluate(f"location.hash = {WIDEST!r}")
         tab.wait_for("dialog")
         yield "a link's question"
-        tab.click("dialog.confirm button")
-        tab.click("#masthead button")
-        tab.click("#hillside")
-        tab.click(".hillside:nth-child(6)")
-        tab.click(".moves button:last-child")
-        tab.click(LYNXES_WAIT)
-        tab.click(HINT)
-        tab.evaluate("document.querySelectorAll('details')[1].open = true")
+        tab.press("Keep editing", "Cancel", "Hillside", "The Long Autumn")
+        tab.press("Molt patchy", "Lie in wait", "Hint", "Keys")
         yield "a hare's three hinted buttons, and the keys"
-        tab.click("#masthead .segmented button:nth-child(2)")
-        tab.click("dialog.confirm .primary")
-        tab.click(HINT)
+        tab.press("Lynxes", "Leave", "Hint")
         yield "the lynxes' hinted buttons"
 
     def test_the_fullest_screens_fit_any_window_and_type(self):

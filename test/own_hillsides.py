@@ -4,9 +4,8 @@ import sys
 import time
 
 sys.dont_write_bytecode = True
-from support.site_test import HARE_SITS, SiteTest, link, main
+from support.site_test import SiteTest, link, main
 
-PLAY = "#masthead .primary"
 REFUGE = ".board [aria-label*=refuge]"
 
 LONGEST_NAME = "🐇" * 30
@@ -16,8 +15,7 @@ LARGEST_IN_WHITE = link(LONGEST_NAME, "71" * 21, "b6d3f5w", "07" * 7)
 
 class OwnHillsides(SiteTest):
     def set_snow_line(self, day, line):
-        self.tab.click(f".day:nth-of-type({day})")
-        self.tab.click(f"[aria-label='Snow line {line}']")
+        self.tab.press(f"Day {day}", f"Snow line {line}")
 
     def edit_with_the_worker_held_up(self):
         """The page's `counts` gathers each number of refuges that's marked from here on."""
@@ -33,27 +31,27 @@ class OwnHillsides(SiteTest):
         for day, line in [(5, 7), (5, 3), (3, 0)]:
             self.set_snow_line(day, line)
             time.sleep(0.4)
-            self.tab.wait_for(f"{PLAY}:disabled")
+            self.tab.wait_for_button("Play", is_enabled=False)
         self.server.may_send_worker.set()
-        self.tab.wait_for(f"{PLAY}:enabled")
+        self.tab.wait_for_button("Play")
         self.assertEqual(self.tab.evaluate("[...counts]"), [0, 11])
 
     def test_coats_that_outrun_the_worker_show_only_the_last_ones_refuges(self):
         self.edit_with_the_worker_held_up()
         self.set_snow_line(3, 0)
-        for coat in ["patchy", "white"]:
-            self.tab.click(f".coats button:has(.{coat})")
+        for coat in ["Patchy", "White"]:
+            self.tab.press(coat)
             time.sleep(0.4)
-            self.tab.wait_for(f"{PLAY}:disabled")
+            self.tab.wait_for_button("Play", is_enabled=False)
         self.server.may_send_worker.set()
-        self.tab.wait_for(f"{PLAY}:enabled")
+        self.tab.wait_for_button("Play")
         self.assertEqual(self.tab.evaluate("[...counts]"), [0, 14])
 
     def test_edits_outlast_a_reload_or_a_close_that_is_declined(self):
         self.tab.visit(self.server.url)
         self.open_editor()
-        self.tab.click(".coats button:has(.white)")
-        self.tab.wait_for(f"{PLAY}:enabled")
+        self.tab.press("White")
+        self.tab.wait_for_button("Play")
         for asked, command in enumerate(["Page.reload", "Page.close"], start=1):
             self.tab.call(command)
             time.sleep(1)
@@ -66,14 +64,14 @@ class OwnHillsides(SiteTest):
         self.tab.evaluate(f"location.hash = {LARGEST!r}")
         self.tab.wait_for(".starts")
         self.open_editor()
-        self.tab.click(".coats button:has(.white)")
+        self.tab.press("White")
         self.tab.evaluate("history.back(); new Promise(done => setTimeout(done, 300))")
         self.assertEqual(self.tab.texts(".coats [aria-pressed=true]"), ["White"])
         self.assertEqual(self.tab.times_asked_to_stay, 0)
 
     def test_the_largest_link_opens_in_its_coat_and_the_editor_does_too(self):
         self.tab.visit(self.server.url + LARGEST_IN_WHITE)
-        self.tab.wait_for(HARE_SITS)
+        self.tab.wait_for_button("Sit still")
         self.assertEqual(self.tab.texts(".cover"), ["Hidden: white coat on white ground"])
         self.open_editor()
         self.assertEqual(self.tab.texts(".coats [aria-pressed=true]"), ["White"])
@@ -81,33 +79,32 @@ class OwnHillsides(SiteTest):
     def test_a_surprise_comes_from_a_worker_and_can_be_played(self):
         self.tab.visit(self.server.url)
         self.open_editor()
-        self.tab.click("[aria-label='Surprise me for the lynxes']")
-        self.tab.wait_for(f"{PLAY}:enabled")
+        self.tab.press("Surprise me for the lynxes")
+        self.tab.wait_for_button("Play")
         self.assertEqual(self.tab.texts("aside h2"), ["The start favors the lynxes"])
-        self.tab.click(PLAY)
-        self.tab.wait_for(".moves button")
+        self.tab.press("Play")
+        self.tab.wait_for_button("Lie in wait")
         self.assertEqual(self.tab.texts("aside h2"), ["Dusk of day 1"])
 
     def test_the_largest_link_opens_and_is_shown_if_it_cant_be_copied(self):
         self.tab.visit(self.server.url + LARGEST)
-        self.tab.wait_for(HARE_SITS)
+        self.tab.wait_for_button("Sit still")
         self.assertEqual(self.tab.texts("#hillside"), [LONGEST_NAME])
         self.assertEqual(self.tab.evaluate("location.href"), self.server.url)
         self.refuse_clipboard()
-        self.tab.click(".starts button")
+        self.tab.press("Copy link")
         self.tab.wait_for("textarea")
         selected = "(field => field.value.slice(field.selectionStart, field.selectionEnd))"
         self.assertEqual(self.tab.evaluate(f"{selected}(document.activeElement)"), self.server.url + LARGEST)
 
     def test_a_link_asks_first_whether_its_loaded_or_pasted_and_back_doesnt_open_it_again(self):
-        self.play_both_sides([HARE_SITS])
+        self.play_both_sides(["Sit still"])
         self.tab.visit(self.server.url + "?afresh" + LARGEST)
-        self.tab.click("dialog.confirm button:not(.primary)")
+        self.tab.press("Keep playing")
         self.assertEqual(self.tab.texts("#hillside, aside h2"), ["First Snow", "Dusk of day 1"])
         self.tab.evaluate(f"location.hash = {LARGEST!r}")
-        self.tab.click("dialog.confirm .primary")
-        self.tab.click(HARE_SITS)
-        self.tab.wait_for(HARE_SITS)
+        self.tab.press("Leave", "Sit still")
+        self.tab.wait_for_button("Sit still")
         for step in ["back", "forward"]:
             self.tab.evaluate(f"history.{step}(); new Promise(done => setTimeout(done, 300))")
             self.assertEqual(self.tab.texts("dialog, aside h2"), ["Morning of day 2"])
@@ -115,7 +112,7 @@ class OwnHillsides(SiteTest):
     def test_a_link_can_be_played_in_a_browser_that_refuses_all_storage(self):
         self.refuse_storage()
         self.tab.visit(self.server.url + LARGEST)
-        self.tab.wait_for(HARE_SITS)
+        self.tab.wait_for_button("Sit still")
         self.assertIn("wouldn't store the hillside", self.tab.texts(".toast")[0])
 
 

@@ -5,7 +5,7 @@ import sys
 
 sys.dont_write_bytecode = True
 from support import small_maps
-from support.site_test import HARE_SITS, LOST_GAME, LYNXES_WAIT, SiteTest, main
+from support.site_test import LOST_GAME, QUIET_DAY, SiteTest, main
 
 GROUND_COLORS = {"white": {"snow"}, "patchy": {"snow", "earth"}, "brown": {"earth"}}
 
@@ -30,10 +30,9 @@ class Pictures(SiteTest):
         self.assertEqual(small_maps.colors_on(self.tab, day=3)["d5"], {"stone"})
 
     def test_every_small_map_shows_what_the_hills_labels_say_even_under_the_hare(self):
-        self.play_both_sides([HARE_SITS, LYNXES_WAIT] * 6)
-        for coat, day in itertools.product([2, 3, 4], range(1, 7)):
-            self.tab.click(f"[aria-label=Refuges] .segmented button:nth-child({coat})")
-            self.tab.click(f".morning:nth-child({day})")
+        self.play_both_sides(QUIET_DAY * 6)
+        for coat, day in itertools.product(["brown", "patchy", "white"], range(1, 7)):
+            self.tab.press(f"If {coat}", f"Morning {day}")
             colors = small_maps.colors_on(self.tab, day)
             for label in self.tab.labels(".board button"):
                 square, *facts = label.split(", ")

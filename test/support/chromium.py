@@ -11,6 +11,14 @@ import time
 
 PROGRAM = os.environ.get("CHROME_PATH") or shutil.which("chromium")
 
+# Finds the controls that have a name, in the dialog that's in front, or on the page if there's none.
+# A name is the start of a label, as in "b5, height 5" or "Day 3: …", or else the first line of words.
+FIND_BUTTONS = """(name => {
+    const scope = [...document.querySelectorAll('dialog:modal')].at(-1) ?? document;
+    const nameOf = button => button.ariaLabel?.split(/[,:]/)[0] ?? button.innerText.trim().split('\\n')[0];
+    return [...scope.querySelectorAll('button, summary')].filter(button => nameOf(button) == name);
+})"""
+
 
 class Server(http.server.ThreadingHTTPServer):
     """Can hold back the worker's script, or refuse it."""
@@ -131,10 +139,20 @@ class Tab:
             assert time.monotonic() < deadline, f"it never came true that {condition}"
             time.sleep(0.05)
 
-    def click(self, selector):
-        self.wait_for(f"{selector}:enabled")
-        self.evaluate(f"document.querySelector({selector!r}).click()")
-        self.evaluate("new Promise(requestAnimationFrame)")
+    def wait_for_button(self, name, is_enabled=True):
+        """Waits until just one button has this name, and it's on or off."""
+        state = "!found[0].disabled" if is_enabled else "found[0].disabled"
+        self.wait_until(f"(found => found.length == 1 && {state})({FIND_BUTTONS}({name!r}))")
+
+    def press(self, *names):
+        """Presses each of these buttons in turn, once it can be pressed."""
+        for name in names:
+            self.wait_for_button(name)
+            self.evaluate(f"{FIND_BUTTONS}({name!r})[0].click()")
+            self.evaluate("new Promise(requestAnimationFrame)")
+
+    def focus(self, name):
+        self.evaluate(f"{FIND_BUTTONS}({name!r})[0].focus()")
 
     def texts(self, selector):
         return self.evaluate(f"[...document.querySelectorAll({selector!r})].map(e => e.innerText)")

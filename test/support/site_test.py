@@ -5,12 +5,9 @@ import zlib
 
 from . import chromium
 
-HARE_SITS = ".moves button:first-child"
-LYNXES_WAIT = ".moves button:last-child"
-B6, B5, C4 = "#square-1", "#square-8", "#square-16"
-
-# This is `lost_game` of review.tests.
-LOST_GAME = [HARE_SITS, C4, HARE_SITS, B5, HARE_SITS, B6]
+# This is `lost_moves` of site/src/player.tests.
+LOST_GAME = ["Sit still", "c4", "Sit still", "b5", "Sit still", "b6"]
+QUIET_DAY = ["Sit still", "Lie in wait"]
 
 # "AAA" is First Snow with a white hare.
 AAA = "#hillside=6677766556f65544554443c3333322222b21111111-b6d3f5w-775230-414141-93174bb6"
@@ -42,16 +39,17 @@ class SiteTest(unittest.TestCase):
             navigator.clipboard.writeText = () => Promise.reject(new DOMException('', 'NotAllowedError'));
             document.execCommand = () => false""")
 
+    def wait_until_solved(self):
+        """Hint is off until the hillside is solved, and it's the person's turn."""
+        self.tab.wait_for_button("Hint")
+
     def open_editor(self):
-        self.tab.click("#hillside")
-        self.tab.click("dialog .primary")
+        self.tab.press("Hillside", "Make a hillside")
 
     def play_both_sides(self, moves):
         self.tab.call("Storage.clearDataForOrigin", origin=self.server.url, storageTypes="local_storage")
         self.tab.visit(self.server.url)
-        self.tab.click("#masthead .segmented button:last-child")
-        for move in moves:
-            self.tab.click(move)
+        self.tab.press("Two players", *moves)
 
 
 def main():
