@@ -45,7 +45,7 @@ class LargerType(SiteTest):
             self.assertEqual({window: found for window, found in faults.items() if found}, {})
 
     def win_on_thaw(self):
-        self.tab.visit(self.server.url + "?afresh" + THAW)
+        self.load_link(THAW)
         for _ in range(4):
             self.tab.press("Hint")
             squares = [label[:2] for label in self.tab.labels(".board [aria-label*='sure to win']")]
@@ -69,7 +69,7 @@ class LargerType(SiteTest):
         tab = self.tab
         self.win_on_thaw()
         yield "a win"
-        tab.evaluate(f"location.hash = {WIDEST!r}")
+        self.paste_link(WIDEST)
         tab.press("Hint")
         yield "a turn on an own hillside"
         self.refuse_clipboard()
@@ -86,7 +86,7 @@ class LargerType(SiteTest):
         tab.wait_for_button("Play")
         tab.press("Keys")
         yield "the editor"
-        tab.evaluate(f"location.hash = {WIDEST!r}")
+        self.paste_link(WIDEST)
         tab.wait_for("dialog")
         yield "a link's question"
         tab.press("Keep editing", "Cancel", "Hillside", "The Long Autumn")

@@ -4,7 +4,7 @@ import sys
 import time
 
 sys.dont_write_bytecode = True
-from support.site_test import SiteTest, link, main
+from support.site_test import AAA, SiteTest, link, main
 
 REFUGE = ".board [aria-label*=refuge]"
 
@@ -14,38 +14,30 @@ LARGEST_IN_WHITE = link(LONGEST_NAME, "71" * 21, "b6d3f5w", "07" * 7)
 
 
 class OwnHillsides(SiteTest):
-    def set_snow_line(self, day, line):
-        self.tab.press(f"Day {day}", f"Snow line {line}")
-
-    def edit_with_the_worker_held_up(self):
-        """The page's `counts` gathers each number of refuges that's marked from here on."""
+    def check_outrunning_the_worker(self, edits, refuges):
+        """Each edit is a list of buttons. Only the last edit's refuges may ever be marked."""
         self.server.may_send_worker.clear()
         self.tab.visit(self.server.url)
         self.open_editor()
         self.tab.evaluate(f"""window.counts = new Set();
             new MutationObserver(() => counts.add(document.querySelectorAll({REFUGE!r}).length))
                 .observe(document.body, {{subtree: true, attributes: true}})""")
+        for buttons in edits:
+            self.tab.press(*buttons)
+
+            # That's long enough for the editor to ask for a worker.
+            time.sleep(0.4)
+            self.tab.wait_for_button("Play", is_enabled=False)
+        self.server.may_send_worker.set()
+        self.tab.wait_for_button("Play")
+        self.assertEqual(self.tab.evaluate("[...counts]"), [0, refuges])
 
     def test_edits_that_outrun_the_worker_show_only_the_last_verdict(self):
-        self.edit_with_the_worker_held_up()
-        for day, line in [(5, 7), (5, 3), (3, 0)]:
-            self.set_snow_line(day, line)
-            time.sleep(0.4)
-            self.tab.wait_for_button("Play", is_enabled=False)
-        self.server.may_send_worker.set()
-        self.tab.wait_for_button("Play")
-        self.assertEqual(self.tab.evaluate("[...counts]"), [0, 11])
+        edits = [["Day 5", "Snow line 7"], ["Day 5", "Snow line 3"], ["Day 3", "Snow line 0"]]
+        self.check_outrunning_the_worker(edits, refuges=11)
 
     def test_coats_that_outrun_the_worker_show_only_the_last_ones_refuges(self):
-        self.edit_with_the_worker_held_up()
-        self.set_snow_line(3, 0)
-        for coat in ["Patchy", "White"]:
-            self.tab.press(coat)
-            time.sleep(0.4)
-            self.tab.wait_for_button("Play", is_enabled=False)
-        self.server.may_send_worker.set()
-        self.tab.wait_for_button("Play")
-        self.assertEqual(self.tab.evaluate("[...counts]"), [0, 14])
+        self.check_outrunning_the_worker([["Day 3", "Snow line 0", "Patchy"], ["White"]], refuges=14)
 
     def test_edits_outlast_a_reload_or_a_close_that_is_declined(self):
         self.tab.visit(self.server.url)
@@ -59,9 +51,25 @@ class OwnHillsides(SiteTest):
             self.assertEqual(len(self.tab.labels(REFUGE)), 11)
             self.assertEqual(self.tab.times_asked_to_stay, asked)
 
+    def test_edits_outlast_a_link_thats_cut_short_and_are_still_asked_about(self):
+        self.tab.visit(self.server.url)
+        self.open_editor()
+        self.tab.press("White")
+        self.paste_link(AAA[:-1])
+        self.tab.press("OK")
+        self.tab.wait_for_button("Play")
+        self.assertEqual(self.tab.times_asked_to_stay, 0)
+        self.tab.call("Page.reload")
+        time.sleep(1)
+        self.assertEqual(len(self.tab.labels(REFUGE)), 11)
+        self.assertEqual(self.tab.times_asked_to_stay, 1)
+        self.tab.press("Surprise me for the hare")
+        self.assertEqual(self.tab.texts("dialog h2"), ["Replace your edits?"])
+
     def test_back_asks_nothing_if_it_keeps_the_page_and_its_edits(self):
-        self.tab.visit(self.server.url + "?afresh")
-        self.tab.evaluate(f"location.hash = {LARGEST!r}")
+        # Opening the link drops this query, so Back goes to another address of the same page.
+        self.tab.visit(self.server.url + "?earlier")
+        self.paste_link(LARGEST)
         self.tab.wait_for(".starts")
         self.open_editor()
         self.tab.press("White")
@@ -99,10 +107,10 @@ class OwnHillsides(SiteTest):
 
     def test_a_link_asks_first_whether_its_loaded_or_pasted_and_back_doesnt_open_it_again(self):
         self.play_both_sides(["Sit still"])
-        self.tab.visit(self.server.url + "?afresh" + LARGEST)
+        self.load_link(LARGEST)
         self.tab.press("Keep playing")
         self.assertEqual(self.tab.texts("#hillside, aside h2"), ["First Snow", "Dusk of day 1"])
-        self.tab.evaluate(f"location.hash = {LARGEST!r}")
+        self.paste_link(LARGEST)
         self.tab.press("Leave", "Sit still")
         self.tab.wait_for_button("Sit still")
         for step in ["back", "forward"]:

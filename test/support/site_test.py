@@ -39,6 +39,14 @@ class SiteTest(unittest.TestCase):
             navigator.clipboard.writeText = () => Promise.reject(new DOMException('', 'NotAllowedError'));
             document.execCommand = () => false""")
 
+    def load_link(self, fragment):
+        """A browser only loads the page again if more than the fragment changes, so this adds a query."""
+        self.tab.visit(self.server.url + "?afresh" + fragment)
+
+    def paste_link(self, fragment):
+        """This changes only the fragment, so the page stays loaded."""
+        self.tab.evaluate(f"location.hash = {fragment!r}")
+
     def wait_until_solved(self):
         """Hint is off until the hillside is solved, and it's the person's turn."""
         self.tab.wait_for_button("Hint")
