@@ -32,8 +32,11 @@ var is_previewing = false
 pub var notice = ""
 
 pub live is_open = @work is not none
-pub live design: Design? = @work?.draft.design
-pub live verdict = @work?.draft.verdict()
+
+// What follows the draft is left alone while the name is typed.
+live draft = @work?.draft
+pub live design: Design? = @draft?.design
+pub live verdict = @draft?.verdict()
 pub live typed_name: Text = @work?.name else ""
 pub live name: Name? = Name.of(@typed_name)
 live would_reload_lose_work = @work is some(work) and work.would_reload_lose_any()
@@ -41,8 +44,8 @@ live would_reload_lose_work = @work is some(work) and work.would_reload_lose_any
 pub live is_drawing_surprise = draw_surprise.running
 pub live can_play = @verdict is not none and @name is not none and not @is_drawing_surprise
 
-pub live shown: Scene? = if @work is some(work) {
-  draft_scene(work.draft, if @is_previewing { @picked_day } else { 0 })
+pub live shown: Scene? = if @draft is some(draft) {
+  draft_scene(draft, if @is_previewing { @picked_day } else { 0 })
 } else {
   none
 }
@@ -88,7 +91,7 @@ pub action play() {
   skip if running
 
   if not await leaving.may_start_game() { return }
-  finished = @work?.draft else return
+  finished = @draft else return
   solved = finished.solution else return
   own = Own { name: @name else return, design: finished.design }
   shelf.list(own)
